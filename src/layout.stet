@@ -1,0 +1,121 @@
+// The caller's places and moves, checked and numbered. The rest of the package knows a place by its
+// number, which is its position in the caller's list.
+
+import graph { Graph }
+
+// A place gets `share` steps out of every so many as all the shares add up to.
+pub data Place { name: Text, share: Int }
+
+pub type Problem =
+  | repeated_place(Text)
+  | negative_share(Text)
+  | unknown_place(Text)
+  | no_shares
+  | cut_off(List<List<Text>>)
+
+Problem is Shown {
+  fn text(self) -> Text {
+    match self {
+      :repeated_place(name) => "the place {name} is listed twice"
+      :negative_share(name) => "the place {name} has a negative share"
+      :unknown_place(name) => "there's no place named {name}"
+      :no_shares => "no place has a positive share"
+      :cut_off(groups) => {
+        listed = groups.map(group => "({group.join(", ")})").join(", ")
+        "these groups of places are cut off from each other: {listed}"
+      }
+    }
+  }
+}
+
+pub type Layout {
+  pub readonly places: List<Place>,
+  // Each move is here once, with its lower number first.
+  pub readonly moves: Set<(Size, Size)>,
+  numbers: Map<Text, Size>,
+}
+  claim every place in @places { place.share >= 0 }
+  claim every move in @moves { move.0 < move.1 < @places.size }
+  claim is_index_of(@numbers, @places)
+
+// Each name leads to its own place's number, and there are no other names.
+spec fn is_index_of(numbers: Map<Text, Size>, places: [Place]) -> Bool {
+  (every name, number in numbers { number < places.size and places[number].name == name })
+    and (every number, place in places { numbers.get(place.name) == number })
+}
+
+// The caller listed a move between these two places, in either order.
+pub spec fn is_listed(moves: [(Str, Str)], a: Str, b: Str) -> Bool {
+  any move in moves {
+    (move.0 == a and move.1 == b) or (move.0 == b and move.1 == a)
+  }
+}
+
+pub fn Layout.new(places: [Place], moves: [(Str, Str)]) -> Layout fails Problem {
+  claim if succeeds { result.places == places }
+  claim if succeeds {
+    every move in result.moves { is_listed(moves, places[move.0].name, places[move.1].name) }
+  }
+
+  numbers = number_places(places)
+  if not places.any(place => place.share > 0) { fail :no_shares }
+
+  layout = Layout { places: copy places, moves: number_moves(moves, numbers), numbers }
+  groups = layout.groups()
+  if groups.size > 1 { fail :cut_off(groups) }
+  layout
+}
+
+fn number_places(places: [Place]) -> Map<Text, Size> fails Problem {
+  claim if succeeds {
+    is_index_of(result, places) and every place in places { place.share >= 0 }
+  }
+
+  var numbers = Map<Text, Size>()
+  for number, place in places {
+    if numbers.has(place.name) { fail :repeated_place(place.name) }
+    if place.share < 0 { fail :negative_share(place.name) }
+    numbers[place.name] = number
+  }
+
+  numbers
+}
+
+fn number_moves(moves: [(Str, Str)], numbers: Map<Text, Size>) -> Set<(Size, Size)> fails Problem {
+  var numbered = Set<(Size, Size)>()
+  for (first, second) in moves {
+    a = numbers.get(first) else fail :unknown_place(first)
+    b = numbers.get(second) else fail :unknown_place(second)
+
+    // Standing still is always allowed, so a move from a place to itself adds nothing.
+    if a != b { numbered.add((min(a, b), max(a, b))) }
+  }
+
+  numbered
+}
+
+pub fn Layout.number_of(self, name: Str) -> Size fails Problem {
+  claim fails == not @places.any(place => place.name == name)
+  claim if succeeds { result < @places.size and @places[result].name == name }
+
+  @numbers.get(name) else fail :unknown_place(name)
+}
+
+pub fn Layout.has_share(self, place: Size) -> Bool { @places[place].share > 0 }
+
+// Returns the moves whose two ends both have a share. A walk that keeps the shares uses no others.
+pub fn Layout.open_moves(self) -> List<(Size, Size)> {
+  @moves.keys().filter(((a, b)) => @has_share(a) and @has_share(b))
+}
+
+// Returns the names of the places that have a share, grouped by which can reach each other.
+fn Layout.groups(self) -> List<List<Text>> {
+  edges = @open_moves().map(((a, b)) => (Int(a), Int(b)))
+  links = Graph.from_edges(@places.size, edges) else panic("over 2^30 places or moves")
+
+  // A place with no share has no open move, so it's in a component of its own.
+  links.connected_components()
+    .to_lists()
+    .filter(members => @has_share(members[0]))
+    .map(members => members.map(member => @places[member].name))
+}
