@@ -103,9 +103,29 @@ pub fn Layout.number_of(self, name: Str) -> Size fails Problem {
 
 pub fn Layout.has_share(self, place: Size) -> Bool { @places[place].share > 0 }
 
-// Returns the moves whose two ends both have a share. A walk that keeps the shares uses no others.
+// A move is open if both its ends have a share. A walk that keeps the shares uses no others.
+pub fn Layout.is_open(self, a: Size, b: Size) -> Bool {
+  @moves.has((min(a, b), max(a, b))) and @has_share(a) and @has_share(b)
+}
+
 pub fn Layout.open_moves(self) -> List<(Size, Size)> {
-  @moves.keys().filter(((a, b)) => @has_share(a) and @has_share(b))
+  claim every move in result { @is_open(move.0, move.1) }
+  claim every move in @moves {
+    if @is_open(move.0, move.1) { result.has(move) }
+  }
+
+  @moves.keys().filter(((a, b)) => @is_open(a, b))
+}
+
+// Returns the greatest number of open moves that any place has.
+pub fn Layout.most_neighbors(self) -> Int {
+  var counts = List.filled(@places.size, 0)
+  for (a, b) in @open_moves() {
+    counts[a] += 1
+    counts[b] += 1
+  }
+
+  counts.max() else 0
 }
 
 // Returns the names of the places that have a share, grouped by which can reach each other.

@@ -1,0 +1,171 @@
+// A walk's chances as whole numbers, so that nothing is ever rounded.
+//
+// Each place holds tickets in proportion to its share. A ticket names where to go next, which may
+// be the place itself, and a step draws one. The shares are preserved exactly when each place is
+// named by as many tickets as it holds.
+
+import ./layout { Layout }
+
+// A share may be any Int, and a place holds many tickets for each unit of it.
+pub type Count = i128 where it >= 0
+
+// The number of a place's tickets that name each destination.
+type Row = Map<Size, Count>
+
+// Tuning moves whole tickets, so each proposal is split into this many. The number has many small
+// factors, which keeps the fractions short.
+const tickets_per_proposal = 240
+
+pub type Tickets { pub readonly layout: Layout, pub readonly per_share: Int, rows: List<Row> }
+  claim @per_share > 0 and @rows.size == @layout.places.size
+  claim is_balanced(@rows, @layout, @per_share)
+  claim uses_only_moves(@rows, @layout)
+  claim every move in @layout.moves { is_kept(@rows, @layout, move.0, move.1) }
+
+spec fn count_in(rows: [Row], from: Int, to: Int) -> Int {
+  if 0 <= from < rows.size and 0 <= to < rows.size { rows[from].get(to) else 0 } else { 0 }
+}
+
+spec fn held_by(rows: [Row], from: Int) -> Int {
+  range_list(0, rows.size).sum(to => count_in(rows, from, to))
+}
+
+spec fn naming(rows: [Row], to: Int) -> Int {
+  range_list(0, rows.size).sum(from => count_in(rows, from, to))
+}
+
+spec fn is_balanced(rows: [Row], layout: Layout, per_share: Int) -> Bool {
+  every number, place in layout.places {
+    held_by(rows, number) == place.share * per_share
+      and naming(rows, number) == place.share * per_share
+  }
+}
+
+spec fn uses_only_moves(rows: [Row], layout: Layout) -> Bool {
+  every from, row in rows {
+    every to, _ in row { to == from or layout.is_open(from, to) }
+  }
+}
+
+// If this move is open, some ticket takes it in each direction.
+spec fn is_kept(rows: [Row], layout: Layout, a: Size, b: Size) -> Bool {
+  if layout.is_open(a, b) { count_in(rows, a, b) > 0 and count_in(rows, b, a) > 0 } else { true }
+}
+
+// Builds the walk that the Metropolis rule gives. It proposes each neighbor with the same chance
+// everywhere, and accepts with the ratio of the two shares if that's below one. So each direction
+// of a move gets tickets in proportion to the smaller share, and the rest stand still.
+pub fn Tickets.metropolis(take layout: Layout) -> Tickets {
+  claim identical(result.layout, old layout)
+
+  per_share = max(layout.most_neighbors(), 1) * tickets_per_proposal
+  var rows = standing_still(layout, per_share)
+  moves = layout.open_moves()
+  for done, (a, b) in moves {
+    invariant rows.size == layout.places.size
+    invariant is_balanced(rows, layout, per_share) and uses_only_moves(rows, layout)
+    invariant every at in 0..done { is_kept(rows, layout, moves[at].0, moves[at].1) }
+
+    amount = i128(min(layout.places[a].share, layout.places[b].share)) * tickets_per_proposal
+    trade_stays(edit rows, layout, per_share, a, b, amount)
+  }
+
+  Tickets { layout, per_share, rows }
+}
+
+fn standing_still(layout: Layout, per_share: Int) -> List<Row> {
+  require per_share > 0
+  claim result.size == layout.places.size
+  claim is_balanced(result, layout, per_share) and uses_only_moves(result, layout)
+
+  var rows = List.filled(layout.places.size, Row())
+  for number, place in layout.places {
+    invariant rows.size == layout.places.size and uses_only_moves(rows, layout)
+    invariant every other in 0..rows.size {
+      spec total = if other < number { layout.places[other].share * per_share } else { 0 }
+      held_by(rows, other) == total and naming(rows, other) == total
+    }
+
+    add(edit rows, number, number, i128(place.share) * per_share)
+  }
+
+  rows
+}
+
+// Has two neighbors send each other the same number of the tickets that stood still.
+fn trade_stays(
+  edit rows: List<Row>,
+  layout: Layout,
+  per_share: Int,
+  a: Size,
+  b: Size,
+  amount: Count,
+) {
+  require layout.is_open(a, b), amount > 0
+  proved require rows.size == layout.places.size
+  proved require is_balanced(rows, layout, per_share) and uses_only_moves(rows, layout)
+  claim rows.size == layout.places.size
+  claim is_balanced(rows, layout, per_share) and uses_only_moves(rows, layout)
+  claim is_kept(rows, layout, a, b)
+  claim every from in 0..rows.size {
+    every to in 0..rows.size {
+      from == to or count_in(rows, from, to) >= count_in(old rows, from, to)
+    }
+  }
+
+  redirect(edit rows, a, a, b, amount)
+  redirect(edit rows, b, b, a, amount)
+}
+
+// Has some of a place's tickets name another destination.
+inline fn redirect(edit rows: List<Row>, from: Size, old_to: Size, new_to: Size, amount: Count) {
+  add(edit rows, from, old_to, -amount)
+  add(edit rows, from, new_to, amount)
+}
+
+fn add(edit rows: List<Row>, from: Size, to: Size, change: i128) {
+  require from < rows.size, to < rows.size
+  claim only_count_changes(old rows, rows, from, to, change)
+  claim every place in 0..rows.size { sums_follow(old rows, rows, from, to, change, place) }
+  claim every a in 0..rows.size {
+    every b: Size {
+      rows[a].has(b) == ((old rows)[a].has(b) or (a == from and b == to))
+    }
+  }
+
+  rows[from].get_or_insert(to, 0) += change
+
+  prove only_count_changes(old rows, rows, from, to, change)
+  prove every place in 0..rows.size { sums_follow(old rows, rows, from, to, change, place) } by {
+    sums_of_one_change(old rows, rows, from, to, change, place)
+  }
+}
+
+spec fn only_count_changes(was: [Row], now: [Row], from: Int, to: Int, change: Int) -> Bool {
+  now.size == was.size and every a in 0..was.size {
+    every b in 0..was.size {
+      count_in(now, a, b) == count_in(was, a, b) + if a == from and b == to { change } else { 0 }
+    }
+  }
+}
+
+spec fn sums_follow(was: [Row], now: [Row], from: Int, to: Int, change: Int, place: Int) -> Bool {
+  held_by(now, place) == held_by(was, place) + (if place == from { change } else { 0 })
+    and naming(now, place) == naming(was, place) + (if place == to { change } else { 0 })
+}
+
+proof fn sums_of_one_change(was: [Row], now: [Row], from: Int, to: Int, change: Int, place: Int) {
+  require 0 <= from < was.size, 0 <= to < was.size, 0 <= place < was.size
+  require only_count_changes(was, now, from, to, change)
+  claim sums_follow(was, now, from, to, change, place)
+
+  places = range_list(0, was.size)
+  sum_differs_at(places, to, b => count_in(was, place, b), b => count_in(now, place, b))
+  sum_differs_at(places, from, a => count_in(was, a, place), a => count_in(now, a, place))
+}
+
+// Returns the number of tickets that a place holds.
+pub fn Tickets.total(self, place: Size) -> Count { i128(@layout.places[place].share) * @per_share }
+
+// Returns the number of `from`'s tickets that name `to`.
+pub fn Tickets.count(self, from: Size, to: Size) -> Count { @rows[from].get(to) else 0 }

@@ -1,0 +1,24 @@
+import ./layout { Place }
+
+fn counts(tickets: Tickets) -> List<List<Count>> {
+  size = tickets.layout.places.size
+  List.filled_by(size, from => List.filled_by(size, to => tickets.count(from, to)))
+}
+
+test "each direction of a move gets tickets by the smaller share" {
+  places = [
+    Place { name: "a", share: 1 },
+    Place { name: "b", share: 3 },
+    Place { name: "c", share: 2 },
+    Place { name: "closed", share: 0 },
+  ]
+
+  tickets = Tickets.metropolis(Layout.new(places, [("a", "b"), ("b", "c"), ("b", "closed")]))
+  expect counts(tickets) == [[240, 240, 0, 0], [240, 720, 480, 0], [0, 480, 480, 0], [0, 0, 0, 0]]
+  expect tickets.total(1) == 1440
+}
+
+test "a place by itself stands still" {
+  tickets = Tickets.metropolis(Layout.new([Place { name: "a", share: Int.max_value() }], []))
+  expect tickets.count(0, 0) == tickets.total(0) > 0
+}
