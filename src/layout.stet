@@ -103,9 +103,27 @@ pub fn Layout.number_of(self, name: Str) -> Size fails Problem {
 
 pub fn Layout.has_share(self, place: Size) -> Bool { @places[place].share > 0 }
 
+pub fn Layout.has_move(self, a: Size, b: Size) -> Bool { @moves.has((min(a, b), max(a, b))) }
+
+// Returns each place's neighbors, whether or not they have a share.
+pub fn Layout.neighbors(self) -> List<List<Size>> {
+  claim result.size == @places.size
+  claim every place, neighbors in result {
+    every neighbor in neighbors { @has_move(place, neighbor) }
+  }
+
+  var lists = List.filled(@places.size, List<Size>())
+  for (a, b) in @moves {
+    lists[a].push(b)
+    lists[b].push(a)
+  }
+
+  lists
+}
+
 // A move is open if both its ends have a share. A walk that keeps the shares uses no others.
 pub fn Layout.is_open(self, a: Size, b: Size) -> Bool {
-  @moves.has((min(a, b), max(a, b))) and @has_share(a) and @has_share(b)
+  @has_move(a, b) and @has_share(a) and @has_share(b)
 }
 
 pub fn Layout.open_moves(self) -> List<(Size, Size)> {

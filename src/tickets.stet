@@ -168,4 +168,17 @@ proof fn sums_of_one_change(was: [Row], now: [Row], from: Int, to: Int, change: 
 pub fn Tickets.total(self, place: Size) -> Count { i128(@layout.places[place].share) * @per_share }
 
 // Returns the number of `from`'s tickets that name `to`.
-pub fn Tickets.count(self, from: Size, to: Size) -> Count { @rows[from].get(to) else 0 }
+pub fn Tickets.count(self, from: Size, to: Size) -> Count {
+  claim result == @exact_count(from, to)
+  claim result == 0 or to == from or @layout.is_open(from, to)
+
+  @rows[from].get(to) else 0
+}
+
+// The same, for claims.
+pub spec fn Tickets.exact_count(self, from: Int, to: Int) -> Int { count_in(@rows, from, to) }
+
+// Returns the places that an open move joins to this one.
+pub fn Tickets.neighbors(self, place: Size) -> List<Size> {
+  @rows[place].keys().filter(to => to != place)
+}

@@ -1,0 +1,87 @@
+// The finished walk, by place number. Tickets only cover the places that have a share. From any
+// other place, the walk takes a shortest way to one that does, and never comes back.
+
+import ./chance { Chance }
+import ./layout { Layout }
+import ./tickets { Tickets }
+
+pub type Chain {
+  pub readonly tickets: Tickets,
+  // Where the walk goes from each place with no share. It's the place itself if there's no way out.
+  next_stops: List<Size>,
+}
+  claim are_allowed_stops(@next_stops, @tickets.layout)
+
+spec fn are_allowed_stops(stops: [Size], layout: Layout) -> Bool {
+  stops.size == layout.places.size
+    and every from, to in stops { to == from or layout.has_move(from, to) }
+}
+
+pub fn Chain.new(take tickets: Tickets) -> Chain {
+  claim identical(result.tickets, old tickets)
+
+  next_stops = ways_out(tickets.layout)
+  Chain { tickets, next_stops }
+}
+
+fn ways_out(layout: Layout) -> List<Size> {
+  claim are_allowed_stops(result, layout)
+
+  neighbors = layout.neighbors()
+  var stops: List<Size> = List.filled_by(layout.places.size, place => place)
+  var is_reached = layout.places.map(place => place.share > 0), queue = Deque<Size>()
+  for place in 0..layout.places.size {
+    if is_reached[place] { queue.push_back(place) }
+  }
+
+  // This searches outward from all the places with a share at once, nearest first.
+  while queue.pop_front() is some(place) {
+    invariant are_allowed_stops(stops, layout)
+    decreases queue.size + is_reached.count(reached => not reached)
+
+    for neighbor in neighbors[place] {
+      if is_reached[neighbor] { continue }
+      is_reached[neighbor] = true
+      stops[neighbor] = place
+      queue.push_back(neighbor)
+    }
+  }
+
+  stops
+}
+
+pub fn Chain.layout(self) -> read Layout { @tickets.layout }
+
+// The chance of a step is exactly `@ways(from, to) / @all_ways(from)`.
+pub spec fn Chain.ways(self, from: Int, to: Int) -> Int {
+  if not 0 <= from < @next_stops.size { return 0 }
+  if @tickets.layout.has_share(from) {
+    @tickets.exact_count(from, to)
+  } else {
+    Int(to == @next_stops[from])
+  }
+}
+
+pub spec fn Chain.all_ways(self, from: Size) -> Int {
+  require from < @next_stops.size
+
+  max(@tickets.layout.places[from].share * @tickets.per_share, 1)
+}
+
+pub fn Chain.chance(self, from: Size, to: Size) -> Chance {
+  require from < @layout().places.size, to < @layout().places.size
+  claim result.numerator * @all_ways(from) == @ways(from, to) * result.denominator
+  claim result.numerator == 0 or to == from or @layout().has_move(from, to)
+
+  if @layout().has_share(from) {
+    Chance.of(@tickets.count(from, to), @tickets.total(from))
+  } else {
+    Chance.of(Int(to == @next_stops[from]), 1)
+  }
+}
+
+// Returns the places that a step from this one may lead to, in order.
+pub fn Chain.destinations(self, from: Size) -> List<Size> {
+  if not @layout().has_share(from) { return [@next_stops[from]] }
+  (@tickets.neighbors(from) + [from]).filter(to => @tickets.count(from, to) > 0).sorted()
+}

@@ -1,0 +1,57 @@
+// Maps for the tests to walk on.
+
+import wander { Place, Walk }
+
+pub data Sample { places: List<Place>, moves: List<(Text, Text)> }
+
+// Names the places "a", "b" and so on. The moves are pairs of letters, as in "ab bc".
+pub fn lettered(shares: [Int], moves: Str) -> Sample {
+  Sample {
+    places: List.filled_by(shares.size, at => Place { name: letter(at), share: shares[at] }),
+    moves: moves.words().map(pair => (copy pair[..1], copy pair[1..])),
+  }
+}
+
+fn letter(number: Size) -> Text { "abcdefghijklmnopqrstuvwxyz"[number..number + 1] }
+
+pub fn Sample.build(self) -> Walk {
+  wander.build(@places, @moves.map(move => (move.0[..], move.1[..])))
+}
+
+pub fn Sample.allows(self, from: Str, to: Str) -> Bool {
+  from == to or @moves.any(((a, b)) => (a == from and b == to) or (a == to and b == from))
+}
+
+pub type Share = small(SmallShare) | any_size(AnyShare)
+pub type SmallShare = Int where 1 <= it <= 6
+pub type AnyShare = Int where it >= 1
+pub type Few = Int where 0 <= it <= 2
+
+// A generated place, with a move to one that's before it.
+pub data Sprout { share: Share, parent: u8 }
+pub type Sprouts = List<Sprout> where 1 <= it.size <= 9
+
+// Any small map that can be built: a tree of places with shares, some places with none, and any
+// other moves, which may repeat or go nowhere.
+pub data Sketch { sprouts: Sprouts, without_share: Few, other_moves: List<(u8, u8)> }
+
+pub fn Sketch.sample(self) -> Sample {
+  var shares = @sprouts.map(sprout => match sprout.share {
+    :small(share) => Int(share)
+    :any_size(share) => Int(share)
+  })
+
+  shares.grow_by(@without_share, 0)
+  var sample = lettered(shares, "")
+  for at in 1..@sprouts.size {
+    sample.moves.push((letter(at), letter(@sprouts[at].parent % at)))
+  }
+
+  for (a, b) in @other_moves {
+    sample.moves.push((letter(a % shares.size), letter(b % shares.size)))
+  }
+
+  // Places with no share come first as well as last.
+  if @other_moves.size % 2 == 1 { sample.places.reverse() }
+  sample
+}
