@@ -2,9 +2,10 @@
 
 pub module
 
+import random { Rng }
 import ./src/chain { Chain }
 import ./src/chance
-import ./src/layout { Layout }
+import ./src/layout { Layout, is_listed }
 import ./src/tickets { Tickets }
 
 pub type Place = layout.Place
@@ -29,8 +30,17 @@ Row is Shown {
 // Builds a walk that keeps the places' shares. Each move can be made in either direction. If the
 // places with positive shares can't all reach each other, it fails with `:cut_off` and the groups.
 pub fn build(places: [Place], moves: [(Str, Str)]) -> Walk fails Problem {
+  claim if succeeds { result.is_on(places, moves) }
+
   tickets = Tickets.metropolis(Layout.new(places, moves))
   Walk { chain: Frozen.of(Chain.new(tickets)) }
+}
+
+// The walk has just these places and shares, and no moves but these.
+pub spec fn Walk.is_on(self, places: [Place], moves: [(Str, Str)]) -> Bool {
+  @chain.layout().places == places and every move in @chain.layout().moves {
+    is_listed(moves, places[move.0].name, places[move.1].name)
+  }
 }
 
 // Returns the chance that a step from one place ends in the other.
@@ -47,4 +57,30 @@ pub fn Walk.table(self) -> List<Row> {
 
     Row { place: places[from].name, exits }
   })
+}
+
+// Something that follows a Walk. A copy goes on to take the same steps as the original.
+pub type Walker { pub readonly walk: Walk, at: Size, rng: Rng }
+  claim @at < @walk.chain.layout().places.size
+
+// Returns a walker that stands at `start`. The same seed gives the same steps. It fails with
+// `:stranded` if no place with a share can be reached from there.
+pub fn Walk.walker(self, start: Str, seed: Int) -> Walker fails Problem {
+  claim if succeeds { result.place() == start and identical(result.walk, self) }
+
+  at = @chain.layout().number_of(start)
+  if @chain.is_stranded(at) { fail :stranded(start) }
+  Walker { walk: self, at, rng: random.new(seed) }
+}
+
+// Returns the name of the place where the walker is.
+pub fn Walker.place(self) -> Str { @walk.chain.layout().places[@at].name }
+
+// Takes one step, which may be to stand still, and returns the place where it ends.
+pub fn Walker.step(edit self) -> Text {
+  claim result == @place() and identical(@walk, old @walk)
+  claim @at == old @at or @walk.chain.layout().has_move(old @at, @at)
+
+  @at = @walk.chain.step(@at, edit @rng)
+  @place()
 }

@@ -1,6 +1,7 @@
 // The finished walk, by place number. Tickets only cover the places that have a share. From any
 // other place, the walk takes a shortest way to one that does, and never comes back.
 
+import random { Rng }
 import ./chance { Chance }
 import ./layout { Layout }
 import ./tickets { Tickets }
@@ -84,4 +85,18 @@ pub fn Chain.chance(self, from: Size, to: Size) -> Chance {
 pub fn Chain.destinations(self, from: Size) -> List<Size> {
   if not @layout().has_share(from) { return [@next_stops[from]] }
   (@tickets.neighbors(from) + [from]).filter(to => @tickets.count(from, to) > 0).sorted()
+}
+
+// Takes one step at random, and returns where it ends.
+pub fn Chain.step(self, from: Size, edit rng: Rng) -> Size {
+  require from < @layout().places.size
+  claim result < @layout().places.size
+  claim result == from or @layout().has_move(from, result)
+
+  if @layout().has_share(from) { @tickets.draw(from, edit rng) } else { @next_stops[from] }
+}
+
+// Says whether this is a place with no share, from which no place with a share can be reached.
+pub fn Chain.is_stranded(self, place: Size) -> Bool {
+  not @layout().has_share(place) and @next_stops[place] == place
 }

@@ -12,6 +12,7 @@ pub type Problem =
   | unknown_place(Text)
   | no_shares
   | cut_off(List<List<Text>>)
+  | stranded(Text)
 
 Problem is Shown {
   fn text(self) -> Text {
@@ -24,6 +25,7 @@ Problem is Shown {
         listed = groups.map(group => "({group.join(", ")})").join(", ")
         "these groups of places are cut off from each other: {listed}"
       }
+      :stranded(name) => "no place with a share can be reached from {name}"
     }
   }
 }

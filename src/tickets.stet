@@ -4,6 +4,7 @@
 // be the place itself, and a step draws one. The shares are preserved exactly when each place is
 // named by as many tickets as it holds.
 
+import random { Rng }
 import ./layout { Layout }
 
 // A share may be any Int, and a place holds many tickets for each unit of it.
@@ -181,4 +182,26 @@ pub spec fn Tickets.exact_count(self, from: Int, to: Int) -> Int { count_in(@row
 // Returns the places that an open move joins to this one.
 pub fn Tickets.neighbors(self, place: Size) -> List<Size> {
   @rows[place].keys().filter(to => to != place)
+}
+
+// Draws one of a place's tickets, each as likely as any other, and returns the place that it names.
+pub fn Tickets.draw(self, from: Size, edit rng: Rng) -> Size {
+  require @layout.has_share(from)
+  claim result == from or @layout.is_open(from, result)
+
+  // The total may not fit in an Int, but its two factors do.
+  unit = rng.below(@layout.places[from].share)
+  @named_by(from, i128(unit) * @per_share + rng.below(@per_share))
+}
+
+fn Tickets.named_by(self, from: Size, ticket: Count) -> Size {
+  claim result == from or @layout.is_open(from, result)
+
+  var rest = ticket
+  for to, count in @rows[from] {
+    if rest < count { return to }
+    rest -= count
+  }
+
+  panic("a place's counts add up to its total")
 }

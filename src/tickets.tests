@@ -22,3 +22,17 @@ test "a place by itself stands still" {
   tickets = Tickets.metropolis(Layout.new([Place { name: "a", share: Int.max_value() }], []))
   expect tickets.count(0, 0) == tickets.total(0) > 0
 }
+
+test "each destination is named by exactly its count of a place's tickets" {
+  places = [
+    Place { name: "a", share: 1 },
+    Place { name: "b", share: 3 },
+    Place { name: "c", share: 2 },
+  ]
+  tickets = Tickets.metropolis(Layout.new(places, [("a", "b"), ("b", "c"), ("c", "a")]))
+  for from in 0..3 {
+    var named = List.filled(3, Count(0))
+    for ticket in 0..Int(tickets.total(from)) { named[tickets.named_by(from, ticket)] += 1 }
+    expect named == counts(tickets)[from]
+  }
+}
