@@ -7,6 +7,7 @@ import ./src/chain { Chain }
 import ./src/chance
 import ./src/layout { Layout, is_listed }
 import ./src/tickets { Tickets }
+import ./src/travel { Times }
 
 pub type Place = layout.Place
 pub type Problem = layout.Problem
@@ -83,4 +84,17 @@ pub fn Walker.step(edit self) -> Text {
 
   @at = @walk.chain.step(@at, edit @rng)
   @place()
+}
+
+// The expected number of steps between every two places.
+pub type TravelTimes { times: Times }
+
+// Works out all the travel times, so keep the result. For n places with a share, it takes time in
+// proportion to n cubed, and memory to n squared.
+pub fn Walk.travel_times(self) -> TravelTimes { TravelTimes { times: Times.new(@chain) } }
+
+// Returns the expected number of steps until a walker at `from` first gets to `to`, which is 0 if
+// they're the same. Returns none if it never would, which takes a place with no share.
+pub fn TravelTimes.between(self, from: Str, to: Str) -> F64? fails Problem {
+  @times.between(@times.chain.layout().number_of(from), @times.chain.layout().number_of(to))
 }

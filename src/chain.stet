@@ -96,6 +96,9 @@ pub fn Chain.step(self, from: Size, edit rng: Rng) -> Size {
   if @layout().has_share(from) { @tickets.draw(from, edit rng) } else { @next_stops[from] }
 }
 
+// Returns where the walk goes from a place that has no share.
+pub fn Chain.next_stop(self, place: Size) -> Size { @next_stops[place] }
+
 // Says whether this is a place with no share, from which no place with a share can be reached.
 pub fn Chain.is_stranded(self, place: Size) -> Bool {
   not @layout().has_share(place) and @next_stops[place] == place

@@ -1,0 +1,94 @@
+import big { Integer }
+import wander { TravelTimes, Walk }
+import ./maps { Sample, Sketch, lettered }
+
+fn is_close(found: F64?, expected: F64) -> Bool {
+  found is some(steps) and (steps - expected).abs() <= expected * 1e-12
+}
+
+// The equation for one place, with whole coefficients: its time is one step, plus the mean of the
+// times from where that step leads. The last number is the right-hand side.
+fn equation(walk: Walk, names: [Text], from: Str, target: Str) -> List<Integer> {
+  if from == target {
+    return names.map(to => Integer.from_int(Int(to == from))) + [Integer.from_int(0)]
+  }
+
+  chances = names.map(to => walk.chance(from, to))
+  var whole = Integer.from_int(1)
+  for chance in chances {
+    denominator = Integer.from_i128(chance.denominator)
+    whole = divided(whole.mul(denominator), whole.magnitude.gcd(denominator.magnitude).to_integer())
+  }
+
+  var row = chances.map(
+    chance => divided(whole, Integer.from_i128(chance.denominator))
+      .mul(Integer.from_i128(-chance.numerator))
+  )
+
+  for at, name in names {
+    if name == from { row[at] = row[at].add(whole) }
+  }
+
+  row + [whole]
+}
+
+fn divided(a: Integer, b: Integer) -> Integer {
+  (a.div_rem_floor(b) else panic("division by zero")).quotient
+}
+
+// Solves the equations exactly, by Gauss-Jordan elimination without fractions.
+fn exact_times(walk: Walk, names: [Text], target: Str) -> List<F64> {
+  size = names.size
+  var rows = names.map(from => equation(walk, names, from, target)), previous = Integer.from_int(1)
+  for at in 0..size {
+    pivot = copy rows[at]
+    for other in 0..size {
+      if other == at { continue }
+      row = copy rows[other]
+      rows[other] = List.filled_by(
+        size + 1,
+        k => divided(row[k].mul(pivot[at]).sub(pivot[k].mul(row[at])), previous),
+      )
+    }
+
+    previous = pivot[at]
+  }
+
+  List.filled_by(size, at => rows[at][size].divide_to_float(rows[at][at]) else panic("no time"))
+}
+
+fn expect_exact_times(sample: Sample, target: Str) {
+  walk = sample.build()
+  names = sample.places.filter(place => place.share > 0).map(place => place.name)
+  times = walk.travel_times()
+  for at, expected in exact_times(walk, names, target) {
+    expect is_close(times.between(names[at], target), expected)
+  }
+}
+
+test "travel times match an exact solution from the table" (sketch: Sketch, choice: u8) {
+  sample = sketch.sample()
+  targets = sample.places.filter(place => place.share > 0)
+  expect_exact_times(sample, targets[choice % targets.size].name)
+}
+
+test "short trips stay accurate beside trips of 10^19 steps" {
+  most = Int.max_value()
+  sample = lettered([most, 1, 2, 1, most, 3], "ab bc cd de ef bd")
+  expect_exact_times(sample, each("a", "b", "c", "d", "e", "f"))
+}
+
+test "the ends of a corridor of n equal places are n(n - 1) steps apart" {
+  times = lettered([1, 1, 1, 1, 1], "ab bc cd de").build().travel_times()
+  expect is_close(times.between("a", "e"), 20.0) and is_close(times.between("e", "a"), 20.0)
+  expect times.between("c", "c") == 0.0
+}
+
+test "a place with no share is only reached on the way out" {
+  times = lettered([0, 0, 1, 1, 0], "ab bc cd").build().travel_times()
+  expect times.between("a", "b") == 1.0 and times.between("a", "d") == 3.0
+  expect times.between("b", "a") is none and times.between("c", "b") is none
+  expect times.between("e", "c") is none and times.between("c", "e") is none
+  expect times.between("e", "e") == 0.0
+  expect times.between("a", "z") fails :unknown_place("z")
+}
