@@ -6,12 +6,20 @@ import random { Rng }
 import ./src/chain { Chain }
 import ./src/chance
 import ./src/layout { Layout, is_listed }
+import ./src/stays
 import ./src/tickets { Tickets }
 import ./src/travel { Times }
 
 pub type Place = layout.Place
 pub type Problem = layout.Problem
 pub type Chance = chance.Chance
+
+// How far to tune a walk. Each does all that the one before it does.
+pub type Tuning =
+  // The Metropolis rule alone.
+  | untuned
+  // Shifts chances from standing still onto moves.
+  | moves
 
 // The chances of every step from every place. A Walk never changes, and is cheap to copy.
 pub type Walk { chain: Frozen<Chain> }
@@ -30,10 +38,11 @@ Row is Shown {
 
 // Builds a walk that keeps the places' shares. Each move can be made in either direction. If the
 // places with positive shares can't all reach each other, it fails with `:cut_off` and the groups.
-pub fn build(places: [Place], moves: [(Str, Str)]) -> Walk fails Problem {
+pub fn build(places: [Place], moves: [(Str, Str)], tuning: Tuning = :moves) -> Walk fails Problem {
   claim if succeeds { result.is_on(places, moves) }
 
-  tickets = Tickets.metropolis(Layout.new(places, moves))
+  var tickets = Tickets.metropolis(Layout.new(places, moves))
+  if tuning != :untuned { stays.fill_moves(edit tickets) }
   Walk { chain: Frozen.of(Chain.new(tickets)) }
 }
 
@@ -59,6 +68,9 @@ pub fn Walk.table(self) -> List<Row> {
     Row { place: places[from].name, exits }
   })
 }
+
+// Returns the part of all steps that are spent standing still, in the long run.
+pub fn Walk.lingering(self) -> Chance { @chain.lingering() }
 
 // Something that follows a Walk. A copy goes on to take the same steps as the original.
 pub type Walker { pub readonly walk: Walk, at: Size, rng: Rng }

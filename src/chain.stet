@@ -4,7 +4,7 @@
 import random { Rng }
 import ./chance { Chance }
 import ./layout { Layout }
-import ./tickets { Tickets }
+import ./tickets { Count, Tickets }
 
 pub type Chain {
   pub readonly tickets: Tickets,
@@ -102,4 +102,14 @@ pub fn Chain.next_stop(self, place: Size) -> Size { @next_stops[place] }
 // Says whether this is a place with no share, from which no place with a share can be reached.
 pub fn Chain.is_stranded(self, place: Size) -> Bool {
   not @layout().has_share(place) and @next_stops[place] == place
+}
+
+pub fn Chain.lingering(self) -> Chance {
+  var stays: Count = 0, total: Count = 0
+  for place in 0..@layout().places.size {
+    stays += @tickets.stays(place)
+    total += @tickets.total(place)
+  }
+
+  Chance.of(stays, total)
 }

@@ -137,15 +137,15 @@ pub fn Layout.open_moves(self) -> List<(Size, Size)> {
   @moves.keys().filter(((a, b)) => @is_open(a, b))
 }
 
-// Returns the greatest number of open moves that any place has.
-pub fn Layout.most_neighbors(self) -> Int {
+// Returns how many of these moves each place is an end of.
+pub fn Layout.moves_at_each_place(self, moves: [(Size, Size)]) -> List<Int> {
   var counts = List.filled(@places.size, 0)
-  for (a, b) in @open_moves() {
+  for (a, b) in moves {
     counts[a] += 1
     counts[b] += 1
   }
 
-  counts.max() else 0
+  counts
 }
 
 // Returns the names of the places that have a share, grouped by which can reach each other.

@@ -59,9 +59,10 @@ spec fn is_kept(rows: [Row], layout: Layout, a: Size, b: Size) -> Bool {
 pub fn Tickets.metropolis(take layout: Layout) -> Tickets {
   claim identical(result.layout, old layout)
 
-  per_share = max(layout.most_neighbors(), 1) * tickets_per_proposal
-  var rows = standing_still(layout, per_share)
   moves = layout.open_moves()
+  most_neighbors = layout.moves_at_each_place(moves).max() else panic("a layout has a place")
+  per_share = max(most_neighbors, 1) * tickets_per_proposal
+  var rows = standing_still(layout, per_share)
   for done, (a, b) in moves {
     invariant rows.size == layout.places.size
     invariant is_balanced(rows, layout, per_share) and uses_only_moves(rows, layout)
@@ -102,12 +103,12 @@ fn trade_stays(
   b: Size,
   amount: Count,
 ) {
-  require layout.is_open(a, b), amount > 0
+  require layout.is_open(a, b)
   proved require rows.size == layout.places.size
   proved require is_balanced(rows, layout, per_share) and uses_only_moves(rows, layout)
   claim rows.size == layout.places.size
   claim is_balanced(rows, layout, per_share) and uses_only_moves(rows, layout)
-  claim is_kept(rows, layout, a, b)
+  claim if amount > 0 { is_kept(rows, layout, a, b) }
   claim every from in 0..rows.size {
     every to in 0..rows.size {
       from == to or count_in(rows, from, to) >= count_in(old rows, from, to)
@@ -179,6 +180,9 @@ pub fn Tickets.count(self, from: Size, to: Size) -> Count {
 // The same, for claims.
 pub spec fn Tickets.exact_count(self, from: Int, to: Int) -> Int { count_in(@rows, from, to) }
 
+// Returns the number of a place's tickets that stand still.
+pub fn Tickets.stays(self, place: Size) -> Count { @count(place, place) }
+
 // Returns the places that an open move joins to this one.
 pub fn Tickets.neighbors(self, place: Size) -> List<Size> {
   @rows[place].keys().filter(to => to != place)
@@ -204,4 +208,11 @@ fn Tickets.named_by(self, from: Size, ticket: Count) -> Size {
   }
 
   panic("a place's counts add up to its total")
+}
+
+// Has two neighbors each give `amount` of the tickets that stand still to the move between them.
+pub fn Tickets.visit_each_other(edit self, a: Size, b: Size, amount: Count) {
+  claim identical(@layout, old @layout)
+
+  trade_stays(edit @rows, @layout, @per_share, a, b, amount)
 }

@@ -1,6 +1,6 @@
 // Maps for the tests to walk on.
 
-import wander { Place, Walk }
+import wander { Place, Tuning, Walk }
 
 pub data Sample { places: List<Place>, moves: List<(Text, Text)> }
 
@@ -14,8 +14,8 @@ pub fn lettered(shares: [Int], moves: Str) -> Sample {
 
 fn letter(number: Size) -> Text { "abcdefghijklmnopqrstuvwxyz"[number..number + 1] }
 
-pub fn Sample.build(self) -> Walk {
-  wander.build(@places, @moves.map(move => (move.0[..], move.1[..])))
+pub fn Sample.build(self, tuning: Tuning = :moves) -> Walk {
+  wander.build(@places, @moves.map(move => (move.0[..], move.1[..])), tuning)
 }
 
 pub fn Sample.allows(self, from: Str, to: Str) -> Bool {

@@ -1,5 +1,5 @@
 import big { Integer }
-import wander { Chance, Walk }
+import wander { Chance, Tuning, Walk }
 import ./maps { Sample, Sketch, lettered }
 
 fn shown(walk: Walk) -> List<Text> { walk.table().map(row => "{row}") }
@@ -37,17 +37,17 @@ fn expect_promises(sample: Sample, walk: Walk) {
 
 test "chances add up to one, keep the shares and use only listed moves" (sketch: Sketch) {
   sample = sketch.sample()
-  expect_promises(sample, sample.build())
+  expect_promises(sample, sample.build(each(Tuning.all)))
 }
 
 test "the largest shares are exact beside the smallest" {
   most = Int.max_value()
   sample = lettered([most, 1, most - 1, most], "ab bc cd da ac")
-  expect_promises(sample, sample.build())
+  expect_promises(sample, sample.build(each(Tuning.all)))
 }
 
 test "the Metropolis rule accepts a move by the ratio of the shares" {
-  expect shown(lettered([1, 3, 2], "ab bc").build())
+  expect shown(lettered([1, 3, 2], "ab bc").build(:untuned))
     == ["a -> a 1/2, b 1/2", "b -> a 1/6, b 1/2, c 1/3", "c -> b 1/2, c 1/2"]
 }
 

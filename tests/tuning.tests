@@ -1,0 +1,60 @@
+import big { Integer }
+import wander { Chance, Tuning, Walk }
+import ./maps { Sample, Sketch, lettered }
+
+fn shown(walk: Walk) -> List<Text> { walk.table().map(row => "{row}") }
+
+fn is_at_most(a: Chance, b: Chance) -> Bool {
+  left = Integer.from_i128(a.numerator).mul(Integer.from_i128(b.denominator))
+  right = Integer.from_i128(b.numerator).mul(Integer.from_i128(a.denominator))
+  left.compare(right) <= 0
+}
+
+// Returns the listed moves between two different places that both have a share.
+fn open_moves(sample: Sample) -> List<(Text, Text)> {
+  names = sample.places.filter(place => place.share > 0).map(place => place.name)
+  sample.moves.filter(((a, b)) => a != b and names.has(a) and names.has(b))
+}
+
+test "no place stands still more for being tuned" (sketch: Sketch) {
+  sample = sketch.sample()
+  untuned = sample.build(:untuned)
+  tuned = sample.build()
+  expect is_at_most(tuned.lingering(), untuned.lingering())
+  for place in sample.places {
+    expect is_at_most(tuned.chance(place.name, place.name), untuned.chance(place.name, place.name))
+  }
+}
+
+test "tuning closes no move, and leaves no two neighbors both lingering" (sketch: Sketch) {
+  sample = sketch.sample()
+  walk = sample.build()
+  for (a, b) in open_moves(sample) {
+    expect walk.chance(a, b).numerator > 0 and walk.chance(b, a).numerator > 0
+    expect walk.chance(a, a).numerator == 0 or walk.chance(b, b).numerator == 0
+  }
+}
+
+test "lingering is the chance of standing still, weighted by the shares" (sketch: Sketch) {
+  sample = sketch.sample()
+  walk = sample.build(each(Tuning.all))
+  total = sample.places.sum(place => F64(place.share))
+  still =
+    sample.places.sum(place => F64(place.share) * walk.chance(place.name, place.name).to_float())
+  expect (walk.lingering().to_float() - still / total).abs() < 1e-12
+}
+
+test "a hub that has half of the time never needs to stand still" {
+  sample = lettered([6, 1, 2, 3], "ab ac ad")
+  expect "{sample.build(:untuned).lingering()}" == "2/3"
+  expect shown(sample.build()) == ["a -> b 1/6, c 1/3, d 1/2", "b -> a 1", "c -> a 1", "d -> a 1"]
+}
+
+test "a place spreads its spare time evenly over neighbors that can take it" {
+  expect shown(lettered([3, 6, 6, 6], "ab ac ad").build())[0] == "a -> b 1/3, c 1/3, d 1/3"
+  expect shown(lettered([4, 3, 3], "ab ac").build())[0] == "a -> b 1/2, c 1/2"
+}
+
+test "a corridor isn't split into pairs, though they would never linger" {
+  expect shown(lettered([1, 1, 1, 1], "ab bc cd").build())[1] == "b -> a 1/2, c 1/2"
+}
