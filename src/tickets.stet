@@ -68,11 +68,15 @@ pub fn Tickets.metropolis(take layout: Layout) -> Tickets {
     invariant is_balanced(rows, layout, per_share) and uses_only_moves(rows, layout)
     invariant every at in 0..done { is_kept(rows, layout, moves[at].0, moves[at].1) }
 
-    amount = i128(min(layout.places[a].share, layout.places[b].share)) * tickets_per_proposal
-    trade_stays(edit rows, layout, per_share, a, b, amount)
+    trade_stays(edit rows, layout, per_share, a, b, metropolis_count(layout, a, b))
   }
 
   Tickets { layout, per_share, rows }
+}
+
+// Returns the tickets that the Metropolis rule gives to each direction of an open move.
+pub fn metropolis_count(layout: Layout, a: Size, b: Size) -> Count {
+  i128(min(layout.places[a].share, layout.places[b].share)) * tickets_per_proposal
 }
 
 fn standing_still(layout: Layout, per_share: Int) -> List<Row> {
@@ -215,4 +219,21 @@ pub fn Tickets.visit_each_other(edit self, a: Size, b: Size, amount: Count) {
   claim identical(@layout, old @layout)
 
   trade_stays(edit @rows, @layout, @per_share, a, b, amount)
+}
+
+// Sends `amount` of the traffic in each direction between a and b by way of `via`, which stands
+// still less by twice that.
+pub fn Tickets.detour(edit self, a: Size, via: Size, b: Size, amount: Count) {
+  claim identical(@layout, old @layout)
+
+  @detour_one_way(a, via, b, amount)
+  @detour_one_way(b, via, a, amount)
+}
+
+fn Tickets.detour_one_way(edit self, from: Size, via: Size, to: Size, amount: Count) {
+  require @layout.is_open(from, via), @layout.is_open(via, to), amount < @count(from, to)
+  claim identical(@layout, old @layout)
+
+  redirect(edit @rows, from, to, via, amount)
+  redirect(edit @rows, via, via, to, amount)
 }

@@ -58,3 +58,22 @@ test "a place spreads its spare time evenly over neighbors that can take it" {
 test "a corridor isn't split into pairs, though they would never linger" {
   expect shown(lettered([1, 1, 1, 1], "ab bc cd").build())[1] == "b -> a 1/2, c 1/2"
 }
+
+test "traffic between two neighbors of a lingering place takes a detour through it" {
+  sample = lettered([3, 2, 2], "ab bc ca")
+  expect "{sample.build(:moves).lingering()}" == "1/7"
+  expect shown(sample.build(:detours))
+    == ["a -> b 1/2, c 1/2", "b -> a 3/4, c 1/4", "c -> a 3/4, b 1/4"]
+}
+
+test "a detour leaves a move an eighth of its chance" {
+  sample = lettered([9, 1, 1], "ab bc ca")
+  expect "{sample.build(:untuned).chance("b", "c")}" == "1/2"
+  expect "{sample.build(:detours).chance("b", "c")}" == "1/16"
+}
+
+test "a display that can show any slide next needn't repeat one" {
+  sample = lettered([5, 3, 2, 1, 1], "ab ac ad ae bc bd be cd ce de")
+  expect sample.build(:moves).lingering().numerator > 0
+  expect sample.build(:detours).lingering().numerator == 0
+}
