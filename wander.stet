@@ -7,6 +7,7 @@ import ./src/chain { Chain }
 import ./src/chance
 import ./src/detours
 import ./src/layout { Layout, is_listed }
+import ./src/loops
 import ./src/stays
 import ./src/tickets { Tickets }
 import ./src/travel { Times }
@@ -23,6 +24,8 @@ pub type Tuning =
   | moves
   // Also sends some traffic through places that still linger, around loops of three.
   | detours
+  // Also gives loops a direction. Before this, each move is taken as often one way as the other.
+  | loops
 
 // The chances of every step from every place. A Walk never changes, and is cheap to copy.
 pub type Walk { chain: Frozen<Chain> }
@@ -41,13 +44,13 @@ Row is Shown {
 
 // Builds a walk that keeps the places' shares. Each move can be made in either direction. If the
 // places with positive shares can't all reach each other, it fails with `:cut_off` and the groups.
-pub fn build(places: [Place], moves: [(Str, Str)], tuning: Tuning = :detours) -> Walk
-    fails Problem {
+pub fn build(places: [Place], moves: [(Str, Str)], tuning: Tuning = :loops) -> Walk fails Problem {
   claim if succeeds { result.is_on(places, moves) }
 
   var tickets = Tickets.metropolis(Layout.new(places, moves))
   if Int(tuning) >= Int(Tuning.moves) { stays.fill_moves(edit tickets) }
   if Int(tuning) >= Int(Tuning.detours) { detours.add_detours(edit tickets) }
+  if Int(tuning) >= Int(Tuning.loops) { loops.turn_loops(edit tickets) }
   Walk { chain: Frozen.of(Chain.new(tickets)) }
 }
 

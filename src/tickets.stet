@@ -237,3 +237,44 @@ fn Tickets.detour_one_way(edit self, from: Size, via: Size, to: Size, amount: Co
   redirect(edit @rows, from, to, via, amount)
   redirect(edit @rows, via, via, to, amount)
 }
+
+// Shifts `amount` of each move on a loop from the backward direction to the forward one. The last
+// place leads to the first.
+pub fn Tickets.turn(edit self, places: [Size], amount: Count) {
+  require not places.is_empty()
+  claim identical(@layout, old @layout)
+
+  last = places[places.size - 1]
+  var from = last
+  for at, to in places {
+    invariant from == if at == 0 { last } else { places[at - 1] }
+    invariant @rows.size == @layout.places.size and uses_only_moves(@rows, @layout)
+    invariant every move in @layout.moves { is_kept(@rows, @layout, move.0, move.1) }
+    invariant is_shifted(old @rows, @rows, last, from, amount)
+
+    lean(edit @rows, @layout, from, to, amount)
+    from = to
+  }
+}
+
+// Part of a loop is turned, so the sums are off at just its two ends, and by opposite amounts.
+spec fn is_shifted(was: [Row], now: [Row], start: Size, end: Size, amount: Int) -> Bool {
+  every place in 0..was.size {
+    spec gain = (if place == start { amount } else { 0 }) - (if place == end { amount } else { 0 })
+    held_by(now, place) == held_by(was, place) + gain
+      and naming(now, place) == naming(was, place) - gain
+  }
+}
+
+// Shifts some of one move's traffic to this direction from the other.
+fn lean(edit rows: List<Row>, layout: Layout, from: Size, to: Size, amount: Count) {
+  require layout.is_open(from, to), amount < (rows[to].get(from) else 0)
+  proved require rows.size == layout.places.size and uses_only_moves(rows, layout)
+  proved require every move in layout.moves { is_kept(rows, layout, move.0, move.1) }
+  claim rows.size == layout.places.size and uses_only_moves(rows, layout)
+  claim every move in layout.moves { is_kept(rows, layout, move.0, move.1) }
+  claim is_shifted(old rows, rows, from, to, amount)
+
+  add(edit rows, from, to, amount)
+  add(edit rows, to, from, -amount)
+}

@@ -14,7 +14,7 @@ pub fn lettered(shares: [Int], moves: Str) -> Sample {
 
 fn letter(number: Size) -> Text { "abcdefghijklmnopqrstuvwxyz"[number..number + 1] }
 
-pub fn Sample.build(self, tuning: Tuning = :detours) -> Walk {
+pub fn Sample.build(self, tuning: Tuning = :loops) -> Walk {
   wander.build(@places, @moves.map(move => (move.0[..], move.1[..])), tuning)
 }
 

@@ -1,5 +1,5 @@
 import big { Integer }
-import wander { Chance, Tuning, Walk }
+import wander { Chance, TravelTimes, Tuning, Walk }
 import ./maps { Sample, Sketch, lettered }
 
 fn shown(walk: Walk) -> List<Text> { walk.table().map(row => "{row}") }
@@ -76,4 +76,50 @@ test "a display that can show any slide next needn't repeat one" {
   sample = lettered([5, 3, 2, 1, 1], "ab ac ad ae bc bd be cd ce de")
   expect sample.build(:moves).lingering().numerator > 0
   expect sample.build(:detours).lingering().numerator == 0
+}
+
+test "a ring gets a direction, but the walker may still turn back" {
+  walk = lettered([1, 1, 1, 1], "ab bc cd da").build()
+  expect shown(walk)
+    == ["a -> b 7/8, d 1/8", "b -> a 1/8, c 7/8", "c -> b 1/8, d 7/8", "d -> a 7/8, c 1/8"]
+}
+
+test "a faint loop is turned beside a busy one" {
+  most = Int.max_value()
+  walk = lettered([most, most, most, 1, 1, 1], "ab bc ca cd de ef fc").build()
+  for (a, b) in [("a", "b"), ("d", "e")] { expect walk.chance(a, b) != walk.chance(b, a) }
+}
+
+test "turning loops keeps each move's traffic, and an eighth of it each way" (sketch: Sketch) {
+  sample = sketch.sample()
+  before = sample.build(:detours)
+  after = sample.build(:loops)
+  for a in sample.places.filter(place => place.share > 0) {
+    for b in sample.places.filter(place => place.share > 0) {
+      each_way = F64(a.share) * before.chance(a.name, b.name).to_float()
+      forward = F64(a.share) * after.chance(a.name, b.name).to_float()
+      backward = F64(b.share) * after.chance(b.name, a.name).to_float()
+      expect (forward + backward - 2.0 * each_way).abs() <= each_way * 1e-12
+      expect forward >= (forward + backward) / 8.0 * (1.0 - 1e-12)
+    }
+  }
+}
+
+test "neither filling moves nor turning loops makes a round trip longer" (sketch: Sketch) {
+  sample = sketch.sample()
+  (earlier, later) = each((Tuning.untuned, Tuning.moves), (Tuning.detours, Tuning.loops))
+  before = sample.build(earlier).travel_times()
+  after = sample.build(later).travel_times()
+  names = sample.places.filter(place => place.share > 0).map(place => place.name)
+  for a in names {
+    for b in names {
+      expect round_trip(after, a, b) <= round_trip(before, a, b) * (1.0 + 1e-12)
+    }
+  }
+}
+
+fn round_trip(times: TravelTimes, a: Str, b: Str) -> F64 {
+  there = times.between(a, b) else panic("{b} can't be reached")
+  back = times.between(b, a) else panic("{a} can't be reached")
+  there + back
 }
