@@ -2,6 +2,8 @@
 
 pub module
 
+part proved
+
 import random { Rng }
 import ./src/chain { Chain }
 import ./src/chance
@@ -54,15 +56,23 @@ pub fn build(places: [Place], moves: [(Str, Str)], tuning: Tuning = :loops) -> W
   Walk { chain: Frozen.of(Chain.new(tickets)) }
 }
 
-// The walk has just these places and shares, and no moves but these.
+// The walk has just these places and shares, and just these moves.
 pub spec fn Walk.is_on(self, places: [Place], moves: [(Str, Str)]) -> Bool {
-  @chain.layout().places == places and every move in @chain.layout().moves {
-    is_listed(moves, places[move.0].name, places[move.1].name)
-  }
+  @chain.layout().places == places and @chain.layout().has_just(moves)
 }
 
 // Returns the chance that a step from one place ends in the other.
 pub fn Walk.chance(self, from: Str, to: Str) -> Chance fails Problem {
+  spec known = @chain.layout()
+  claim fails == not (known.has_place(from) and known.has_place(to))
+  claim every a, first in known.places {
+    every b, second in known.places {
+      if first.name == from and second.name == to {
+        succeeds and result.numerator * @chain.all_ways(a) == @chain.ways(a, b) * result.denominator
+      }
+    }
+  }
+
   @chain.chance(@chain.layout().number_of(from), @chain.layout().number_of(to))
 }
 

@@ -69,6 +69,11 @@ pub spec fn Chain.all_ways(self, from: Size) -> Int {
   max(@tickets.layout.places[from].share * @tickets.per_share, 1)
 }
 
+// The same as `ways`, but a place with no share sends nobody.
+pub spec fn Chain.arrivals(self, from: Int, to: Int) -> Int {
+  if 0 <= from < @next_stops.size and @tickets.layout.has_share(from) { @ways(from, to) } else { 0 }
+}
+
 pub fn Chain.chance(self, from: Size, to: Size) -> Chance {
   require from < @layout().places.size, to < @layout().places.size
   claim result.numerator * @all_ways(from) == @ways(from, to) * result.denominator
@@ -112,4 +117,35 @@ pub fn Chain.lingering(self) -> Chance {
   }
 
   Chance.of(stays, total)
+}
+
+pub proof fn ways_add_up(chain: Chain, from: Size) {
+  spec places = range_list(0, chain.layout().places.size)
+
+  require from < places.size
+
+  claim places.sum(to => chain.ways(from, to)) == chain.all_ways(from)
+
+  if chain.layout().has_share(from) {
+    tickets.counts_add_up(chain.tickets, from)
+    sum_same(places, to => chain.ways(from, to), to => chain.tickets.exact_count(from, to))
+  } else {
+    sum_differs_at(places, chain.next_stops[from], to => chain.ways(from, to), _ => 0)
+  }
+}
+
+pub proof fn arrivals_add_up(chain: Chain, to: Size) {
+  spec places = range_list(0, chain.layout().places.size)
+
+  require to < places.size
+
+  claim places.sum(from => chain.arrivals(from, to))
+    == chain.layout().places[to].share * chain.tickets.per_share
+
+  tickets.counts_add_up(chain.tickets, to)
+  prove every from in places {
+    chain.arrivals(from, to) == chain.tickets.exact_count(from, to)
+  }
+
+  sum_same(places, from => chain.arrivals(from, to), from => chain.tickets.exact_count(from, to))
 }

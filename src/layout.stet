@@ -53,11 +53,24 @@ pub spec fn is_listed(moves: [(Str, Str)], a: Str, b: Str) -> Bool {
   }
 }
 
+// The layout has every move that the caller listed between two different places, and no others.
+pub spec fn Layout.has_just(self, moves: [(Str, Str)]) -> Bool {
+  (every move in @moves { is_listed(moves, @places[move.0].name, @places[move.1].name) })
+    and every move in moves { is_numbered(move, @numbers, @moves) }
+}
+
+spec fn is_numbered(
+  move: (Str, Str),
+  numbers: Map<Text, Size>,
+  numbered: Set<(Size, Size)>,
+) -> Bool {
+  numbers.get(move.0) is some(a)
+    and numbers.get(move.1) is some(b)
+    and (a == b or numbered.has((min(a, b), max(a, b))))
+}
+
 pub fn Layout.new(places: [Place], moves: [(Str, Str)]) -> Layout fails Problem {
-  claim if succeeds { result.places == places }
-  claim if succeeds {
-    every move in result.moves { is_listed(moves, places[move.0].name, places[move.1].name) }
-  }
+  claim if succeeds { result.places == places and result.has_just(moves) }
 
   numbers = number_places(places)
   if not places.any(place => place.share > 0) { fail :no_shares }
@@ -96,9 +109,14 @@ fn number_moves(moves: [(Str, Str)], numbers: Map<Text, Size>) -> Set<(Size, Siz
   numbered
 }
 
+pub spec fn Layout.has_place(self, name: Str) -> Bool { @places.any(place => place.name == name) }
+
 pub fn Layout.number_of(self, name: Str) -> Size fails Problem {
-  claim fails == not @places.any(place => place.name == name)
+  claim fails == not @has_place(name)
   claim if succeeds { result < @places.size and @places[result].name == name }
+  claim every number, place in @places {
+    if place.name == name { succeeds and result == number }
+  }
 
   @numbers.get(name) else fail :unknown_place(name)
 }

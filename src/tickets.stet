@@ -278,3 +278,14 @@ fn lean(edit rows: List<Row>, layout: Layout, from: Size, to: Size, amount: Coun
   add(edit rows, from, to, amount)
   add(edit rows, to, from, -amount)
 }
+
+pub proof fn counts_add_up(tickets: Tickets, place: Size) {
+  spec places = range_list(0, tickets.layout.places.size)
+
+  require place < places.size
+
+  claim places.sum(to => tickets.exact_count(place, to))
+    == tickets.layout.places[place].share * tickets.per_share
+  claim places.sum(from => tickets.exact_count(from, place))
+    == tickets.layout.places[place].share * tickets.per_share
+}

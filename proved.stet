@@ -1,0 +1,50 @@
+// The package's promises, stated of whole walks.
+
+part of wander
+
+// The chance of a step is `chain.ways(from, to) / chain.all_ways(from)`, as Walk.chance claims. So
+// this says that a place's chances add up to one.
+pub proof fn chances_add_up_to_one(walk: Walk, from: Size) {
+  spec size = walk.chain.layout().places.size
+
+  require from < size
+
+  claim range_list(0, size).sum(to => walk.chain.ways(from, to)) == walk.chain.all_ways(from)
+
+  chain.ways_add_up(walk.chain.value, from)
+}
+
+// Put `per_share` walkers on each place for each unit of its share. Then that many walkers arrive
+// at each place in a step, on average, since `ways(from, to)` of those at `from` go to `to`.
+pub proof fn a_step_preserves_the_shares(walk: Walk, to: Size) {
+  spec places = walk.chain.layout().places
+  spec per_share = walk.chain.tickets.per_share
+
+  require to < places.size
+
+  claim per_share > 0
+  claim every from, place in places {
+    place.share == 0 or walk.chain.all_ways(from) == place.share * per_share
+  }
+
+  claim range_list(0, places.size).sum(from => walk.chain.arrivals(from, to))
+    == places[to].share * per_share
+
+  chain.arrivals_add_up(walk.chain.value, to)
+}
+
+// Takes a step, to show that it stands still or makes a move that was given to `build`.
+fn step_is_listed(edit walker: Walker, places: [Place], moves: [(Str, Str)]) -> Text {
+  proved require walker.walk.is_on(places, moves)
+  claim walker.walk.is_on(places, moves)
+  claim result == (old walker).place() or is_listed(moves, (old walker).place(), result)
+
+  walker.step()
+}
+
+// However a walk was tuned, a listed move between two places with shares can be made both ways.
+pub proof fn no_move_is_closed(walk: Walk, places: [Place], moves: [(Str, Str)], a: Size, b: Size) {
+  require walk.is_on(places, moves), a < places.size, b < places.size, a != b
+  require places[a].share > 0, places[b].share > 0, is_listed(moves, places[a].name, places[b].name)
+  claim walk.chain.ways(a, b) > 0 and walk.chain.ways(b, a) > 0
+}
