@@ -50,7 +50,11 @@ pub fn build(places: [Place], moves: [(Str, Str)], tuning: Tuning = :loops) -> W
   claim if succeeds { result.is_on(places, moves) }
 
   var tickets = Tickets.metropolis(Layout.new(places, moves))
-  if Int(tuning) >= Int(Tuning.moves) { stays.fill_moves(edit tickets) }
+  if Int(tuning) >= Int(Tuning.moves) {
+    stays.fill_moves(edit tickets)
+    stays.share_with_lingerers(edit tickets)
+  }
+
   if Int(tuning) >= Int(Tuning.detours) { detours.add_detours(edit tickets) }
   if Int(tuning) >= Int(Tuning.loops) { loops.turn_loops(edit tickets) }
   Walk { chain: Frozen.of(Chain.new(tickets)) }

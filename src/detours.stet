@@ -23,7 +23,7 @@ pub fn add_detours(edit tickets: Tickets) {
     found = bypasses(tickets, neighbors, via).sorted_by(bypass => bypass.spare)
     for done, bypass in found {
       fair_part = tickets.stays(via) / 2 / (found.size - done)
-      tickets.detour(bypass.a, via, bypass.b, min(bypass.spare, fair_part))
+      tickets.divert(bypass.a, via, bypass.b, via, min(bypass.spare, fair_part))
     }
   }
 }

@@ -221,21 +221,23 @@ pub fn Tickets.visit_each_other(edit self, a: Size, b: Size, amount: Count) {
   trade_stays(edit @rows, @layout, @per_share, a, b, amount)
 }
 
-// Sends `amount` of the traffic in each direction between a and b by way of `via`, which stands
-// still less by twice that.
-pub fn Tickets.detour(edit self, a: Size, via: Size, b: Size, amount: Count) {
+// Takes `amount` from each direction of the move between a and b. Each end trades visits with
+// another neighbor instead, which stands still that much less. Those two may be the same place.
+pub fn Tickets.divert(edit self, a: Size, beside_a: Size, b: Size, beside_b: Size, amount: Count) {
   claim identical(@layout, old @layout)
 
-  @detour_one_way(a, via, b, amount)
-  @detour_one_way(b, via, a, amount)
+  @stay_apart(a, b, amount)
+  @visit_each_other(a, beside_a, amount)
+  @visit_each_other(b, beside_b, amount)
 }
 
-fn Tickets.detour_one_way(edit self, from: Size, via: Size, to: Size, amount: Count) {
-  require @layout.is_open(from, via), @layout.is_open(via, to), amount < @count(from, to)
+// The reverse of `visit_each_other`.
+fn Tickets.stay_apart(edit self, a: Size, b: Size, amount: Count) {
+  require @layout.is_open(a, b), amount < @count(a, b), amount < @count(b, a)
   claim identical(@layout, old @layout)
 
-  redirect(edit @rows, from, to, via, amount)
-  redirect(edit @rows, via, via, to, amount)
+  redirect(edit @rows, a, b, a, amount)
+  redirect(edit @rows, b, a, b, amount)
 }
 
 // Shifts `amount` of each move on a loop from the backward direction to the forward one. The last

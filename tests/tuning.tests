@@ -123,3 +123,19 @@ fn round_trip(times: TravelTimes, a: Str, b: Str) -> F64 {
   back = times.between(b, a) else panic("{a} can't be reached")
   there + back
 }
+
+test "the middle of a corridor gives its stays to the ends, which have no other neighbor" {
+  // Equal offers alone would give the middle move 1/8 more, and leave the ends lingering.
+  walk = lettered([2, 4, 4, 2], "ab bc cd").build(:moves)
+  expect shown(walk) == ["a -> b 1", "b -> a 1/2, c 1/2", "c -> b 1/2, d 1/2", "d -> c 1"]
+}
+
+test "shifting stays onto moves makes no move less likely" (sketch: Sketch) {
+  sample = sketch.sample()
+  untuned = sample.build(:untuned)
+  tuned = sample.build(:moves)
+  for (a, b) in open_moves(sample) {
+    expect is_at_most(untuned.chance(a, b), tuned.chance(a, b))
+    expect is_at_most(untuned.chance(b, a), tuned.chance(b, a))
+  }
+}
