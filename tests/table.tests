@@ -1,4 +1,5 @@
 import big { Integer }
+import random
 import wander { Chance, Tuning, Walk }
 import ./maps { Sample, Sketch, lettered }
 
@@ -38,6 +39,19 @@ fn expect_promises(sample: Sample, walk: Walk) {
 test "chances add up to one, keep the shares and use only listed moves" (sketch: Sketch) {
   sample = sketch.sample()
   expect_promises(sample, sample.build(each(Tuning.all)))
+}
+
+test "the promises hold on maps of 26 places, from sparse to dense" {
+  var rng = random.new(each(0..10))
+  largest = each(3, 1000, Int.max_value())
+  var sample = lettered(List.filled_by(26, _ => 1 + rng.below(largest)), "")
+  names = sample.places.map(place => place.name)
+  for at in 1..26 { sample.moves.push((names[at], names[rng.below(at)])) }
+  for _ in 0..each(5, 30, 300) {
+    sample.moves.push((names[rng.below(26)], names[rng.below(26)]))
+  }
+
+  expect_promises(sample, sample.build())
 }
 
 test "the largest shares are exact beside the smallest" {
