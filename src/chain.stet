@@ -143,9 +143,6 @@ pub proof fn arrivals_add_up(chain: Chain, to: Size) {
     == chain.layout().places[to].share * chain.tickets.per_share
 
   tickets.counts_add_up(chain.tickets, to)
-  prove every from in places {
-    chain.arrivals(from, to) == chain.tickets.exact_count(from, to)
-  }
 
   sum_same(places, from => chain.arrivals(from, to), from => chain.tickets.exact_count(from, to))
 }

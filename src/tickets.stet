@@ -64,7 +64,6 @@ pub fn Tickets.metropolis(take layout: Layout) -> Tickets {
   per_share = max(most_neighbors, 1) * tickets_per_proposal
   var rows = standing_still(layout, per_share)
   for done, (a, b) in moves {
-    invariant rows.size == layout.places.size
     invariant is_balanced(rows, layout, per_share) and uses_only_moves(rows, layout)
     invariant every at in 0..done { is_kept(rows, layout, moves[at].0, moves[at].1) }
 
@@ -141,7 +140,6 @@ fn add(edit rows: List<Row>, from: Size, to: Size, change: i128) {
 
   rows[from].get_or_insert(to, 0) += change
 
-  prove only_count_changes(old rows, rows, from, to, change)
   prove every place in 0..rows.size { sums_follow(old rows, rows, from, to, change, place) } by {
     sums_of_one_change(old rows, rows, from, to, change, place)
   }
@@ -250,8 +248,8 @@ pub fn Tickets.turn(edit self, places: [Size], amount: Count) {
   var from = last
   for at, to in places {
     invariant from == if at == 0 { last } else { places[at - 1] }
-    invariant @rows.size == @layout.places.size and uses_only_moves(@rows, @layout)
-    invariant every move in @layout.moves { is_kept(@rows, @layout, move.0, move.1) }
+
+    // This is why a whole loop keeps the shares: at the end, `from` is `last` again.
     invariant is_shifted(old @rows, @rows, last, from, amount)
 
     lean(edit @rows, @layout, from, to, amount)
