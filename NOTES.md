@@ -18,3 +18,15 @@
 4. If places with positive shares are cut off from each other, I'm told the groups.
 5. Tuning never adds lingering, and never cuts the walker off from a place that has a share.
 6. The walker follows the table that I'm shown, and the travel times are that table's.
+
+## Other rules
+- A move that's listed twice, in either order, counts once. A move from a place to itself changes
+  nothing, since standing still is always allowed.
+- Names are compared exactly. Groups, and the names in each, are in the order the places were given.
+- The travel time from a place to itself is 0. It's none if the walker would never arrive, which
+  only happens when one of the two places has no share.
+- A place with no share and no way out stands still with chance one in the table.
+- A detour leaves a move at least an eighth of its Metropolis chance.
+- Shares are of time in the long run. A walk may be periodic: two equal places simply alternate.
+- The order of the places and moves can change the tuned chances, such as which way a loop turns.
+  The same input always gives the same walk.
