@@ -1,5 +1,6 @@
 // Maps for the tests to walk on.
 
+import random
 import wander { Place, Tuning, Walk }
 
 pub data Sample { places: List<Place>, moves: List<(Text, Text)> }
@@ -54,4 +55,18 @@ pub fn Sketch.sample(self) -> Sample {
   // Places with no share come first as well as last.
   if @other_moves.size % 2 == 1 { sample.places.reverse() }
   sample
+}
+
+// Adds places with no share, and enough moves from them for long ways out, rings and dead ends.
+pub fn Sample.with_outskirts(take self, count: Size, seed: Int) -> Sample {
+  var rng = random.new(seed)
+  first = @places.size
+  for at in first..first + count { @places.push(Place { name: letter(at), share: 0 }) }
+  for _ in 0..count + count / 2 {
+    to = if rng.below(5) == 0 { rng.below(first) } else { first + rng.below(count) }
+    @moves.push((letter(first + rng.below(count)), letter(to)))
+  }
+
+  rng.shuffle(edit @places)
+  self
 }

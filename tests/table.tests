@@ -65,6 +65,26 @@ test "the Metropolis rule accepts a move by the ratio of the shares" {
     == ["a -> a 1/2, b 1/2", "b -> a 1/6, b 1/2, c 1/3", "c -> b 1/2, c 1/2"]
 }
 
+test "the untuned chances are those of the Metropolis rule" (sketch: Sketch) {
+  sample = sketch.sample()
+  walk = sample.build(:untuned)
+  places = sample.places.filter(place => place.share > 0)
+  most_neighbors = places
+      .map(from => places.count(to => to != from and sample.allows(from.name, to.name)))
+      .max()
+    else panic("a sketch has a place with a share")
+
+  for from in places {
+    for to in sample.places.filter(to => to != from) {
+      // This is proposed one time in `most_neighbors`, and accepted `accepted` times in the share.
+      accepted = if sample.allows(from.name, to.name) { min(from.share, to.share) } else { 0 }
+      chance = walk.chance(from.name, to.name)
+      expect Integer.from_i128(chance.numerator).mul_int(most_neighbors).mul_int(from.share)
+        == Integer.from_i128(chance.denominator).mul_int(accepted)
+    }
+  }
+}
+
 test "a place with no share leads out by a shortest way, if it has one" {
   expect shown(lettered([0, 0, 0, 1, 0], "ab bc cd ac").build()) == [
     "a -> c 1",
@@ -73,6 +93,45 @@ test "a place with no share leads out by a shortest way, if it has one" {
     "d -> d 1",
     "e -> e 1",
   ]
+}
+
+test "each side of a ring leads out its own way" {
+  expect shown(lettered([1, 0, 0, 0, 0, 0], "ab bc cd de ef fa").build())
+    == ["a -> a 1", "b -> a 1", "c -> b 1", "d -> c 1", "e -> f 1", "f -> a 1"]
+}
+
+// Returns the fewest moves to a place with a share, from each place that can reach one.
+fn distances_out(sample: Sample) -> Map<Text, Int> {
+  var distances = Map<Text, Int>()
+  for distance in 0..sample.places.size {
+    for place in sample.places.filter(place => not distances.has(place.name)) {
+      if place.share > 0
+          or distances.any((to, rest) => rest == distance - 1 and sample.allows(place.name, to)) {
+        distances[place.name] = distance
+      }
+    }
+  }
+
+  distances
+}
+
+test "each step from a place with no share is one nearer to a share" (sketch: Sketch, seed: Int) {
+  sample = sketch.sample().with_outskirts(12, seed)
+  walk = sample.build()
+  distances = distances_out(sample)
+  for at, row in walk.table() {
+    if sample.places[at].share > 0 { continue }
+    expect row.exits.size == 1
+    to = row.exits[0].to
+    if distances.get(row.place) is some(distance) {
+      expect sample.allows(row.place, to) and distances[to] == distance - 1
+      var walker = walk.walker(row.place, seed)
+      expect walker.step() == to
+    } else {
+      expect to == row.place
+      expect walk.walker(row.place, seed) fails :stranded(name) and name == row.place
+    }
+  }
 }
 
 test "groups that are cut off are reported, and so is an unknown name" {

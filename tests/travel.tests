@@ -57,12 +57,31 @@ fn exact_times(walk: Walk, names: [Text], target: Str) -> List<F64> {
   List.filled_by(size, at => rows[at][size].divide_to_float(rows[at][at]) else panic("no time"))
 }
 
+// Returns the places from which the table's steps can lead to the target, which is among them.
+fn leading_to(walk: Walk, target: Str) -> List<Text> {
+  rows = walk.table()
+  var names: List<Text> = [target]
+  for _ in rows {
+    for row in rows {
+      if row.exits.any(exit => names.has(exit.to)) { names.push_unique(row.place) }
+    }
+  }
+
+  names
+}
+
 fn expect_exact_times(sample: Sample, target: Str) {
   walk = sample.build()
-  names = sample.places.filter(place => place.share > 0).map(place => place.name)
+  names = leading_to(walk, target)
   times = walk.travel_times()
   for at, expected in exact_times(walk, names, target) {
     expect is_close(times.between(names[at], target), expected)
+  }
+
+  has_share = sample.places.any(place => place.name == target and place.share > 0)
+  for from in sample.places.filter(place => not names.has(place.name)) {
+    expect times.between(from.name, target) is none
+    expect from.share == 0 or not has_share
   }
 }
 
@@ -70,6 +89,17 @@ test "travel times match an exact solution from the table" (sketch: Sketch, choi
   sample = sketch.sample()
   targets = sample.places.filter(place => place.share > 0)
   expect_exact_times(sample, targets[choice % targets.size].name)
+}
+
+test "so do those from and to places with no share" (sketch: Sketch, seed: Int, choice: u8) {
+  sample = sketch.sample().with_outskirts(7, seed)
+  expect_exact_times(sample, sample.places[choice % sample.places.size].name)
+}
+
+test "each step of a long way out is counted" {
+  times = lettered([0, 0, 0, 0, 0, 1, 1], "ab bc cd de ef fg").build().travel_times()
+  expect ["b", "c", "d", "e", "f", "g"].map(to => times.between("a", to))
+    == [1.0, 2.0, 3.0, 4.0, 5.0, 6.0]
 }
 
 test "short trips stay accurate beside trips of 10^19 steps" {
