@@ -1,3 +1,5 @@
+import random
+
 fn place(name: Str, share: Int = 1) -> Place { Place { name, share } }
 
 test "bad places and moves are refused by name" {
@@ -46,6 +48,16 @@ fn plain_groups(places: [Place], moves: [(Int, Int)]) -> List<List<Text>> {
   groups.values()
 }
 
+fn expect_groups(places: [Place], moves: [(Int, Int)]) {
+  groups = plain_groups(places, moves)
+  named = moves.map(((a, b)) => (places[a].name[..], places[b].name[..]))
+  if groups.size == 1 {
+    expect Layout.new(places, named).places == places
+  } else {
+    expect Layout.new(places, named) fails :cut_off(reported) and reported == groups
+  }
+}
+
 test "the groups are right on every map of five places" {
   names = ["a", "b", "c", "d", "e"]
   pairs = [(0, 1), (0, 2), (0, 3), (0, 4), (1, 2), (1, 3), (1, 4), (2, 3), (2, 4), (3, 4)]
@@ -58,13 +70,13 @@ test "the groups are right on every map of five places" {
         if (move_bits >> bit) & 1 == 1 { moves.push(pair) }
       }
 
-      groups = plain_groups(places, moves)
-      named = moves.map(((a, b)) => (names[a], names[b]))
-      if groups.size == 1 {
-        expect Layout.new(places, named).places == places
-      } else {
-        expect Layout.new(places, named) fails :cut_off(reported) and reported == groups
-      }
+      expect_groups(places, moves)
     }
   }
+}
+
+test "the groups are right on maps of 60 places" (seed: Int) {
+  var rng = random.new(seed)
+  places = List.filled_by(60, number => place("{number}", max(rng.below(12), Int(number == 59))))
+  expect_groups(places, List.filled_by(each(30, 70, 250), _ => (rng.below(60), rng.below(60))))
 }

@@ -195,9 +195,13 @@ pub fn Tickets.draw(self, from: Size, edit rng: Rng) -> Size {
   require @layout.has_share(from)
   claim result == from or @layout.is_open(from, result)
 
+  @named_by(from, @random_ticket(from, edit rng))
+}
+
+fn Tickets.random_ticket(self, from: Size, edit rng: Rng) -> Count {
   // The total may not fit in an Int, but its two factors do.
   unit = rng.below(@layout.places[from].share)
-  @named_by(from, i128(unit) * @per_share + rng.below(@per_share))
+  i128(unit) * @per_share + rng.below(@per_share)
 }
 
 fn Tickets.named_by(self, from: Size, ticket: Count) -> Size {

@@ -1,3 +1,4 @@
+import random
 import ./layout { Place }
 
 fn counts(tickets: Tickets) -> List<List<Count>> {
@@ -35,4 +36,13 @@ test "each destination is named by exactly its count of a place's tickets" {
     for ticket in 0..Int(tickets.total(from)) { named[tickets.named_by(from, ticket)] += 1 }
     expect named == counts(tickets)[from]
   }
+}
+
+test "each of a place's tickets is drawn as often as any other" {
+  tickets = Tickets.metropolis(Layout.new([Place { name: "a", share: each(1, 3) }], []))
+  var rng = random.new(1), drawn = List.filled(Int(tickets.total(0)), 0)
+  for _ in 0..400 * drawn.size { drawn[Int(tickets.random_ticket(0, edit rng))] += 1 }
+
+  // That's five standard deviations each way.
+  expect drawn.all(count => 300 <= count <= 500)
 }

@@ -57,6 +57,19 @@ pub fn Sketch.sample(self) -> Sample {
   sample
 }
 
+// Returns a map with about `extra` more moves than a tree has. Tuning has more to do on these than
+// on most sketches.
+pub fn scattered(size: Size, extra: Size, largest_share: Int, seed: Int) -> Sample {
+  var rng = random.new(seed)
+  var sample = lettered(List.filled_by(size, _ => 1 + rng.below(largest_share)), "")
+  for at in 1..size { sample.moves.push((letter(at), letter(rng.below(at)))) }
+  for _ in 0..extra {
+    sample.moves.push((letter(rng.below(size)), letter(rng.below(size))))
+  }
+
+  sample
+}
+
 // Adds places with no share, and enough moves from them for long ways out, rings and dead ends.
 pub fn Sample.with_outskirts(take self, count: Size, seed: Int) -> Sample {
   var rng = random.new(seed)

@@ -1,7 +1,6 @@
 import big { Integer }
-import random
 import wander { Chance, Tuning, Walk }
-import ./maps { Sample, Sketch, lettered }
+import ./maps { Sample, Sketch, lettered, scattered }
 
 fn shown(walk: Walk) -> List<Text> { walk.table().map(row => "{row}") }
 
@@ -42,15 +41,7 @@ test "chances add up to one, keep the shares and use only listed moves" (sketch:
 }
 
 test "the promises hold on maps of 26 places, from sparse to dense" {
-  var rng = random.new(each(0..10))
-  largest = each(3, 1000, Int.max_value())
-  var sample = lettered(List.filled_by(26, _ => 1 + rng.below(largest)), "")
-  names = sample.places.map(place => place.name)
-  for at in 1..26 { sample.moves.push((names[at], names[rng.below(at)])) }
-  for _ in 0..each(5, 30, 300) {
-    sample.moves.push((names[rng.below(26)], names[rng.below(26)]))
-  }
-
+  sample = scattered(26, each(5, 30, 300), each(3, 1000, Int.max_value()), each(0..10))
   expect_promises(sample, sample.build())
 }
 

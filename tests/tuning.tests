@@ -18,17 +18,19 @@ fn open_moves(sample: Sample) -> List<(Text, Text)> {
 
 test "no place stands still more for being tuned" (sketch: Sketch) {
   sample = sketch.sample()
-  untuned = sample.build(:untuned)
-  tuned = sample.build()
-  expect is_at_most(tuned.lingering(), untuned.lingering())
-  for place in sample.places {
-    expect is_at_most(tuned.chance(place.name, place.name), untuned.chance(place.name, place.name))
+  walks = Tuning.all.map(tuning => sample.build(tuning))
+  for level in 1..walks.size {
+    (before, after) = (walks[level - 1], walks[level])
+    expect is_at_most(after.lingering(), before.lingering())
+    for place in sample.places {
+      expect is_at_most(after.chance(place.name, place.name), before.chance(place.name, place.name))
+    }
   }
 }
 
 test "tuning closes no move, and leaves no two neighbors both lingering" (sketch: Sketch) {
   sample = sketch.sample()
-  walk = sample.build()
+  walk = sample.build(each(Tuning.moves, Tuning.detours, Tuning.loops))
   for (a, b) in open_moves(sample) {
     expect walk.chance(a, b).numerator > 0 and walk.chance(b, a).numerator > 0
     expect walk.chance(a, a).numerator == 0 or walk.chance(b, b).numerator == 0
@@ -53,6 +55,10 @@ test "a hub that has half of the time never needs to stand still" {
 test "a place spreads its spare time evenly over neighbors that can take it" {
   expect shown(lettered([3, 6, 6, 6], "ab ac ad").build())[0] == "a -> b 1/3, c 1/3, d 1/3"
   expect shown(lettered([4, 3, 3], "ab ac").build())[0] == "a -> b 1/2, c 1/2"
+}
+
+test "what one neighbor can't take is spread evenly over the others" {
+  expect shown(lettered([12, 1, 60, 60], "ab ac ad").build())[0] == "a -> b 1/12, c 11/24, d 11/24"
 }
 
 test "a corridor isn't split into pairs, though they would never linger" {

@@ -42,7 +42,9 @@ test "a long walk follows the table, and spends the shares" {
     expect (spent - F64(from.share / scale) / 15.0).abs() < 0.01
     for to in sample.places {
       seen = F64(taken.get((from.name, to.name)) else 0) / F64(visits[from.name])
-      expect (seen - walk.chance(from.name, to.name).to_float()).abs() < 0.015
+      chance = walk.chance(from.name, to.name).to_float()
+      deviation = (chance * (1.0 - chance) / F64(visits[from.name])).sqrt()
+      expect (seen - chance).abs() <= min(4.0 * deviation, 0.015)
     }
   }
 }
