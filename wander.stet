@@ -8,7 +8,8 @@ import random { Rng }
 import ./src/chain { Chain }
 import ./src/chance
 import ./src/detours
-import ./src/layout { Layout, is_listed }
+import ./src/groups { are_the_groups, is_connected }
+import ./src/layout { Layout, is_listed, is_well_formed }
 import ./src/loops
 import ./src/stays
 import ./src/tickets { Tickets }
@@ -47,7 +48,10 @@ Row is Shown {
 // Builds a walk that keeps the places' shares. Each move can be made in either direction. If the
 // places with positive shares can't all reach each other, it fails with `:cut_off` and the groups.
 pub fn build(places: [Place], moves: [(Str, Str)], tuning: Tuning = :loops) -> Walk fails Problem {
+  claim succeeds == (is_well_formed(places, moves) and is_connected(places, moves))
   claim if succeeds { result.is_on(places, moves) }
+  claim if fails and is_well_formed(places, moves) { fails :cut_off(_) }
+  claim if fails :cut_off(groups) { groups.size > 1 and are_the_groups(groups, places, moves) }
 
   var tickets = Tickets.metropolis(Layout.new(places, moves))
   if Int(tuning) >= Int(Tuning.moves) {

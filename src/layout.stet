@@ -1,7 +1,7 @@
 // The caller's places and moves, checked and numbered. The rest of the package knows a place by its
 // number, which is its position in the caller's list.
 
-import graph { Graph }
+import ./groups { are_the_groups, is_connected }
 
 // A place gets `share` steps out of every so many as all the shares add up to.
 pub data Place { name: Text, share: Int }
@@ -69,19 +69,55 @@ spec fn is_numbered(
     and (a == b or numbered.has((min(a, b), max(a, b))))
 }
 
+spec fn is_numbered_as(move: (Str, Str), numbers: Map<Text, Size>, pair: (Size, Size)) -> Bool {
+  numbers.get(move.0) is some(a)
+    and numbers.get(move.1) is some(b)
+    and pair == (min(a, b), max(a, b))
+}
+
+// The names are all different, no share is negative and some are positive, and each move is between
+// two of the places.
+pub spec fn is_well_formed(places: [Place], moves: [(Str, Str)]) -> Bool {
+  are_distinct_places(places)
+    and (any place in places { place.share > 0 })
+    and every move in moves { is_named(places, move.0) and is_named(places, move.1) }
+}
+
+spec fn are_distinct_places(places: [Place]) -> Bool {
+  every at, place in places {
+    place.share >= 0 and every earlier in 0..at { places[earlier].name != place.name }
+  }
+}
+
+spec fn is_named(places: [Place], name: Str) -> Bool {
+  any place in places { place.name == name }
+}
+
 pub fn Layout.new(places: [Place], moves: [(Str, Str)]) -> Layout fails Problem {
+  claim succeeds == (is_well_formed(places, moves) and is_connected(places, moves))
   claim if succeeds { result.places == places and result.has_just(moves) }
+  claim if fails and is_well_formed(places, moves) { fails :cut_off(_) }
+  claim if fails :cut_off(found) { found.size > 1 and are_the_groups(found, places, moves) }
 
-  numbers = number_places(places)
-  if not places.any(place => place.share > 0) { fail :no_shares }
-
-  layout = Layout { places: copy places, moves: number_moves(moves, numbers), numbers }
-  groups = layout.groups()
-  if groups.size > 1 { fail :cut_off(groups) }
+  layout = Layout.numbered(places, moves)
+  found = groups.find(layout, proof_only(moves))
+  if found.size > 1 { fail :cut_off(found) }
   layout
 }
 
+fn Layout.numbered(places: [Place], moves: [(Str, Str)]) -> Layout fails Problem {
+  claim succeeds == is_well_formed(places, moves)
+  claim if succeeds { identical(result.places, places) and result.has_just(moves) }
+  claim never fails :cut_off(_)
+
+  numbers = number_places(places)
+  if not places.any(place => place.share > 0) { fail :no_shares }
+  Layout { places: copy places, moves: number_moves(moves, numbers), numbers }
+}
+
 fn number_places(places: [Place]) -> Map<Text, Size> fails Problem {
+  claim succeeds == are_distinct_places(places)
+  claim never fails :cut_off(_)
   claim if succeeds {
     is_index_of(result, places) and every place in places { place.share >= 0 }
   }
@@ -97,6 +133,18 @@ fn number_places(places: [Place]) -> Map<Text, Size> fails Problem {
 }
 
 fn number_moves(moves: [(Str, Str)], numbers: Map<Text, Size>) -> Set<(Size, Size)> fails Problem {
+  claim succeeds == every move in moves { numbers.has(move.0) and numbers.has(move.1) }
+  claim never fails :cut_off(_)
+  claim if succeeds {
+    every move in moves { is_numbered(move, numbers, result) }
+  }
+
+  claim if succeeds {
+    every pair in result {
+      pair.0 < pair.1 and any move in moves { is_numbered_as(move, numbers, pair) }
+    }
+  }
+
   var numbered = Set<(Size, Size)>()
   for (first, second) in moves {
     a = numbers.get(first) else fail :unknown_place(first)
@@ -125,12 +173,18 @@ pub fn Layout.has_share(self, place: Size) -> Bool { @places[place].share > 0 }
 
 pub fn Layout.has_move(self, a: Size, b: Size) -> Bool { @moves.has((min(a, b), max(a, b))) }
 
+// Each place's list has just the places that a move joins to it.
+pub spec fn Layout.has_neighbors(self, lists: [List<Size>]) -> Bool {
+  lists.size == @places.size
+    and (every place, neighbors in lists {
+      every neighbor in neighbors { neighbor < @places.size and @has_move(place, neighbor) }
+    })
+    and every move in @moves { lists[move.0].has(move.1) and lists[move.1].has(move.0) }
+}
+
 // Returns each place's neighbors, whether or not they have a share.
 pub fn Layout.neighbors(self) -> List<List<Size>> {
-  claim result.size == @places.size
-  claim every place, neighbors in result {
-    every neighbor in neighbors { @has_move(place, neighbor) }
-  }
+  claim @has_neighbors(result)
 
   var lists = List.filled(@places.size, List<Size>())
   for (a, b) in @moves {
@@ -164,16 +218,4 @@ pub fn Layout.moves_at_each_place(self, moves: [(Size, Size)]) -> List<Int> {
   }
 
   counts
-}
-
-// Returns the names of the places that have a share, grouped by which can reach each other.
-fn Layout.groups(self) -> List<List<Text>> {
-  edges = @open_moves().map(((a, b)) => (Int(a), Int(b)))
-  links = Graph.from_edges(@places.size, edges) else panic("over 2^30 places or moves")
-
-  // A place with no share has no open move, so it's in a component of its own.
-  links.connected_components()
-    .to_lists()
-    .filter(members => @has_share(members[0]))
-    .map(members => members.map(member => @places[member].name))
 }

@@ -1,0 +1,182 @@
+// Why the search finds the groups.
+
+part of groups
+
+proof fn reaches_in(places: [Place], moves: [(Str, Str)], a: Int, b: Int, steps: Steps) {
+  require is_within(places, moves, a, b, steps.count)
+  claim can_reach(places, moves, a, b)
+}
+
+proof fn reaches_itself(places: [Place], moves: [(Str, Str)], a: Int) {
+  claim can_reach(places, moves, a, a)
+
+  reaches_in(places, moves, a, a, Steps { count: 0 })
+}
+
+proof fn reaches_further(places: [Place], moves: [(Str, Str)], a: Int, via: Int, b: Int) {
+  require can_reach(places, moves, a, via), are_joined(places, moves, via, b)
+  claim can_reach(places, moves, a, b)
+
+  prove every steps: Steps {
+    if is_within(places, moves, a, via, steps.count) { can_reach(places, moves, a, b) }
+  } by {
+    reaches_in(places, moves, a, b, Steps { count: max(steps.count, 0) + 1 })
+  }
+}
+
+// If no move leads out of some places, no number of moves does.
+proof fn stays_inside(members: [Size], places: [Place], moves: [(Str, Str)], a: Size, b: Size) {
+  require is_closed(members, places, moves), members.has(a), can_reach(places, moves, a, b)
+  claim members.has(b)
+
+  prove every steps: Steps {
+    if is_within(places, moves, a, b, steps.count) { members.has(b) }
+  } by {
+    steps_stay_inside(members, places, moves, a, b, steps.count)
+  }
+}
+
+spec fn is_closed(members: [Size], places: [Place], moves: [(Str, Str)]) -> Bool {
+  every a in members {
+    every b in 0..places.size {
+      if are_joined(places, moves, a, b) { members.has(b) }
+    }
+  }
+}
+
+proof fn steps_stay_inside(
+  members: [Size],
+  places: [Place],
+  moves: [(Str, Str)],
+  a: Int,
+  b: Int,
+  steps: Int,
+) {
+  require is_closed(members, places, moves), members.has(a), is_within(places, moves, a, b, steps)
+  claim members.has(b)
+  decreases max(steps, 0)
+
+  if steps > 0 {
+    prove every via in 0..places.size {
+      if is_within(places, moves, a, via, steps - 1) { members.has(via) }
+    } by {
+      steps_stay_inside(members, places, moves, a, via, steps - 1)
+    }
+  }
+}
+
+// Every move can be made both ways, so places that reach each other reach the same others.
+proof fn reach_the_same(places: [Place], moves: [(Str, Str)], a: Int, b: Int, c: Int) {
+  require can_reach(places, moves, a, b)
+  claim can_reach(places, moves, c, a) == can_reach(places, moves, c, b)
+
+  prove every steps: Steps {
+    if is_within(places, moves, a, b, steps.count) {
+      can_reach(places, moves, c, a) == can_reach(places, moves, c, b)
+    }
+  } by {
+    steps_reach_the_same(places, moves, a, b, c, steps.count)
+  }
+}
+
+proof fn steps_reach_the_same(
+  places: [Place],
+  moves: [(Str, Str)],
+  a: Int,
+  b: Int,
+  c: Int,
+  steps: Int,
+) {
+  require is_within(places, moves, a, b, steps)
+  claim can_reach(places, moves, c, a) == can_reach(places, moves, c, b)
+  decreases max(steps, 0)
+
+  if steps > 0 {
+    prove every via in 0..places.size {
+      if is_within(places, moves, a, via, steps - 1) and are_joined(places, moves, via, b) {
+        can_reach(places, moves, c, a) == can_reach(places, moves, c, b)
+      }
+    } by {
+      steps_reach_the_same(places, moves, a, via, c, steps - 1)
+      if can_reach(places, moves, c, via) { reaches_further(places, moves, c, via, b) }
+      if can_reach(places, moves, c, b) { reaches_further(places, moves, c, b, via) }
+    }
+  }
+}
+
+proof fn reaches_back(places: [Place], moves: [(Str, Str)], a: Int, b: Int) {
+  require can_reach(places, moves, a, b)
+  claim can_reach(places, moves, b, a)
+
+  reaches_itself(places, moves, b)
+  reach_the_same(places, moves, a, b, b)
+}
+
+proof fn makes_a_group(names: [Text], layout: Layout, moves: [(Str, Str)], start: Size) {
+  spec places = layout.places
+
+  require start < places.size
+  require every name in names { layout.has_place(name) }
+  require every at, place in places { names.has(place.name) == can_reach(places, moves, start, at) }
+  require every place in places {
+    if names.has(place.name) { place.share > 0 }
+  }
+
+  claim is_group(names, places, moves)
+
+  reaches_itself(places, moves, start)
+  prove names.has(places[start].name)
+  prove every a, first in places {
+    every b, second in places {
+      if names.has(first.name) { names.has(second.name) == can_reach(places, moves, a, b) }
+    }
+  } by {
+    reaches_back(places, moves, start, a)
+    if can_reach(places, moves, start, b) { reach_the_same(places, moves, start, b, a) }
+    if can_reach(places, moves, a, b) { reach_the_same(places, moves, a, b, start) }
+  }
+}
+
+// A place that's reached from outside the groups isn't in one.
+proof fn is_apart(
+  groups: [List<Text>],
+  places: [Place],
+  moves: [(Str, Str)],
+  start: Size,
+  at: Size,
+) {
+  require start < places.size, at < places.size, can_reach(places, moves, start, at)
+  require every names in groups { is_group(names, places, moves) }
+  require groups.count(names => names.has(places[start].name)) == 0
+  claim groups.count(names => names.has(places[at].name)) == 0
+
+  reaches_back(places, moves, start, at)
+}
+
+proof fn one_group_is_connected(groups: [List<Text>], places: [Place], moves: [(Str, Str)]) {
+  require are_the_groups(groups, places, moves)
+  claim (groups.size <= 1) == is_connected(places, moves)
+
+  if groups.size <= 1 {
+    prove every place in places {
+      if place.share > 0 { groups.size == 1 and groups[0].has(place.name) }
+    }
+  } else if is_connected(places, moves) {
+    prove every g in 0..2 {
+      every place in places {
+        if place.share > 0 { groups[g].has(place.name) }
+      }
+    } by {
+      prove is_group(groups[g], places, moves)
+      prove any first in places { first.name == groups[g][0] and first.share > 0 }
+    }
+
+    prove any first in places { first.name == groups[0][0] and first.share > 0 }
+    prove every place in places {
+      if place.share > 0 { false }
+    } by {
+      count_join(groups[..1], groups[1..], names => names.has(place.name))
+      prove groups[1..][0].has(place.name) and groups[..1][0].has(place.name)
+    }
+  }
+}
