@@ -42,6 +42,17 @@ fn step_is_listed(edit walker: Walker, places: [Place], moves: [(Str, Str)]) -> 
   walker.step()
 }
 
+// Takes a step from a place with no share, to show that it's along a shortest way: if some number
+// of moves could lead to a place with a share, one fewer is now enough.
+fn step_leads_out(edit walker: Walker, steps: Size) {
+  spec known = (old walker).walk.chain.layout()
+
+  proved require not known.has_share(walker.at) and leaves_within(known, walker.at, steps)
+  claim steps > 0 and leaves_within(known, walker.at, steps - 1)
+
+  _ = walker.step()
+}
+
 // However a walk was tuned, a listed move between two places with shares can be made both ways.
 pub proof fn no_move_is_closed(walk: Walk, places: [Place], moves: [(Str, Str)], a: Size, b: Size) {
   require walk.is_on(places, moves), a < places.size, b < places.size, a != b

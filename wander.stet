@@ -14,6 +14,7 @@ import ./src/loops
 import ./src/stays
 import ./src/tickets { Tickets }
 import ./src/travel { Times }
+import ./src/ways_out { leaves_within }
 
 pub type Place = layout.Place
 pub type Problem = layout.Problem
@@ -105,7 +106,13 @@ pub type Walker { pub readonly walk: Walk, at: Size, rng: Rng }
 // Returns a walker that stands at `start`. The same seed gives the same steps. It fails with
 // `:stranded` if no place with a share can be reached from there.
 pub fn Walk.walker(self, start: Str, seed: Int) -> Walker fails Problem {
+  spec known = @chain.layout()
   claim if succeeds { result.place() == start and identical(result.walk, self) }
+  claim every number, place in known.places {
+    if place.name == start {
+      succeeds == any steps: Size { leaves_within(known, number, steps) }
+    }
+  }
 
   at = @chain.layout().number_of(start)
   if @chain.is_stranded(at) { fail :stranded(start) }
@@ -119,6 +126,7 @@ pub fn Walker.place(self) -> Str { @walk.chain.layout().places[@at].name }
 pub fn Walker.step(edit self) -> Text {
   claim result == @place() and identical(@walk, old @walk)
   claim @at == old @at or @walk.chain.layout().has_move(old @at, @at)
+  claim @walk.chain.layout().has_share(old @at) or @at == @walk.chain.next_stop(old @at)
 
   @at = @walk.chain.step(@at, edit @rng)
   @place()

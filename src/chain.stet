@@ -5,6 +5,7 @@ import random { Rng }
 import ./chance { Chance }
 import ./layout { Layout }
 import ./tickets { Count, Tickets }
+import ./ways_out { are_allowed_stops, are_shortest_ways, leaves_within }
 
 pub type Chain {
   pub readonly tickets: Tickets,
@@ -12,43 +13,13 @@ pub type Chain {
   next_stops: List<Size>,
 }
   claim are_allowed_stops(@next_stops, @tickets.layout)
-
-spec fn are_allowed_stops(stops: [Size], layout: Layout) -> Bool {
-  stops.size == layout.places.size
-    and every from, to in stops { to == from or layout.has_move(from, to) }
-}
+  claim are_shortest_ways(@next_stops, @tickets.layout)
 
 pub fn Chain.new(take tickets: Tickets) -> Chain {
   claim identical(result.tickets, old tickets)
 
-  next_stops = ways_out(tickets.layout)
+  next_stops = ways_out.find(tickets.layout)
   Chain { tickets, next_stops }
-}
-
-fn ways_out(layout: Layout) -> List<Size> {
-  claim are_allowed_stops(result, layout)
-
-  neighbors = layout.neighbors()
-  var stops: List<Size> = List.filled_by(layout.places.size, place => place)
-  var is_reached = layout.places.map(place => place.share > 0), queue = Deque<Size>()
-  for place in 0..layout.places.size {
-    if is_reached[place] { queue.push_back(place) }
-  }
-
-  // This searches outward from all the places with a share at once, nearest first.
-  while queue.pop_front() is some(place) {
-    invariant are_allowed_stops(stops, layout)
-    decreases queue.size + is_reached.count(reached => not reached)
-
-    for neighbor in neighbors[place] {
-      if is_reached[neighbor] { continue }
-      is_reached[neighbor] = true
-      stops[neighbor] = place
-      queue.push_back(neighbor)
-    }
-  }
-
-  stops
 }
 
 pub fn Chain.layout(self) -> read Layout { @tickets.layout }
@@ -97,6 +68,7 @@ pub fn Chain.step(self, from: Size, edit rng: Rng) -> Size {
   require from < @layout().places.size
   claim result < @layout().places.size
   claim result == from or @layout().has_move(from, result)
+  claim @layout().has_share(from) or result == @next_stop(from)
 
   if @layout().has_share(from) { @tickets.draw(from, edit rng) } else { @next_stops[from] }
 }
@@ -106,6 +78,9 @@ pub fn Chain.next_stop(self, place: Size) -> Size { @next_stops[place] }
 
 // Says whether this is a place with no share, from which no place with a share can be reached.
 pub fn Chain.is_stranded(self, place: Size) -> Bool {
+  proved require place < @layout().places.size
+  claim result == not any steps: Size { leaves_within(@layout(), place, steps) }
+
   not @layout().has_share(place) and @next_stops[place] == place
 }
 

@@ -37,6 +37,8 @@ pub fn Times.new(take chain: Frozen<Chain>) -> Times {
 
 // Returns the expected steps until the walk first gets to `to`, or none if it never would.
 pub fn Times.between(self, from: Size, to: Size) -> F64? {
+  proved require from < @chain.layout().places.size
+
   var at = from
   for taken in 0..@chain.layout().places.size {
     if at == to { return F64(taken) }
