@@ -33,6 +33,17 @@ pub proof fn a_step_preserves_the_shares(walk: Walk, to: Size) {
   chain.arrivals_add_up(walk.chain.value, to)
 }
 
+// Walker.step claims to draw one of the `all_ways` from its place, and to go to that way's end. So
+// this says that a walker takes each step with just the chance that Walk.chance gives.
+pub proof fn the_walker_follows_the_table(walk: Walk, from: Size, to: Size) {
+  require from < walk.chain.layout().places.size, to < walk.chain.layout().places.size
+  claim range_list(0, walk.chain.all_ways(from))
+      .count(way => walk.chain.end_of_way(from, way) == to)
+    == walk.chain.ways(from, to)
+
+  chain.ways_are_counted(walk.chain.value, from, to)
+}
+
 // Takes a step, to show that it stands still or makes a move that was given to `build`.
 fn step_is_listed(edit walker: Walker, places: [Place], moves: [(Str, Str)]) -> Text {
   proved require walker.walk.is_on(places, moves)

@@ -126,7 +126,7 @@ pub fn Walker.place(self) -> Str { @walk.chain.layout().places[@at].name }
 pub fn Walker.step(edit self) -> Text {
   claim result == @place() and identical(@walk, old @walk)
   claim @at == old @at or @walk.chain.layout().has_move(old @at, @at)
-  claim @walk.chain.layout().has_share(old @at) or @at == @walk.chain.next_stop(old @at)
+  claim @walk.chain.is_step(old @at, @at, old @rng, @rng)
 
   @at = @walk.chain.step(@at, edit @rng)
   @place()

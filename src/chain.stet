@@ -63,12 +63,30 @@ pub fn Chain.destinations(self, from: Size) -> List<Size> {
   (@tickets.neighbors(from) + [from]).filter(to => @tickets.count(from, to) > 0).sorted()
 }
 
+// A step takes one of the `all_ways` from a place, which are numbered from 0. This is where it
+// ends.
+pub spec fn Chain.end_of_way(self, from: Size, way: Int) -> Int {
+  require from < @next_stops.size
+
+  if @layout().has_share(from) { @tickets.name_on(from, way) } else { @next_stops[from] }
+}
+
+// The step took the way that the generator drew, or else the only way from a place with no share.
+pub spec fn Chain.is_step(self, from: Size, to: Size, before: Rng, after: Rng) -> Bool {
+  require from < @next_stops.size
+
+  if not @layout().has_share(from) { return to == @end_of_way(from, 0) }
+  any way: Count {
+    @tickets.is_drawn(from, way, before, after) and to == @end_of_way(from, way)
+  }
+}
+
 // Takes one step at random, and returns where it ends.
 pub fn Chain.step(self, from: Size, edit rng: Rng) -> Size {
   require from < @layout().places.size
   claim result < @layout().places.size
   claim result == from or @layout().has_move(from, result)
-  claim @layout().has_share(from) or result == @next_stop(from)
+  claim @is_step(from, result, old rng, rng)
 
   if @layout().has_share(from) { @tickets.draw(from, edit rng) } else { @next_stops[from] }
 }
@@ -120,4 +138,19 @@ pub proof fn arrivals_add_up(chain: Chain, to: Size) {
   tickets.counts_add_up(chain.tickets, to)
 
   sum_same(places, from => chain.arrivals(from, to), from => chain.tickets.exact_count(from, to))
+}
+
+pub proof fn ways_are_counted(chain: Chain, from: Size, to: Size) {
+  require from < chain.layout().places.size, to < chain.layout().places.size
+  claim range_list(0, chain.all_ways(from)).count(way => chain.end_of_way(from, way) == to)
+    == chain.ways(from, to)
+
+  if chain.layout().has_share(from) {
+    tickets.names_match_counts(chain.tickets, from, to)
+    count_same(
+      range_list(0, chain.all_ways(from)),
+      way => chain.end_of_way(from, way) == to,
+      way => chain.tickets.name_on(from, way) == to,
+    )
+  }
 }

@@ -4,6 +4,8 @@
 // be the place itself, and a step draws one. The shares are preserved exactly when each place is
 // named by as many tickets as it holds.
 
+part proofs/tickets
+
 import random { Rng }
 import ./layout { Layout }
 
@@ -190,27 +192,76 @@ pub fn Tickets.neighbors(self, place: Size) -> List<Size> {
   @rows[place].keys().filter(to => to != place)
 }
 
+// A place's tickets are numbered from 0, a destination at a time. This is the place that one names.
+pub spec fn Tickets.name_on(self, from: Size, ticket: Int) -> Int {
+  require from < @rows.size
+
+  name_among(@rows[from].entry_list(), 0, ticket)
+}
+
+spec fn name_among(entries: [MapEntry<Size, Count>], first_ticket: Int, ticket: Int) -> Int {
+  if entries.is_empty() { return -1 }
+  end = first_ticket + entries[0].value
+  if ticket < end { entries[0].key } else { name_among(entries[1..], end, ticket) }
+}
+
+// Says whether a ticket was drawn fairly: its number's two digits, in the base `per_share`, are the
+// generator's next two draws, each from that digit's whole range.
+pub spec fn Tickets.is_drawn(self, from: Size, ticket: Int, before: Rng, after: Rng) -> Bool {
+  if from >= @rows.size or @layout.places[from].share <= 0 { return false }
+  (high, low, rest) = two_draws(before, @layout.places[from].share, @per_share)
+  ticket == high * @per_share + low and identical(after, rest)
+}
+
+// Only claims use this, since they can't call `below` themselves.
+fn two_draws(take rng: Rng, first_range: Int, second_range: Int) -> (Int, Int, Rng) {
+  require first_range > 0, second_range > 0
+
+  first = rng.below(first_range)
+  second = rng.below(second_range)
+  (first, second, rng)
+}
+
 // Draws one of a place's tickets, each as likely as any other, and returns the place that it names.
 pub fn Tickets.draw(self, from: Size, edit rng: Rng) -> Size {
   require @layout.has_share(from)
   claim result == from or @layout.is_open(from, result)
+  claim any ticket: Count {
+    @is_drawn(from, ticket, old rng, rng) and result == @name_on(from, ticket)
+  }
 
   @named_by(from, @random_ticket(from, edit rng))
 }
 
 fn Tickets.random_ticket(self, from: Size, edit rng: Rng) -> Count {
+  proved require from < @rows.size and @layout.has_share(from)
+  claim @is_drawn(from, result, old rng, rng)
+  claim result < @layout.places[from].share * @per_share
+
   // The total may not fit in an Int, but its two factors do.
   unit = rng.below(@layout.places[from].share)
   i128(unit) * @per_share + rng.below(@per_share)
 }
 
 fn Tickets.named_by(self, from: Size, ticket: Count) -> Size {
+  proved require from < @rows.size and ticket < @layout.places[from].share * @per_share
   claim result == from or @layout.is_open(from, result)
+  claim result == @name_on(from, ticket)
+  claim never panics
 
-  var rest = ticket
-  for to, count in @rows[from] {
-    if rest < count { return to }
-    rest -= count
+  proof row_adds_up(self, from)
+  spec entries = @rows[from].entry_list()
+  spec var done = 0
+  var unspent = ticket
+  row = @rows[from]
+  for to, count in row {
+    invariant done == entries.size - _rest.size()
+    invariant unspent < entries[done..].sum(entry => entry.value)
+    invariant @name_on(from, ticket) == name_among(entries[done..], ticket - unspent, ticket)
+
+    if unspent < count { return to }
+    unspent -= count
+    spec done += 1
   }
 
   panic("a place's counts add up to its total")
@@ -281,15 +332,4 @@ fn lean(edit rows: List<Row>, layout: Layout, from: Size, to: Size, amount: Coun
 
   add(edit rows, from, to, amount)
   add(edit rows, to, from, -amount)
-}
-
-pub proof fn counts_add_up(tickets: Tickets, place: Size) {
-  spec places = range_list(0, tickets.layout.places.size)
-
-  require place < places.size
-
-  claim places.sum(to => tickets.exact_count(place, to))
-    == tickets.layout.places[place].share * tickets.per_share
-  claim places.sum(from => tickets.exact_count(from, place))
-    == tickets.layout.places[place].share * tickets.per_share
 }

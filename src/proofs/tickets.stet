@@ -1,0 +1,100 @@
+// Lemmas about the sums of tickets.
+
+part of tickets
+
+pub proof fn counts_add_up(tickets: Tickets, place: Size) {
+  spec places = range_list(0, tickets.layout.places.size)
+
+  require place < places.size
+
+  claim places.sum(to => tickets.exact_count(place, to))
+    == tickets.layout.places[place].share * tickets.per_share
+  claim places.sum(from => tickets.exact_count(from, place))
+    == tickets.layout.places[place].share * tickets.per_share
+}
+
+// Each destination is named by just as many of a place's tickets as its count says.
+pub proof fn names_match_counts(tickets: Tickets, from: Size, to: Size) {
+  require from < tickets.layout.places.size, to < tickets.layout.places.size
+  claim range_list(0, tickets.layout.places[from].share * tickets.per_share)
+      .count(ticket => tickets.name_on(from, ticket) == to)
+    == tickets.exact_count(from, to)
+
+  entries = tickets.rows[from].entry_list()
+  row_adds_up(tickets, from)
+  names_match_entries(entries, 0, to)
+  lookup_is_a_sum(tickets.rows[from], to)
+  count_same(
+    range_list(0, entries.sum(entry => entry.value)),
+    ticket => tickets.name_on(from, ticket) == to,
+    ticket => name_among(entries, 0, ticket) == to,
+  )
+}
+
+spec fn value_if(entry: MapEntry<Size, Count>, to: Int) -> Int {
+  if entry.key == to { entry.value } else { 0 }
+}
+
+proof fn names_match_entries(entries: [MapEntry<Size, Count>], first: Int, to: Int) {
+  claim entries.sum(entry => entry.value) >= 0
+  claim range_list(first, first + entries.sum(entry => entry.value))
+      .count(ticket => name_among(entries, first, ticket) == to)
+    == entries.sum(entry => value_if(entry, to))
+
+  if not entries.is_empty() {
+    middle = first + entries[0].value
+    end = first + entries.sum(entry => entry.value)
+    names_match_entries(entries[1..], middle, to)
+    prove end == middle + entries[1..].sum(entry => entry.value)
+    range_list_join(first, middle, end)
+    count_join(
+      range_list(first, middle),
+      range_list(middle, end),
+      ticket => name_among(entries, first, ticket) == to,
+    )
+    count_same(
+      range_list(middle, end),
+      ticket => name_among(entries, first, ticket) == to,
+      ticket => name_among(entries[1..], middle, ticket) == to,
+    )
+    prove range_list(first, middle).count(ticket => name_among(entries, first, ticket) == to)
+      == value_if(entries[0], to)
+  }
+}
+
+proof fn lookup_is_a_sum(row: Row, to: Size) {
+  claim row.entry_list().sum(entry => value_if(entry, to)) == (row.get(to) else 0)
+
+  if row.entry_list().find_where(entry => entry.key == to) is some(at) {
+    sum_differs_at(row.entry_list(), at, entry => value_if(entry, to), _ => 0)
+  } else {
+    sum_same(row.entry_list(), entry => value_if(entry, to), _ => 0)
+  }
+}
+
+proof fn row_adds_up(tickets: Tickets, from: Size) {
+  require from < tickets.rows.size
+  claim tickets.rows[from].entry_list().sum(entry => entry.value)
+    == tickets.layout.places[from].share * tickets.per_share
+
+  entries = tickets.rows[from].entry_list()
+  places = range_list(0, tickets.rows.size)
+  prove every entry in entries { places.sum(to => value_if(entry, to)) == entry.value } by {
+    prove entry.key < places.size
+    sum_differs_at(places, entry.key, to => value_if(entry, to), _ => 0)
+  }
+
+  prove every to in places {
+    entries.sum(entry => value_if(entry, to)) == count_in(tickets.rows, from, to)
+  } by {
+    lookup_is_a_sum(tickets.rows[from], to)
+  }
+
+  sum_by_rows_or_columns(
+    entries,
+    places,
+    (entry, to) => value_if(entry, to),
+    entry => entry.value,
+    to => count_in(tickets.rows, from, to),
+  )
+}
