@@ -53,6 +53,7 @@ pub fn build(places: [Place], moves: [(Str, Str)], tuning: Tuning = :loops) -> W
   claim if succeeds { result.is_on(places, moves) }
   claim if fails and is_well_formed(places, moves) { fails :cut_off(_) }
   claim if fails :cut_off(groups) { groups.size > 1 and are_the_groups(groups, places, moves) }
+  claim if succeeds and tuning is :untuned { result.chain.tickets.is_metropolis() }
 
   var tickets = Tickets.metropolis(Layout.new(places, moves))
   if Int(tuning) >= Int(Tuning.moves) {

@@ -169,7 +169,11 @@ pub fn Layout.number_of(self, name: Str) -> Size fails Problem {
   @numbers.get(name) else fail :unknown_place(name)
 }
 
-pub fn Layout.has_share(self, place: Size) -> Bool { @places[place].share > 0 }
+pub fn Layout.has_share(self, place: Size) -> Bool {
+  require place < @places.size
+
+  @places[place].share > 0
+}
 
 pub fn Layout.has_move(self, a: Size, b: Size) -> Bool { @moves.has((min(a, b), max(a, b))) }
 
@@ -200,22 +204,89 @@ pub fn Layout.is_open(self, a: Size, b: Size) -> Bool {
   @has_move(a, b) and @has_share(a) and @has_share(b)
 }
 
+// The list has each open move once, with its lower number first.
+pub spec fn Layout.has_open_moves(self, list: [(Size, Size)]) -> Bool {
+  (every move in list { move.0 < move.1 and @is_open(move.0, move.1) })
+    and (every move in @moves {
+      if @is_open(move.0, move.1) { list.has(move) }
+    })
+    and list.all_distinct(move => move)
+}
+
 pub fn Layout.open_moves(self) -> List<(Size, Size)> {
-  claim every move in result { @is_open(move.0, move.1) }
-  claim every move in @moves {
-    if @is_open(move.0, move.1) { result.has(move) }
-  }
+  claim @has_open_moves(result)
 
   @moves.keys().filter(((a, b)) => @is_open(a, b))
 }
 
+// The same as `is_open`, for any numbers.
+pub spec fn Layout.are_neighbors(self, a: Int, b: Int) -> Bool {
+  0 <= a < @places.size and 0 <= b < @places.size and @is_open(a, b)
+}
+
+// The number of places with a share that a move joins to this one, if it has a share too.
+pub spec fn Layout.neighbor_count(self, place: Size) -> Int {
+  range_list(0, @places.size).count(other => @are_neighbors(place, other))
+}
+
+pub spec fn Layout.has_most_neighbors(self, count: Int) -> Bool {
+  (every place in 0..@places.size { @neighbor_count(place) <= count })
+    and any place in 0..@places.size { @neighbor_count(place) == count }
+}
+
+pub spec fn is_end(move: (Size, Size), place: Int) -> Bool { move.0 == place or move.1 == place }
+
 // Returns how many of these moves each place is an end of.
 pub fn Layout.moves_at_each_place(self, moves: [(Size, Size)]) -> List<Int> {
+  proved require every move in moves { move.0 < move.1 < @places.size }
+  claim result.size == @places.size
+  claim every place, count in result { count == moves.count(move => is_end(move, place)) }
+
   var counts = List.filled(@places.size, 0)
-  for (a, b) in moves {
+  for done, (a, b) in moves {
+    invariant counts.size == @places.size
+    invariant every place, count in counts {
+      count == moves[..done].count(move => is_end(move, place))
+    }
+
     counts[a] += 1
     counts[b] += 1
   }
 
   counts
+}
+
+pub proof fn Layout.counts_neighbors(self, moves: [(Size, Size)], place: Size) {
+  require @has_open_moves(moves), place < @places.size
+  claim @neighbor_count(place) == moves.count(move => is_end(move, place))
+
+  ends_are_neighbors(moves, @places.size, place)
+  count_same(
+    range_list(0, @places.size),
+    other => is_among(moves, place, other),
+    other => @are_neighbors(place, other),
+  )
+}
+
+spec fn is_among(moves: [(Size, Size)], a: Int, b: Int) -> Bool {
+  any move in moves { move.0 == min(a, b) and move.1 == max(a, b) }
+}
+
+proof fn ends_are_neighbors(moves: [(Size, Size)], size: Size, place: Size) {
+  require moves.all_distinct(move => move), every move in moves { move.0 < move.1 < size }
+  claim moves.count(move => is_end(move, place))
+    == range_list(0, size).count(other => is_among(moves, place, other))
+
+  if moves.last() is some(last) {
+    earlier = moves[..moves.size - 1]
+    ends_are_neighbors(earlier, size, place)
+    far_end = if last.0 == place { last.1 } else { last.0 }
+    prove not is_among(earlier, last.0, last.1)
+    count_differs_at(
+      range_list(0, size),
+      far_end,
+      other => is_among(earlier, place, other),
+      other => is_among(moves, place, other),
+    )
+  }
 }

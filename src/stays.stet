@@ -26,6 +26,8 @@ pub fn fill_moves(edit tickets: Tickets) {
 // Returns how many tickets each place can give to each of these moves, if all get the same. Offers
 // are even, since a detour takes stays in pairs and would leave an odd one behind.
 fn equal_offers(tickets: Tickets, moves: [(Size, Size)]) -> List<Count> {
+  proved require every move in moves { move.0 < move.1 and tickets.layout.is_open(move.0, move.1) }
+
   takers = tickets.layout.moves_at_each_place(moves)
   List.filled_by(takers.size, place => {
     if takers[place] == 0 { 0 } else { tickets.stays(place) / takers[place] / 2 * 2 }

@@ -7,7 +7,7 @@
 part proofs/tickets
 
 import random { Rng }
-import ./layout { Layout }
+import ./layout { Layout, is_end }
 
 // A share may be any Int, and a place holds many tickets for each unit of it.
 pub type Count = i128 where it >= 0
@@ -55,11 +55,32 @@ spec fn is_kept(rows: [Row], layout: Layout, a: Size, b: Size) -> Bool {
   if layout.is_open(a, b) { count_in(rows, a, b) > 0 and count_in(rows, b, a) > 0 } else { true }
 }
 
+// The chance of a move is 1 / `most_neighbors`, times the ratio of the shares if that's below one.
+pub spec fn Tickets.is_metropolis(self) -> Bool {
+  spec places = @layout.places
+  any most_neighbors: Size {
+    @layout.has_most_neighbors(most_neighbors) and every a, from in places {
+      every b, to in places {
+        a == b
+          or @exact_count(a, b) * max(most_neighbors, 1)
+            == if @layout.is_open(a, b) { min(from.share, to.share) * @per_share } else { 0 }
+      }
+    }
+  }
+}
+
 // Builds the walk that the Metropolis rule gives. It proposes each neighbor with the same chance
 // everywhere, and accepts with the ratio of the two shares if that's below one. So each direction
 // of a move gets tickets in proportion to the smaller share, and the rest stand still.
 pub fn Tickets.metropolis(take layout: Layout) -> Tickets {
-  claim identical(result.layout, old layout)
+  claim identical(result.layout, old layout) and result.is_metropolis()
+  claim every a in 0..result.layout.places.size {
+    every b in 0..result.layout.places.size {
+      a == b
+        or result.exact_count(a, b)
+          == if result.layout.is_open(a, b) { untuned_count(result.layout, a, b) } else { 0 }
+    }
+  }
 
   moves = layout.open_moves()
   most_neighbors = layout.moves_at_each_place(moves).max() else panic("a layout has a place")
@@ -67,9 +88,36 @@ pub fn Tickets.metropolis(take layout: Layout) -> Tickets {
   var rows = standing_still(layout, per_share)
   for done, (a, b) in moves {
     invariant is_balanced(rows, layout, per_share) and uses_only_moves(rows, layout)
-    invariant every at in 0..done { is_kept(rows, layout, moves[at].0, moves[at].1) }
+    invariant rows.size == layout.places.size
+    invariant every from in 0..rows.size {
+      every to in 0..rows.size {
+        from == to
+          or count_in(rows, from, to)
+            == if moves[..done].has((min(from, to), max(from, to))) {
+              untuned_count(layout, from, to)
+            } else {
+              0
+            }
+      }
+    }
 
+    prove not moves[..done].has((a, b))
     trade_stays(edit rows, layout, per_share, a, b, metropolis_count(layout, a, b))
+  }
+
+  prove every place in 0..rows.size {
+    layout.neighbor_count(place) == moves.count(move => is_end(move, place))
+  } by {
+    layout.counts_neighbors(moves, place)
+  }
+
+  prove layout.has_most_neighbors(most_neighbors)
+  prove every a in 0..rows.size {
+    every b in 0..rows.size {
+      a == b
+        or count_in(rows, a, b)
+          == if layout.is_open(a, b) { untuned_count(layout, a, b) } else { 0 }
+    }
   }
 
   Tickets { layout, per_share, rows }
@@ -77,13 +125,26 @@ pub fn Tickets.metropolis(take layout: Layout) -> Tickets {
 
 // Returns the tickets that the Metropolis rule gives to each direction of an open move.
 pub fn metropolis_count(layout: Layout, a: Size, b: Size) -> Count {
+  claim result == untuned_count(layout, a, b)
+
   i128(min(layout.places[a].share, layout.places[b].share)) * tickets_per_proposal
+}
+
+// The same, for claims.
+pub spec fn untuned_count(layout: Layout, a: Size, b: Size) -> Int {
+  if a >= layout.places.size or b >= layout.places.size { return 0 }
+  min(layout.places[a].share, layout.places[b].share) * tickets_per_proposal
 }
 
 fn standing_still(layout: Layout, per_share: Int) -> List<Row> {
   require per_share > 0
   claim result.size == layout.places.size
   claim is_balanced(result, layout, per_share) and uses_only_moves(result, layout)
+  claim every from, place in layout.places {
+    every to in 0..result.size {
+      count_in(result, from, to) == if from == to { place.share * per_share } else { 0 }
+    }
+  }
 
   var rows = List.filled(layout.places.size, Row())
   for number, place in layout.places {
@@ -93,10 +154,28 @@ fn standing_still(layout: Layout, per_share: Int) -> List<Row> {
       held_by(rows, other) == total and naming(rows, other) == total
     }
 
+    invariant every from in 0..rows.size {
+      every to in 0..rows.size {
+        count_in(rows, from, to)
+          == if from == to and from < number { layout.places[from].share * per_share } else { 0 }
+      }
+    }
+
     add(edit rows, number, number, i128(place.share) * per_share)
   }
 
   rows
+}
+
+// What the count from one place to another gains when a and b trade `amount` of their stays.
+pub spec fn traded(a: Int, b: Int, amount: Int, from: Int, to: Int) -> Int {
+  if (from != a and from != b) or (to != a and to != b) {
+    0
+  } else if from == to {
+    -amount
+  } else {
+    amount
+  }
 }
 
 // Has two neighbors send each other the same number of the tickets that stood still.
@@ -116,7 +195,7 @@ fn trade_stays(
   claim if amount > 0 { is_kept(rows, layout, a, b) }
   claim every from in 0..rows.size {
     every to in 0..rows.size {
-      from == to or count_in(rows, from, to) >= count_in(old rows, from, to)
+      count_in(rows, from, to) == count_in(old rows, from, to) + traded(a, b, amount, from, to)
     }
   }
 
@@ -224,7 +303,7 @@ fn two_draws(take rng: Rng, first_range: Int, second_range: Int) -> (Int, Int, R
 
 // Draws one of a place's tickets, each as likely as any other, and returns the place that it names.
 pub fn Tickets.draw(self, from: Size, edit rng: Rng) -> Size {
-  require @layout.has_share(from)
+  require from < @layout.places.size, @layout.has_share(from)
   claim result == from or @layout.is_open(from, result)
   claim any ticket: Count {
     @is_drawn(from, ticket, old rng, rng) and result == @name_on(from, ticket)
