@@ -8,6 +8,7 @@ part proofs/tickets
 
 import random { Rng }
 import ./layout { Layout, is_end }
+import ./rules { is_reversible }
 
 // A share may be any Int, and a place holds many tickets for each unit of it.
 pub type Count = i128 where it >= 0
@@ -73,7 +74,7 @@ pub spec fn Tickets.is_metropolis(self) -> Bool {
 // everywhere, and accepts with the ratio of the two shares if that's below one. So each direction
 // of a move gets tickets in proportion to the smaller share, and the rest stand still.
 pub fn Tickets.metropolis(take layout: Layout) -> Tickets {
-  claim identical(result.layout, old layout) and result.is_metropolis()
+  claim identical(result.layout, old layout) and result.is_metropolis() and is_reversible(result)
   claim every a in 0..result.layout.places.size {
     every b in 0..result.layout.places.size {
       a == b
@@ -203,8 +204,33 @@ fn trade_stays(
   redirect(edit rows, b, b, a, amount)
 }
 
+// What a place gains when `amount` passes from one place to another.
+spec fn gain(place: Int, receiver: Int, giver: Int, amount: Int) -> Int {
+  (if place == receiver { amount } else { 0 }) - (if place == giver { amount } else { 0 })
+}
+
 // Has some of a place's tickets name another destination.
-inline fn redirect(edit rows: List<Row>, from: Size, old_to: Size, new_to: Size, amount: Count) {
+fn redirect(edit rows: List<Row>, from: Size, old_to: Size, new_to: Size, amount: Count) {
+  proved require from < rows.size, old_to < rows.size, new_to < rows.size, old_to != new_to
+  claim rows.size == (old rows).size
+  claim every a in 0..rows.size {
+    every b in 0..rows.size {
+      count_in(rows, a, b)
+        == count_in(old rows, a, b) + if a == from { gain(b, new_to, old_to, amount) } else { 0 }
+    }
+  }
+
+  claim every place in 0..rows.size {
+    held_by(rows, place) == held_by(old rows, place)
+      and naming(rows, place) == naming(old rows, place) + gain(place, new_to, old_to, amount)
+  }
+
+  claim every a in 0..rows.size {
+    every b: Size {
+      rows[a].has(b) == ((old rows)[a].has(b) or (a == from and (b == old_to or b == new_to)))
+    }
+  }
+
   add(edit rows, from, old_to, -amount)
   add(edit rows, from, new_to, amount)
 }
@@ -254,6 +280,8 @@ pub fn Tickets.total(self, place: Size) -> Count { i128(@layout.places[place].sh
 
 // Returns the number of `from`'s tickets that name `to`.
 pub fn Tickets.count(self, from: Size, to: Size) -> Count {
+  require from < @layout.places.size
+  claim never panics
   claim result == @exact_count(from, to)
   claim result == 0 or to == from or @layout.is_open(from, to)
 
@@ -268,6 +296,12 @@ pub fn Tickets.stays(self, place: Size) -> Count { @count(place, place) }
 
 // Returns the places that an open move joins to this one.
 pub fn Tickets.neighbors(self, place: Size) -> List<Size> {
+  proved require place < @layout.places.size
+  claim every other in result { @layout.is_open(place, other) }
+  claim every other in 0..@layout.places.size {
+    if @layout.is_open(place, other) { result.has(other) }
+  }
+
   @rows[place].keys().filter(to => to != place)
 }
 
@@ -348,7 +382,14 @@ fn Tickets.named_by(self, from: Size, ticket: Count) -> Size {
 
 // Has two neighbors each give `amount` of the tickets that stand still to the move between them.
 pub fn Tickets.visit_each_other(edit self, a: Size, b: Size, amount: Count) {
-  claim identical(@layout, old @layout)
+  proved require @layout.is_open(a, b), amount <= min(@exact_count(a, a), @exact_count(b, b))
+  claim if is_reversible(old self) { is_reversible(self) }
+  claim identical(@layout, old @layout) and @per_share == old @per_share
+  claim every from in 0..@layout.places.size {
+    every to in 0..@layout.places.size {
+      @exact_count(from, to) == (old self).exact_count(from, to) + traded(a, b, amount, from, to)
+    }
+  }
 
   trade_stays(edit @rows, @layout, @per_share, a, b, amount)
 }
@@ -356,7 +397,32 @@ pub fn Tickets.visit_each_other(edit self, a: Size, b: Size, amount: Count) {
 // Takes `amount` from each direction of the move between a and b. Each end trades visits with
 // another neighbor instead, which stands still that much less. Those two may be the same place.
 pub fn Tickets.divert(edit self, a: Size, beside_a: Size, b: Size, beside_b: Size, amount: Count) {
-  claim identical(@layout, old @layout)
+  proved require @layout.is_open(a, b), amount < min(@exact_count(a, b), @exact_count(b, a))
+  proved require @layout.is_open(a, beside_a),
+    @layout.is_open(b, beside_b),
+    beside_a != b,
+    beside_b != a
+  proved require amount <= min(@exact_count(beside_a, beside_a), @exact_count(beside_b, beside_b))
+  proved require beside_a != beside_b or 2 * amount <= @exact_count(beside_a, beside_a)
+  claim identical(@layout, old @layout) and @per_share == old @per_share
+  claim if is_reversible(old self) { is_reversible(self) }
+  claim @exact_count(a, b) == (old self).exact_count(a, b) - amount
+  claim @exact_count(b, a) == (old self).exact_count(b, a) - amount
+  claim every from in 0..@layout.places.size {
+    every to in 0..@layout.places.size {
+      from == to
+        or (from == a and to == b)
+        or (from == b and to == a)
+        or @exact_count(from, to) >= (old self).exact_count(from, to)
+    }
+  }
+
+  claim every place in 0..@layout.places.size {
+    @exact_count(place, place)
+      == (old self).exact_count(place, place)
+        - (if place == beside_a { amount } else { 0 })
+        - (if place == beside_b { amount } else { 0 })
+  }
 
   @stay_apart(a, b, amount)
   @visit_each_other(a, beside_a, amount)
@@ -365,8 +431,15 @@ pub fn Tickets.divert(edit self, a: Size, beside_a: Size, b: Size, beside_b: Siz
 
 // The reverse of `visit_each_other`.
 fn Tickets.stay_apart(edit self, a: Size, b: Size, amount: Count) {
-  require @layout.is_open(a, b), amount < @count(a, b), amount < @count(b, a)
-  claim identical(@layout, old @layout)
+  require max(a, b) < @layout.places.size, @layout.is_open(a, b)
+  require amount < @count(a, b), amount < @count(b, a)
+  claim if is_reversible(old self) { is_reversible(self) }
+  claim identical(@layout, old @layout) and @per_share == old @per_share
+  claim every from in 0..@layout.places.size {
+    every to in 0..@layout.places.size {
+      @exact_count(from, to) == (old self).exact_count(from, to) - traded(a, b, amount, from, to)
+    }
+  }
 
   redirect(edit @rows, a, b, a, amount)
   redirect(edit @rows, b, a, b, amount)
@@ -394,9 +467,8 @@ pub fn Tickets.turn(edit self, places: [Size], amount: Count) {
 // Part of a loop is turned, so the sums are off at just its two ends, and by opposite amounts.
 spec fn is_shifted(was: [Row], now: [Row], start: Size, end: Size, amount: Int) -> Bool {
   every place in 0..was.size {
-    spec gain = (if place == start { amount } else { 0 }) - (if place == end { amount } else { 0 })
-    held_by(now, place) == held_by(was, place) + gain
-      and naming(now, place) == naming(was, place) - gain
+    held_by(now, place) == held_by(was, place) + gain(place, start, end, amount)
+      and naming(now, place) == naming(was, place) - gain(place, start, end, amount)
   }
 }
 
