@@ -98,3 +98,28 @@ proof fn row_adds_up(tickets: Tickets, from: Size) {
     to => count_in(tickets.rows, from, to),
   )
 }
+
+proof fn turns_one_more(places: [Size], layout: Layout, at: Size, amount: Count) {
+  require is_loop(places, layout), at < places.size
+  claim turned(places, at, amount, places[at], place_before(places, at)) >= 0
+  claim every a in 0..layout.places.size {
+    every b in 0..layout.places.size {
+      turned(places, at + 1, amount, a, b)
+        == turned(places, at, amount, a, b)
+          + leaned(place_before(places, at), places[at], amount, a, b)
+    }
+  }
+
+  from = place_before(places, at)
+  prove from != places[at] and not goes(places, at, from, places[at])
+  prove every a in 0..layout.places.size {
+    every b in 0..layout.places.size {
+      goes(places, at + 1, a, b) == (goes(places, at, a, b) or (a == from and b == places[at]))
+    }
+  }
+}
+
+pub proof fn Tickets.open_move_is_kept(self, a: Size, b: Size) {
+  require @layout.is_open(a, b)
+  claim @exact_count(a, b) > 0
+}
