@@ -9,12 +9,19 @@ import ./src/chain { Chain }
 import ./src/chance
 import ./src/detours
 import ./src/groups { are_the_groups, is_connected }
-import ./src/layout { Layout, is_listed, is_well_formed }
+import ./src/layout { is_listed, is_well_formed }
 import ./src/loops
+import ./src/rules { is_reversible, keeps_part, lingers_no_more, no_neighbors_both_linger }
 import ./src/stays
-import ./src/tickets { Tickets }
+import ./src/tickets
 import ./src/travel { Times }
 import ./src/ways_out { leaves_within }
+
+pub type Count = tickets.Count
+
+pub type Layout = layout.Layout
+
+pub type Tickets = tickets.Tickets
 
 pub type Place = layout.Place
 pub type Problem = layout.Problem
@@ -54,8 +61,22 @@ pub fn build(places: [Place], moves: [(Str, Str)], tuning: Tuning = :loops) -> W
   claim if fails and is_well_formed(places, moves) { fails :cut_off(_) }
   claim if fails :cut_off(groups) { groups.size > 1 and are_the_groups(groups, places, moves) }
   claim if succeeds and tuning is :untuned { result.chain.tickets.is_metropolis() }
+  claim if succeeds {
+    is_tuned_from(result.chain.tickets, Tickets.metropolis(result.chain.layout()), tuning)
+  }
+
+  claim never panics
+  claim terminates
 
   var tickets = Tickets.metropolis(Layout.new(places, moves))
+  tune(edit tickets, tuning)
+  Walk { chain: Frozen.of(Chain.new(tickets)) }
+}
+
+fn tune(edit tickets: Tickets, tuning: Tuning) {
+  proved require is_reversible(tickets) and keeps_part(tickets, 1)
+  claim is_tuned_from(tickets, old tickets, tuning)
+
   if Int(tuning) >= Int(Tuning.moves) {
     stays.fill_moves(edit tickets)
     stays.share_with_lingerers(edit tickets)
@@ -63,7 +84,16 @@ pub fn build(places: [Place], moves: [(Str, Str)], tuning: Tuning = :loops) -> W
 
   if Int(tuning) >= Int(Tuning.detours) { detours.add_detours(edit tickets) }
   if Int(tuning) >= Int(Tuning.loops) { loops.turn_loops(edit tickets) }
-  Walk { chain: Frozen.of(Chain.new(tickets)) }
+}
+
+// What each level of tuning promises, beside the walk that the Metropolis rule gives.
+pub spec fn is_tuned_from(tuned: Tickets, untuned: Tickets, tuning: Tuning) -> Bool {
+  lingers_no_more(tuned, untuned) and match tuning {
+    :untuned => identical(tuned, untuned)
+    :moves => no_neighbors_both_linger(tuned) and is_reversible(tuned) and keeps_part(tuned, 1)
+    :detours => no_neighbors_both_linger(tuned) and is_reversible(tuned) and keeps_part(tuned, 8)
+    :loops => no_neighbors_both_linger(tuned) and loops.is_within_seven_to_one(tuned)
+  }
 }
 
 // The walk has just these places and shares, and just these moves.

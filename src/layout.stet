@@ -37,6 +37,7 @@ pub type Layout {
   numbers: Map<Text, Size>,
 }
   claim every place in @places { place.share >= 0 }
+  claim any place in @places { place.share > 0 }
   claim every move in @moves { move.0 < move.1 < @places.size }
   claim is_index_of(@numbers, @places)
 

@@ -102,6 +102,17 @@ pub fn Tickets.metropolis(take layout: Layout) -> Tickets {
       }
     }
 
+    // Each move that's still to come can have a whole proposal's tickets.
+    invariant every number, place in layout.places {
+      count_in(rows, number, number)
+        >= place.share * tickets_per_proposal * moves[done..].count(move => is_end(move, number))
+    }
+
+    prove every place in 0..rows.size {
+      moves[done..].count(move => is_end(move, place))
+        == moves[done + 1..].count(move => is_end(move, place)) + Int(place == a or place == b)
+    }
+
     prove not moves[..done].has((a, b))
     trade_stays(edit rows, layout, per_share, a, b, metropolis_count(layout, a, b))
   }
@@ -126,6 +137,8 @@ pub fn Tickets.metropolis(take layout: Layout) -> Tickets {
 
 // Returns the tickets that the Metropolis rule gives to each direction of an open move.
 pub fn metropolis_count(layout: Layout, a: Size, b: Size) -> Count {
+  proved require max(a, b) < layout.places.size
+  claim never panics
   claim result == untuned_count(layout, a, b)
 
   i128(min(layout.places[a].share, layout.places[b].share)) * tickets_per_proposal
@@ -191,6 +204,8 @@ fn trade_stays(
   require layout.is_open(a, b)
   proved require rows.size == layout.places.size
   proved require is_balanced(rows, layout, per_share) and uses_only_moves(rows, layout)
+  proved require amount <= min(count_in(rows, a, a), count_in(rows, b, b))
+  claim never panics
   claim rows.size == layout.places.size
   claim is_balanced(rows, layout, per_share) and uses_only_moves(rows, layout)
   claim if amount > 0 { is_kept(rows, layout, a, b) }
@@ -200,6 +215,7 @@ fn trade_stays(
     }
   }
 
+  proof counts_fit(rows, layout, per_share)
   redirect(edit rows, a, a, b, amount)
   redirect(edit rows, b, b, a, amount)
 }
@@ -212,6 +228,9 @@ spec fn gain(place: Int, receiver: Int, giver: Int, amount: Int) -> Int {
 // Has some of a place's tickets name another destination.
 fn redirect(edit rows: List<Row>, from: Size, old_to: Size, new_to: Size, amount: Count) {
   proved require from < rows.size, old_to < rows.size, new_to < rows.size, old_to != new_to
+  proved require amount <= count_in(rows, from, old_to),
+    count_in(rows, from, new_to) + amount < 1 << 127
+  claim never panics
   claim rows.size == (old rows).size
   claim every a in 0..rows.size {
     every b in 0..rows.size {
@@ -237,6 +256,8 @@ fn redirect(edit rows: List<Row>, from: Size, old_to: Size, new_to: Size, amount
 
 fn add(edit rows: List<Row>, from: Size, to: Size, change: i128) {
   require from < rows.size, to < rows.size
+  proved require 0 <= count_in(rows, from, to) + change < 1 << 127
+  claim never panics
   claim only_count_changes(old rows, rows, from, to, change)
   claim every place in 0..rows.size { sums_follow(old rows, rows, from, to, change, place) }
   claim every a in 0..rows.size {
@@ -284,7 +305,9 @@ pub fn Tickets.count(self, from: Size, to: Size) -> Count {
   claim never panics
   claim result == @exact_count(from, to)
   claim result == 0 or to == from or @layout.is_open(from, to)
+  claim result <= @layout.places[from].share * @per_share < (1 << 126) - 4
 
+  proof counts_fit(@rows, @layout, @per_share)
   @rows[from].get(to) else 0
 }
 
@@ -292,7 +315,11 @@ pub fn Tickets.count(self, from: Size, to: Size) -> Count {
 pub spec fn Tickets.exact_count(self, from: Int, to: Int) -> Int { count_in(@rows, from, to) }
 
 // Returns the number of a place's tickets that stand still.
-pub fn Tickets.stays(self, place: Size) -> Count { @count(place, place) }
+pub fn Tickets.stays(self, place: Size) -> Count {
+  require place < @layout.places.size
+
+  @count(place, place)
+}
 
 // Returns the places that an open move joins to this one.
 pub fn Tickets.neighbors(self, place: Size) -> List<Size> {
@@ -441,6 +468,7 @@ fn Tickets.stay_apart(edit self, a: Size, b: Size, amount: Count) {
     }
   }
 
+  proof counts_fit(@rows, @layout, @per_share)
   redirect(edit @rows, a, b, a, amount)
   redirect(edit @rows, b, a, b, amount)
 }
@@ -487,6 +515,7 @@ pub fn Tickets.turn(edit self, places: [Size], amount: Count) {
     }
   }
 
+  proof counts_fit(@rows, @layout, @per_share)
   last = places[places.size - 1]
   var from = last
   for at, to in places {
@@ -526,6 +555,8 @@ fn lean(edit rows: List<Row>, layout: Layout, from: Size, to: Size, amount: Coun
   require layout.is_open(from, to), amount < (rows[to].get(from) else 0)
   proved require rows.size == layout.places.size and uses_only_moves(rows, layout)
   proved require every move in layout.moves { is_kept(rows, layout, move.0, move.1) }
+  proved require count_in(rows, from, to) + amount < 1 << 127
+  claim never panics
   claim rows.size == layout.places.size and uses_only_moves(rows, layout)
   claim every move in layout.moves { is_kept(rows, layout, move.0, move.1) }
   claim is_shifted(old rows, rows, from, to, amount)

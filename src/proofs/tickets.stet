@@ -123,3 +123,29 @@ pub proof fn Tickets.open_move_is_kept(self, a: Size, b: Size) {
   require @layout.is_open(a, b)
   claim @exact_count(a, b) > 0
 }
+
+// No count is over its place's total, which is the product of two Ints. So two add up in an i128.
+proof fn counts_fit(rows: [Row], layout: Layout, per_share: Int) {
+  require rows.size == layout.places.size, is_balanced(rows, layout, per_share), per_share < 1 << 63
+  claim every from, place in layout.places {
+    every to in 0..rows.size {
+      count_in(rows, from, to) <= place.share * per_share < (1 << 126) - 4
+    }
+  }
+
+  prove every from in 0..rows.size {
+    every to in 0..rows.size { count_in(rows, from, to) <= held_by(rows, from) }
+  } by {
+    sum_le(
+      range_list(0, rows.size),
+      b => if b == to { count_in(rows, from, to) } else { 0 },
+      b => count_in(rows, from, b),
+    )
+    sum_differs_at(
+      range_list(0, rows.size),
+      to,
+      b => if b == to { count_in(rows, from, to) } else { 0 },
+      _ => 0,
+    )
+  }
+}
