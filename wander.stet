@@ -2,6 +2,9 @@
 
 pub module
 
+must only panic explicitly
+must terminate
+
 part proved
 
 import random { Rng }
@@ -145,6 +148,8 @@ pub fn Walk.walker(self, start: Str, seed: Int) -> Walker fails Problem {
     }
   }
 
+  claim never panics
+
   at = @chain.layout().number_of(start)
   if @chain.is_stranded(at) { fail :stranded(start) }
   Walker { walk: self, at, rng: random.new(seed) }
@@ -158,6 +163,7 @@ pub fn Walker.step(edit self) -> Text {
   claim result == @place() and identical(@walk, old @walk)
   claim @at == old @at or @walk.chain.layout().has_move(old @at, @at)
   claim @walk.chain.is_step(old @at, @at, old @rng, @rng)
+  claim never panics
 
   @at = @walk.chain.step(@at, edit @rng)
   @place()

@@ -59,6 +59,9 @@ pub fn Chain.chance(self, from: Size, to: Size) -> Chance {
 
 // Returns the places that a step from this one may lead to, in order.
 pub fn Chain.destinations(self, from: Size) -> List<Size> {
+  proved require from < @layout().places.size
+  claim every to in result { to < @layout().places.size and @ways(from, to) > 0 }
+
   if not @layout().has_share(from) { return [@next_stops[from]] }
   (@tickets.neighbors(from) + [from]).filter(to => @tickets.count(from, to) > 0).sorted()
 }
@@ -92,7 +95,11 @@ pub fn Chain.step(self, from: Size, edit rng: Rng) -> Size {
 }
 
 // Returns where the walk goes from a place that has no share.
-pub fn Chain.next_stop(self, place: Size) -> Size { @next_stops[place] }
+pub fn Chain.next_stop(self, place: Size) -> Size {
+  proved require place < @layout().places.size
+
+  @next_stops[place]
+}
 
 // Says whether this is a place with no share, from which no place with a share can be reached.
 pub fn Chain.is_stranded(self, place: Size) -> Bool {
@@ -105,8 +112,11 @@ pub fn Chain.is_stranded(self, place: Size) -> Bool {
 pub fn Chain.lingering(self) -> Chance {
   var stays: Count = 0, total: Count = 0
   for place in 0..@layout().places.size {
+    invariant stays <= total
+    invariant total > 0 or every earlier in 0..place { not @layout().has_share(earlier) }
+
+    total = total.checked_add(@tickets.total(place)) else panic("over 2^28 places")
     stays += @tickets.stays(place)
-    total += @tickets.total(place)
   }
 
   Chance.of(stays, total)

@@ -108,7 +108,7 @@ fn Search.best_step(self, from: Size) -> Size? {
     if on_path.size == lookahead { break }
   }
 
-  on_path.min_by(to => @positions[to] else panic("it's on the path"))
+  on_path.min_by(to => @positions[to] else never)
 }
 
 fn Search.use_up(edit self, from: Size, to: Size) {

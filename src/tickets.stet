@@ -84,7 +84,7 @@ pub fn Tickets.metropolis(take layout: Layout) -> Tickets {
   }
 
   moves = layout.open_moves()
-  most_neighbors = layout.moves_at_each_place(moves).max() else panic("a layout has a place")
+  most_neighbors = layout.moves_at_each_place(moves).max() else never
   per_share = max(most_neighbors, 1) * tickets_per_proposal
   var rows = standing_still(layout, per_share)
   for done, (a, b) in moves {
@@ -297,7 +297,11 @@ proof fn sums_of_one_change(was: [Row], now: [Row], from: Int, to: Int, change: 
 }
 
 // Returns the number of tickets that a place holds.
-pub fn Tickets.total(self, place: Size) -> Count { i128(@layout.places[place].share) * @per_share }
+pub fn Tickets.total(self, place: Size) -> Count {
+  require place < @layout.places.size
+
+  i128(@layout.places[place].share) * @per_share
+}
 
 // Returns the number of `from`'s tickets that name `to`.
 pub fn Tickets.count(self, from: Size, to: Size) -> Count {
@@ -404,7 +408,7 @@ fn Tickets.named_by(self, from: Size, ticket: Count) -> Size {
     spec done += 1
   }
 
-  panic("a place's counts add up to its total")
+  never  // A place's counts add up to its total.
 }
 
 // Has two neighbors each give `amount` of the tickets that stand still to the move between them.
