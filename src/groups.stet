@@ -129,7 +129,9 @@ fn reached_from(
 
   proof reaches_itself(places, moves, start)
   var found = Set.of([start]), pending: List<Size> = [start]
-  while pending.pop() is some(place) {
+
+  // Each place is pending at most once.
+  for explored in 0..layout.places.size {
     invariant found.has(start)
     invariant every member in pending { found.has(member) }
     invariant every member in found {
@@ -140,13 +142,12 @@ fn reached_from(
       pending.has(member) or is_explored(member, found, layout, neighbors)
     }
 
-    invariant found.size <= places.size
-    decreases pending.size + places.size - found.size
+    invariant found.size == explored + pending.size and found.size <= places.size
 
-    spec measure = pending.size - found.size
+    place = pending.pop() else break
     for done, neighbor in neighbors[place] {
       invariant found.has(start) and found.has(place)
-      invariant pending.size - found.size == measure
+      invariant found.size == explored + 1 + pending.size
       invariant every member in pending { found.has(member) }
       invariant every member in found {
         member < places.size

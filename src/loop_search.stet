@@ -1,7 +1,7 @@
 // Finds long loops, using each move at most once.
 
 import ./layout { Layout }
-import ./tickets { is_loop }
+import ./tickets { Count, is_loop }
 
 // The search chooses among at most this many of a place's moves, so that a pass takes linear time.
 const lookahead = 8
@@ -11,11 +11,13 @@ pub type Search {
   pub readonly layout: ProofOnly<Layout>,
   // Where each place may still go.
   unused: List<Set<Size>>,
+  pub readonly unused_count: Count,
   path: List<Size> = [],
   // Each place's position on the path, if it's there.
   positions: List<Size?>,
 }
   claim are_open(@unused, @layout) and @positions.size == @unused.size
+  claim @unused_count == @unused.sum(set => set.size)
   claim every at, place in @path { place < @positions.size and @positions[place] == at }
   claim every place, position in @positions {
     if position is some(at) { at < @path.size and @path[at] == place }
@@ -30,18 +32,14 @@ pub spec fn are_open(exits: [Set<Size>], layout: Layout) -> Bool {
 
 pub spec fn Search.is_idle(self) -> Bool { @path.is_empty() }
 
-pub spec fn Search.unused_count(self) -> Int {
-  claim result >= 0
-
-  @unused.sum(set => set.size)
-}
-
 pub fn Search.new(take exits: List<Set<Size>>, layout: ProofOnly<Layout>) -> Search {
   proved require are_open(exits, layout)
   claim identical(result.layout, layout) and result.is_idle()
 
   positions = List.filled<Size?>(exits.size, none)
-  Search { layout, unused: exits, positions }
+  var unused_count: Count = 0
+  for set in exits { unused_count += set.size }
+  Search { layout, unused: exits, unused_count, positions }
 }
 
 pub fn Search.start_at(edit self, place: Size) {
@@ -54,15 +52,13 @@ pub fn Search.start_at(edit self, place: Size) {
 // Returns the places of the next loop in order, or none when the path's first place has no more.
 pub fn Search.next_loop(edit self) -> List<Size>? {
   claim identical(@layout, old @layout)
-  claim if result is some(places) {
-    is_loop(places, @layout) and @unused_count() < (old self).unused_count()
-  } else {
-    @is_idle()
-  }
+  claim if result is some(places) { is_loop(places, @layout) } else { @is_idle() }
+  claim result is none or @unused_count < old @unused_count
 
   while @path.last() is some(from) {
-    invariant identical(@layout, old @layout) and @unused_count() <= (old self).unused_count()
-    decreases (@unused_count(), @path.size)
+    invariant identical(@layout, old @layout)
+    invariant @unused_count <= old @unused_count
+    decreases (@unused_count, @path.size)
 
     to = @best_step(from) else {
       _ = @cut_to(@path.size - 1)
@@ -114,10 +110,10 @@ fn Search.best_step(self, from: Size) -> Size? {
 fn Search.use_up(edit self, from: Size, to: Size) {
   proved require from < @unused.size and @unused[from].has(to)
   claim identical(@layout, old @layout) and @path == old @path and @positions == old @positions
-  claim @unused_count() < (old self).unused_count()
+  claim @unused_count < old @unused_count
 
   _ = @unused[from].swap_remove(to)
-  _ = @unused[to].swap_remove(from)
+  @unused_count -= if @unused[to].swap_remove(from) { 2 } else { 1 }
 }
 
 fn Search.go_to(edit self, place: Size) {
@@ -133,6 +129,7 @@ fn Search.go_to(edit self, place: Size) {
 fn Search.cut_to(edit self, size: Size) -> List<Size> {
   proved require size <= @path.size
   claim identical(@layout, old @layout) and identical(@unused, old @unused)
+  claim @path.size == size
   claim @path == (old @path)[..size] and result == (old @path)[size..]
 
   removed = @path.split_off(size)

@@ -64,7 +64,7 @@ fn spare(tickets: Tickets, from: Size, to: Size) -> Count {
 
   forward = tickets.count(from, to)
   backward = tickets.count(to, from)
-  kept = (forward + backward + kept_part - 1) / kept_part
+  kept = (forward + backward + (kept_part - 1)) / kept_part
   if forward >= backward { backward - kept } else { 0 }
 }
 
@@ -89,7 +89,7 @@ fn turn_strong_loops(edit tickets: Tickets, least: Count) {
     search.start_at(start)
     while search.next_loop() is some(places) {
       invariant is_turned_from(tickets, old tickets) and identical(search.layout, tickets.layout)
-      decreases search.unused_count()
+      decreases search.unused_count
 
       turn_fully(edit tickets, places)
     }

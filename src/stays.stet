@@ -136,20 +136,21 @@ fn share_move(edit tickets: Tickets, edit lingering_beside: List<Set<Size>>, a: 
     and no_neighbors_both_linger(tickets)
   proved require tickets.layout.is_open(a, b) and are_lingering(lingering_beside, tickets)
   claim is_shared_from(tickets, old tickets) and are_lingering(lingering_beside, tickets)
-  claim terminates
   claim tickets.exact_count(a, b) >= (old tickets).exact_count(a, b) / 4 * 2
 
   // A move keeps half, since choking it would trap the walker on either side. The half is rounded
   // down to an even number, as offers are.
   kept = max(metropolis_count(tickets.layout, a, b), tickets.count(a, b) / 4 * 2)
-  while tickets.count(a, b) > kept {
+  var spare = tickets.count(a, b) - kept
+  while spare > 0 {
     invariant is_shared_from(tickets, old tickets) and are_lingering(lingering_beside, tickets)
-    invariant tickets.exact_count(a, b) >= kept
-    decreases tickets.count(a, b)
+    invariant tickets.exact_count(a, b) == kept + spare
+    decreases spare
 
     (beside_a, beside_b) = different_pair(lingering_beside[a], lingering_beside[b]) else break
-    amount = min(tickets.count(a, b) - kept, min(tickets.stays(beside_a), tickets.stays(beside_b)))
-    prove amount > 0
+    amount = min(spare, min(tickets.stays(beside_a), tickets.stays(beside_b)))
+    if amount <= 0 { never }  // Both places still linger.
+    spare -= amount
     spec before = lingering_beside
     spec was = tickets
     tickets.divert(a, beside_a, b, beside_b, amount)

@@ -43,24 +43,26 @@ pub fn find(layout: Layout) -> List<Size> {
   var stops: List<Size> = List.filled_by(layout.places.size, place => place)
   var is_reached = layout.places.map(place => place.share > 0), queue = Deque<Size>()
   for place in 0..layout.places.size {
+    invariant queue.size == is_reached[..place].count(reached => reached)
     invariant every queued in queue { queued < place and is_reached[queued] }
     invariant every earlier in 0..place { not is_reached[earlier] or queue.items().has(earlier) }
 
     if is_reached[place] { queue.push_back(place) }
   }
 
-  // This searches outward from all the places with a share at once, nearest first.
+  // This searches outward from all the places with a share at once, nearest first. Each place is
+  // queued at most once.
   spec var distances = layout.places.map(_ => 0)
-  while queue.pop_front() is some(place) {
+  for explored in 0..layout.places.size {
     invariant are_allowed_stops(stops, layout) and is_tree(layout, stops, is_reached, distances)
     invariant is_in_order(queue.items(), is_reached, distances)
     invariant every at in 0..stops.size {
       not is_reached[at] or queue.items().has(at) or is_explored(layout, at, is_reached, distances)
     }
 
-    decreases queue.size + is_reached.count(reached => not reached)
+    invariant is_reached.count(reached => reached) == explored + queue.size
 
-    spec left = queue.size + is_reached.count(reached => not reached)
+    place = queue.pop_front() else break
     for done, neighbor in neighbors[place] {
       invariant are_allowed_stops(stops, layout) and is_tree(layout, stops, is_reached, distances)
       invariant is_reached[place]
@@ -78,7 +80,7 @@ pub fn find(layout: Layout) -> List<Size> {
       }
 
       invariant every at in 0..done { is_reached[neighbors[place][at]] }
-      invariant queue.size + is_reached.count(reached => not reached) == left
+      invariant is_reached.count(reached => reached) == explored + 1 + queue.size
 
       if is_reached[neighbor] { continue }
       is_reached[neighbor] = true
