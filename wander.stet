@@ -121,17 +121,53 @@ pub fn Walk.chance(self, from: Str, to: Str) -> Chance fails Problem {
 
 // Returns a row for each place. Rows and exits are in the order that the places were given.
 pub fn Walk.table(self) -> List<Row> {
-  places = @chain.layout().places
-  List.filled_by(places.size, from => {
-    exits = @chain.destinations(from)
-      .map(to => Exit { to: places[to].name, chance: @chain.chance(from, to) })
+  claim result.size == @chain.layout().places.size
+  claim every from, row in result { @has_row(from, row) }
 
-    Row { place: places[from].name, exits }
-  })
+  List.filled_by(@chain.layout().places.size, from => @row(from))
+}
+
+// The row has one exit for each place that a step may lead to, with that step's chance.
+pub spec fn Walk.has_row(self, from: Size, row: Row) -> Bool {
+  spec places = @chain.layout().places
+  from < places.size
+    and row.place == places[from].name
+    and row.exits.all_distinct(exit => exit.to)
+    and (every exit in row.exits {
+      any to, place in places { place.name == exit.to and @has_exit(from, to, exit.chance) }
+    })
+    and every to, place in places {
+      @chain.ways(from, to) == 0 or any exit in row.exits { exit.to == place.name }
+    }
+}
+
+spec fn Walk.has_exit(self, from: Size, to: Size, chance: Chance) -> Bool {
+  require from < @chain.layout().places.size
+
+  @chain.ways(from, to) > 0
+    and chance.numerator * @chain.all_ways(from) == @chain.ways(from, to) * chance.denominator
+}
+
+fn Walk.row(self, from: Size) -> Row {
+  require from < @chain.layout().places.size
+  claim @has_row(from, result)
+
+  places = @chain.layout().places
+  destinations = @chain.destinations(from)
+  exits = destinations.map(to => Exit { to: places[to].name, chance: @chain.chance(from, to) })
+  prove every at, to in destinations {
+    exits[at].to == places[to].name and @has_exit(from, to, exits[at].chance)
+  }
+
+  Row { place: places[from].name, exits }
 }
 
 // Returns the part of all steps that are spent standing still, in the long run.
-pub fn Walk.lingering(self) -> Chance { @chain.lingering() }
+pub fn Walk.lingering(self) -> Chance {
+  claim @chain.is_lingering(result)
+
+  @chain.lingering()
+}
 
 // Something that follows a Walk. A copy goes on to take the same steps as the original.
 pub type Walker { pub readonly walk: Walk, at: Size, rng: Rng }

@@ -61,6 +61,8 @@ pub fn Chain.chance(self, from: Size, to: Size) -> Chance {
 pub fn Chain.destinations(self, from: Size) -> List<Size> {
   proved require from < @layout().places.size
   claim every to in result { to < @layout().places.size and @ways(from, to) > 0 }
+  claim every to in 0..@layout().places.size { @ways(from, to) == 0 or result.has(to) }
+  claim result.all_distinct(to => to)
 
   if not @layout().has_share(from) { return [@next_stops[from]] }
   (@tickets.neighbors(from) + [from]).filter(to => @tickets.count(from, to) > 0).sorted()
@@ -109,10 +111,21 @@ pub fn Chain.is_stranded(self, place: Size) -> Bool {
   not @layout().has_share(place) and @next_stops[place] == place
 }
 
+// The chance is each place's chance of standing still, weighted by its share.
+pub spec fn Chain.is_lingering(self, chance: Chance) -> Bool {
+  spec places = @layout().places
+  chance.numerator * places.sum(place => place.share) * @tickets.per_share
+    == range_list(0, places.size).sum(place => @arrivals(place, place)) * chance.denominator
+}
+
 pub fn Chain.lingering(self) -> Chance {
+  claim @is_lingering(result)
+
   var stays: Count = 0, total: Count = 0
   for place in 0..@layout().places.size {
     invariant stays <= total
+    invariant stays == range_list(0, place).sum(earlier => @arrivals(earlier, earlier))
+    invariant total == @layout().places[..place].sum(earlier => earlier.share) * @tickets.per_share
     invariant total > 0 or every earlier in 0..place { not @layout().has_share(earlier) }
 
     total = total.checked_add(@tickets.total(place)) else panic("over 2^28 places")

@@ -35,3 +35,9 @@ fn greatest_common_divisor(a: Count, b: Count) -> Count {
 
 expect "{Chance.of(0, 7)} {Chance.of(12, 18)} {Chance.of(5, 5)}" == "0 2/3 1"
 expect Chance.of(1 << 100, 1 << 102).to_float() == 0.25
+
+test "a chance is in lowest terms" (count: u16, rest: u16, scale: u32) {
+  total = Int(count) + rest + 1
+  chance = Chance.of(i128(count) * (i128(scale) + 1), i128(total) * (i128(scale) + 1))
+  expect chance.denominator == total / total.gcd(count)
+}

@@ -328,6 +328,7 @@ pub fn Tickets.stays(self, place: Size) -> Count {
 // Returns the places that an open move joins to this one.
 pub fn Tickets.neighbors(self, place: Size) -> List<Size> {
   proved require place < @layout.places.size
+  claim result.all_distinct(other => other)
   claim every other in result { @layout.is_open(place, other) }
   claim every other in 0..@layout.places.size {
     if @layout.is_open(place, other) { result.has(other) }
