@@ -168,12 +168,5 @@ pub proof fn ways_are_counted(chain: Chain, from: Size, to: Size) {
   claim range_list(0, chain.all_ways(from)).count(way => chain.end_of_way(from, way) == to)
     == chain.ways(from, to)
 
-  if chain.layout().has_share(from) {
-    tickets.names_match_counts(chain.tickets, from, to)
-    count_same(
-      range_list(0, chain.all_ways(from)),
-      way => chain.end_of_way(from, way) == to,
-      way => chain.tickets.name_on(from, way) == to,
-    )
-  }
+  if chain.layout().has_share(from) { tickets.names_match_counts(chain.tickets, from, to) }
 }

@@ -69,8 +69,6 @@ pub fn find(layout: Layout, moves: ProofOnly<[(Str, Str)]>) -> List<List<Text>> 
   neighbors = layout.neighbors()
   var groups = List<List<Text>>(), is_grouped = List.filled(layout.places.size, false)
   for start in 0..layout.places.size {
-    invariant is_grouped.size == places.size
-    invariant every names in groups { is_group(names, places, moves) }
     invariant every at, place in places {
       groups.count(names => names.has(place.name)) == Int(is_grouped[at])
     }
@@ -91,7 +89,6 @@ pub fn find(layout: Layout, moves: ProofOnly<[(Str, Str)]>) -> List<List<Text>> 
 
     spec was = is_grouped
     for done, member in members {
-      invariant is_grouped.size == places.size
       invariant every at in 0..places.size {
         is_grouped[at] == (was[at] or members[..done].has(at))
       }

@@ -244,12 +244,7 @@ pub fn Layout.moves_at_each_place(self, moves: [(Size, Size)]) -> List<Int> {
   claim every place, count in result { count == moves.count(move => is_end(move, place)) }
 
   var counts = List.filled(@places.size, 0)
-  for done, (a, b) in moves {
-    invariant counts.size == @places.size
-    invariant every place, count in counts {
-      count == moves[..done].count(move => is_end(move, place))
-    }
-
+  for (a, b) in moves {
     counts[a] += 1
     counts[b] += 1
   }
@@ -282,7 +277,6 @@ proof fn ends_are_neighbors(moves: [(Size, Size)], size: Size, place: Size) {
     earlier = moves[..moves.size - 1]
     ends_are_neighbors(earlier, size, place)
     far_end = if last.0 == place { last.1 } else { last.0 }
-    prove not is_among(earlier, last.0, last.1)
     count_differs_at(
       range_list(0, size),
       far_end,

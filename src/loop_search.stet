@@ -56,7 +56,6 @@ pub fn Search.next_loop(edit self) -> List<Size>? {
   claim result is none or @unused_count < old @unused_count
 
   while @path.last() is some(from) {
-    invariant identical(@layout, old @layout)
     invariant @unused_count <= old @unused_count
     decreases (@unused_count, @path.size)
 
@@ -66,26 +65,12 @@ pub fn Search.next_loop(edit self) -> List<Size>? {
     }
 
     @use_up(from, to)
-    if @positions[to] is some(position) {
-      proof closes_a_loop(self, position)
-      return [to] + @cut_to(position + 1)
-    }
+    if @positions[to] is some(position) { return [to] + @cut_to(position + 1) }
 
     @go_to(to)
   }
 
   none
-}
-
-proof fn closes_a_loop(search: Search, position: Size) {
-  require position < search.path.size
-  require search.layout.is_open(search.path[search.path.size - 1], search.path[position])
-  claim is_loop([search.path[position]] + search.path[position + 1..], search.layout)
-
-  places = [search.path[position]] + search.path[position + 1..]
-  prove every at, place in places {
-    place == search.path[position + at] and search.positions[place] == position + at
-  }
 }
 
 // Prefers a place that's off the path, and failing that, the one that closes the longest loop.
@@ -134,7 +119,6 @@ fn Search.cut_to(edit self, size: Size) -> List<Size> {
 
   removed = @path.split_off(size)
   for done, place in removed {
-    invariant @positions.size == (old @positions).size
     invariant every other, position in old @positions {
       @positions[other]
         == if position is some(at) and size <= at < size + done { none } else { position }

@@ -48,7 +48,6 @@ pub fn turn_loops(edit tickets: Tickets) {
   weakest = spares.min() else return
   var least: Count = spares.max() else return
   while least > 0 and least >= weakest {
-    invariant is_turned_from(tickets, old tickets)
     decreases least
 
     least /= weakening
@@ -84,11 +83,9 @@ fn turn_strong_loops(edit tickets: Tickets, least: Count) {
   var search = Search.new(strong, proof_only(tickets.layout))
   for start in 0..size {
     invariant is_turned_from(tickets, old tickets)
-    invariant identical(search.layout, tickets.layout) and search.is_idle()
 
     search.start_at(start)
     while search.next_loop() is some(places) {
-      invariant is_turned_from(tickets, old tickets) and identical(search.layout, tickets.layout)
       decreases search.unused_count
 
       turn_fully(edit tickets, places)

@@ -15,8 +15,6 @@ pub fn fill_moves(edit tickets: Tickets) {
 
   var moves = tickets.layout.open_moves()
   for _ in 0..equal_rounds {
-    invariant is_filled_from(tickets, old tickets) and has_every_lingering_pair(moves, tickets)
-
     moves = lingering_pairs(moves, tickets)
     trade_equal_offers(edit tickets, moves)
   }
@@ -197,7 +195,6 @@ fn forget_if_spent(edit lingering_beside: List<Set<Size>>, tickets: Tickets, pla
   if tickets.stays(place) > 0 { return }
   neighbors = tickets.neighbors(place)
   for done, neighbor in neighbors {
-    invariant lingering_beside.size == tickets.layout.places.size
     invariant every other, beside in lingering_beside {
       every member in beside {
         (old lingering_beside)[other].has(member)

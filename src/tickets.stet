@@ -89,7 +89,6 @@ pub fn Tickets.metropolis(take layout: Layout) -> Tickets {
   var rows = standing_still(layout, per_share)
   for done, (a, b) in moves {
     invariant is_balanced(rows, layout, per_share) and uses_only_moves(rows, layout)
-    invariant rows.size == layout.places.size
     invariant every from in 0..rows.size {
       every to in 0..rows.size {
         from == to
@@ -400,7 +399,6 @@ fn Tickets.named_by(self, from: Size, ticket: Count) -> Size {
   var unspent = ticket
   row = @rows[from]
   for to, count in row {
-    invariant done == entries.size - _rest.size()
     invariant unspent < entries[done..].sum(entry => entry.value)
     invariant @name_on(from, ticket) == name_among(entries[done..], ticket - unspent, ticket)
 

@@ -74,7 +74,6 @@ pub fn Times.between(self, from: Size, to: Size) -> F64? {
 
   var at = from
   for taken in 0..@chain.layout().places.size {
-    invariant at < @chain.layout().places.size
     invariant (taken == 0 and at == from)
       or leaves_within(@chain.layout(), at, @chain.layout().places.size - 1 - taken)
 
@@ -98,26 +97,14 @@ fn all_times(traffic: Traffic) -> Matrix {
   if size <= 1 { return [[0.0]] }
   var times = List.filled(size, List.filled(size, 0.0))
   for (first, target_count) in [(0, size / 2), (size / 2, size - size / 2)] {
-    invariant has_shape(times, size, size)
-
     var rotated = traffic.starting_at(first)
-    for place in reverse target_count..size {
-      invariant rotated.costs.size == size and rotated.has_left(place)
-
-      rotated.take_out(place)
-    }
+    for place in reverse target_count..size { rotated.take_out(place) }
 
     // allow(deep-input): each call has half as many places.
     var to_targets = all_times(rotated.first_places(target_count))
-    for place in target_count..size {
-      invariant has_shape(to_targets, place, target_count)
-
-      to_targets.push(rotated.times_from(place, to_targets))
-    }
+    for place in target_count..size { to_targets.push(rotated.times_from(place, to_targets)) }
 
     for row, found in to_targets {
-      invariant has_shape(times, size, size)
-
       times[(first + row) % size][first..first + target_count].copy_from(found)
     }
   }
@@ -153,8 +140,6 @@ fn Traffic.take_out(edit self, place: Size) {
   exits = @flows[place][..place].map(flow => flow / leaving)
   @costs[place] /= leaving
   for from in 0..place {
-    invariant @costs.size == (old @costs).size and @has_left(place + 1)
-
     arriving = @flows[from][place]
     add_multiple(edit @flows[from][..place], arriving, exits)
     @costs[from] += arriving * @costs[place]

@@ -9,8 +9,6 @@ proof fn reaches_in(places: [Place], moves: [(Str, Str)], a: Int, b: Int, steps:
 
 proof fn reaches_itself(places: [Place], moves: [(Str, Str)], a: Int) {
   claim can_reach(places, moves, a, a)
-
-  reaches_in(places, moves, a, a, Steps { count: 0 })
 }
 
 proof fn reaches_further(places: [Place], moves: [(Str, Str)], a: Int, via: Int, b: Int) {
@@ -99,7 +97,6 @@ proof fn steps_reach_the_same(
     } by {
       steps_reach_the_same(places, moves, a, via, c, steps - 1)
       if can_reach(places, moves, c, via) { reaches_further(places, moves, c, via, b) }
-      if can_reach(places, moves, c, b) { reaches_further(places, moves, c, b, via) }
     }
   }
 }
@@ -108,7 +105,6 @@ proof fn reaches_back(places: [Place], moves: [(Str, Str)], a: Int, b: Int) {
   require can_reach(places, moves, a, b)
   claim can_reach(places, moves, b, a)
 
-  reaches_itself(places, moves, b)
   reach_the_same(places, moves, a, b, b)
 }
 
@@ -124,8 +120,6 @@ proof fn makes_a_group(names: [Text], layout: Layout, moves: [(Str, Str)], start
 
   claim is_group(names, places, moves)
 
-  reaches_itself(places, moves, start)
-  prove names.has(places[start].name)
   prove every a, first in places {
     every b, second in places {
       if names.has(first.name) { names.has(second.name) == can_reach(places, moves, a, b) }
@@ -133,7 +127,6 @@ proof fn makes_a_group(names: [Text], layout: Layout, moves: [(Str, Str)], start
   } by {
     reaches_back(places, moves, start, a)
     if can_reach(places, moves, start, b) { reach_the_same(places, moves, start, b, a) }
-    if can_reach(places, moves, a, b) { reach_the_same(places, moves, a, b, start) }
   }
 }
 
@@ -157,26 +150,14 @@ proof fn one_group_is_connected(groups: [List<Text>], places: [Place], moves: [(
   require are_the_groups(groups, places, moves)
   claim (groups.size <= 1) == is_connected(places, moves)
 
-  if groups.size <= 1 {
-    prove every place in places {
-      if place.share > 0 { groups.size == 1 and groups[0].has(place.name) }
-    }
-  } else if is_connected(places, moves) {
+  // If all could reach each other, the first two groups would both have every place.
+  if groups.size > 1 and is_connected(places, moves) {
     prove every g in 0..2 {
       every place in places {
         if place.share > 0 { groups[g].has(place.name) }
       }
     } by {
-      prove is_group(groups[g], places, moves)
       prove any first in places { first.name == groups[g][0] and first.share > 0 }
-    }
-
-    prove any first in places { first.name == groups[0][0] and first.share > 0 }
-    prove every place in places {
-      if place.share > 0 { false }
-    } by {
-      count_join(groups[..1], groups[1..], names => names.has(place.name))
-      prove groups[1..][0].has(place.name) and groups[..1][0].has(place.name)
     }
   }
 }

@@ -24,11 +24,6 @@ pub proof fn names_match_counts(tickets: Tickets, from: Size, to: Size) {
   row_adds_up(tickets, from)
   names_match_entries(entries, 0, to)
   lookup_is_a_sum(tickets.rows[from], to)
-  count_same(
-    range_list(0, entries.sum(entry => entry.value)),
-    ticket => tickets.name_on(from, ticket) == to,
-    ticket => name_among(entries, 0, ticket) == to,
-  )
 }
 
 spec fn value_if(entry: MapEntry<Size, Count>, to: Int) -> Int {
@@ -45,13 +40,7 @@ proof fn names_match_entries(entries: [MapEntry<Size, Count>], first: Int, to: I
     middle = first + entries[0].value
     end = first + entries.sum(entry => entry.value)
     names_match_entries(entries[1..], middle, to)
-    prove end == middle + entries[1..].sum(entry => entry.value)
     range_list_join(first, middle, end)
-    count_join(
-      range_list(first, middle),
-      range_list(middle, end),
-      ticket => name_among(entries, first, ticket) == to,
-    )
     count_same(
       range_list(middle, end),
       ticket => name_among(entries, first, ticket) == to,
@@ -64,12 +53,6 @@ proof fn names_match_entries(entries: [MapEntry<Size, Count>], first: Int, to: I
 
 proof fn lookup_is_a_sum(row: Row, to: Size) {
   claim row.entry_list().sum(entry => value_if(entry, to)) == (row.get(to) else 0)
-
-  if row.entry_list().find_where(entry => entry.key == to) is some(at) {
-    sum_differs_at(row.entry_list(), at, entry => value_if(entry, to), _ => 0)
-  } else {
-    sum_same(row.entry_list(), entry => value_if(entry, to), _ => 0)
-  }
 }
 
 proof fn row_adds_up(tickets: Tickets, from: Size) {
@@ -80,14 +63,7 @@ proof fn row_adds_up(tickets: Tickets, from: Size) {
   entries = tickets.rows[from].entry_list()
   places = range_list(0, tickets.rows.size)
   prove every entry in entries { places.sum(to => value_if(entry, to)) == entry.value } by {
-    prove entry.key < places.size
     sum_differs_at(places, entry.key, to => value_if(entry, to), _ => 0)
-  }
-
-  prove every to in places {
-    entries.sum(entry => value_if(entry, to)) == count_in(tickets.rows, from, to)
-  } by {
-    lookup_is_a_sum(tickets.rows[from], to)
   }
 
   sum_by_rows_or_columns(
@@ -109,14 +85,6 @@ proof fn turns_one_more(places: [Size], layout: Layout, at: Size, amount: Count)
           + leaned(place_before(places, at), places[at], amount, a, b)
     }
   }
-
-  from = place_before(places, at)
-  prove from != places[at] and not goes(places, at, from, places[at])
-  prove every a in 0..layout.places.size {
-    every b in 0..layout.places.size {
-      goes(places, at + 1, a, b) == (goes(places, at, a, b) or (a == from and b == places[at]))
-    }
-  }
 }
 
 pub proof fn Tickets.open_move_is_kept(self, a: Size, b: Size) {
@@ -131,21 +99,5 @@ proof fn counts_fit(rows: [Row], layout: Layout, per_share: Int) {
     every to in 0..rows.size {
       count_in(rows, from, to) <= place.share * per_share < (1 << 126) - 4
     }
-  }
-
-  prove every from in 0..rows.size {
-    every to in 0..rows.size { count_in(rows, from, to) <= held_by(rows, from) }
-  } by {
-    sum_le(
-      range_list(0, rows.size),
-      b => if b == to { count_in(rows, from, to) } else { 0 },
-      b => count_in(rows, from, b),
-    )
-    sum_differs_at(
-      range_list(0, rows.size),
-      to,
-      b => if b == to { count_in(rows, from, to) } else { 0 },
-      _ => 0,
-    )
   }
 }
