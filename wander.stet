@@ -12,19 +12,13 @@ import ./src/chain { Chain }
 import ./src/chance
 import ./src/detours
 import ./src/groups { are_the_groups, is_connected }
-import ./src/layout { is_listed, is_well_formed }
+import ./src/layout { Layout, is_listed, is_well_formed }
 import ./src/loops
 import ./src/rules { is_reversible, keeps_part, lingers_no_more, no_neighbors_both_linger }
 import ./src/stays
-import ./src/tickets
+import ./src/tickets { Tickets }
 import ./src/travel { Times }
 import ./src/ways_out { leaves_within }
-
-pub type Count = tickets.Count
-
-pub type Layout = layout.Layout
-
-pub type Tickets = tickets.Tickets
 
 pub type Place = layout.Place
 pub type Problem = layout.Problem
@@ -64,10 +58,7 @@ pub fn build(places: [Place], moves: [(Str, Str)], tuning: Tuning = :loops) -> W
   claim if fails and is_well_formed(places, moves) { fails :cut_off(_) }
   claim if fails :cut_off(groups) { groups.size > 1 and are_the_groups(groups, places, moves) }
   claim if succeeds and tuning is :untuned { result.chain.tickets.is_metropolis() }
-  claim if succeeds {
-    is_tuned_from(result.chain.tickets, Tickets.metropolis(result.chain.layout()), tuning)
-  }
-
+  claim if succeeds { result.is_tuned(tuning) }
   claim never panics
   claim terminates
 
@@ -89,8 +80,12 @@ fn tune(edit tickets: Tickets, tuning: Tuning) {
   if Int(tuning) >= Int(Tuning.loops) { loops.turn_loops(edit tickets) }
 }
 
-// What each level of tuning promises, beside the walk that the Metropolis rule gives.
-pub spec fn is_tuned_from(tuned: Tickets, untuned: Tickets, tuning: Tuning) -> Bool {
+// The walk keeps this level's promises, beside the one that the Metropolis rule gives.
+pub spec fn Walk.is_tuned(self, tuning: Tuning) -> Bool {
+  is_tuned_from(@chain.tickets, Tickets.metropolis(@chain.layout()), tuning)
+}
+
+spec fn is_tuned_from(tuned: Tickets, untuned: Tickets, tuning: Tuning) -> Bool {
   lingers_no_more(tuned, untuned) and match tuning {
     :untuned => identical(tuned, untuned)
     :moves => no_neighbors_both_linger(tuned) and is_reversible(tuned) and keeps_part(tuned, 1)

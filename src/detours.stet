@@ -28,13 +28,8 @@ pub fn add_detours(edit tickets: Tickets) {
       invariant is_detoured_from(tickets, old tickets)
 
       fair_part = tickets.stays(via) / 2 / (found.size - done)
-      tickets.divert(
-        bypass.a,
-        via,
-        bypass.b,
-        via,
-        min(spare(tickets, bypass.a, bypass.b), fair_part),
-      )
+      amount = min(spare(tickets, bypass.a, bypass.b), fair_part)
+      tickets.divert(bypass.a, via, bypass.b, via, amount)
     }
   }
 }
