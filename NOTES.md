@@ -18,6 +18,8 @@
 4. If places with positive shares are cut off from each other, I'm told the groups.
 5. Tuning never adds lingering, and never cuts the walker off from a place that has a share.
 6. The walker follows the table that I'm shown, and the travel times are that table's.
+7. A walker leaves places with no share by a shortest way.
+8. Building a walk never panics or runs forever, and a valid map is never refused.
 
 ## Other rules
 - A move that's listed twice, in either order, counts once. A move from a place to itself changes
@@ -26,6 +28,8 @@
 - The travel time from a place to itself is 0. It's none if the walker would never arrive, which
   only happens when one of the two places has no share.
 - A place with no share and no way out stands still with chance one in the table.
+- When `:moves` hands part of a move's traffic on to lingering neighbors, the move keeps about half.
+- One loop never undoes the direction that another gave to a move.
 - A detour leaves a move at least an eighth of its Metropolis chance.
 - Shares are of time in the long run. A walk may be periodic: two equal places simply alternate.
 - The order of the places and moves can change the tuned chances, such as which way a loop turns.

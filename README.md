@@ -73,21 +73,54 @@ A share may be any Int from 0 up. A grid of a million places took 14 s and 1.2 G
 times take cubic time, and are only worked out on request: 4 s for a grid of 4,900 places.
 
 ## What's proved
-For every walk that `build` returns, at every tuning (proved.stet):
-- The chances that `walk.chance` gives from a place are never negative, and add up to exactly one.
+These hold for every input and at every tuning. The claims are in wander.stet and proved.stet.
+
+**Building**
+- `build` never panics, and always ends.
+- It returns a walk just when the map is valid: the names differ, no share is negative and some are
+  positive, each move is between two of the places, and the places with shares can all reach each
+  other without passing through one that has none.
+- If only the last of those is false, it fails with `:cut_off`. Each place with a share is then in
+  exactly one group, and a group has just the places that its members can reach.
+
+**The chances**
+- Those that `walk.chance` gives from a place are never negative, and add up to exactly one.
 - A step by those chances preserves the requested shares exactly.
-- A walker's step either stands still or makes a listed move.
+- `table()` lists each step that has a chance once, with that chance, and no other step.
+- `lingering()` is the chance of standing still, weighted by the shares.
+- The untuned chances are those of the Metropolis rule, as NOTES.md words it.
+
+**Tuning**
+- No place stands still more than it does untuned, and each listed move between two places with
+  shares can still be made both ways.
+- From `:moves` on, no two neighbors with shares both stand still.
+- `:moves` makes no move less likely, and `:detours` leaves each at least an eighth of its untuned
+  chance. Up to there, each move has the same traffic both ways.
+- `:loops` leans no move by more than 7 to 1.
+
+**The walker**
+- A step either stands still or makes a listed move, and never panics.
+- It takes each step with just the table's chance, if `random`'s draws are uniform and independent.
+- From a place with no share, it follows a shortest way to one that has a share. `walker` refuses a
+  known place just when there's no such way.
+
+**The whole package:** every loop ends, no index is out of range, and no integer overflows,
+apart from the one sum below.
+
+The proofs assume that memory and the stack don't run out, and that std and `random` keep their own
+claims. They say nothing about time. `stet add` doesn't read claims, so it still reports two
+unproved guards.
 
 ## What's checked as it runs
-Each change that tuning makes is checked to use listed moves, to take no more chance than is there,
-and to leave each move between two places with shares possible in both directions. A bug in tuning
-would panic, and can't return a walk that breaks these rules.
+`lingering()` panics if its total doesn't fit in 127 bits, which takes over 2^28 places. The other
+checks, such as that tuning takes no more chance than a move has, are proved never to fail.
 
 ## What's only tested
-- That `build` accepts every valid map, and reports the right groups. Those are compared with a
-  plain model on every map of five places.
-- That `table()` agrees with `chance`, and that a walker draws its steps by those chances.
-- That the untuned chances follow the Metropolis rule, that tuning never adds lingering, the rest
-  of what Tuning says above, and the value of `lingering()`.
-- Travel times. On generated maps they match an exact solution to 12 digits, even with shares of 1
-  beside 2^63 - 1.
+- Travel times. On generated maps they match an exact solution from the table to 12 digits, from
+  and to places with no share too, and even with shares of 1 beside 2^63 - 1.
+- What tuning gains: how much lingering it removes, how evenly it spreads stays, which loops it
+  turns, and that `:moves` and `:loops` make no round trip longer.
+- Which failure an invalid map gets, and the name in it.
+- The order of groups, of their names and of exits, and that a group names no place twice.
+- That a `Chance` is in lowest terms, how it's printed, and `to_float()`.
+- That the seed decides the steps, and that a long walk spends the shares.
