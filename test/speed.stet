@@ -1,0 +1,48 @@
+// Times calls on the maps that are hardest for them. Each is compared with easier work in the same
+// run, so that the machine's speed doesn't matter.
+
+import wander { Place, Tuning, Walk }
+
+type Moves = List<(Int, Int)>
+
+// Names the places by their numbers.
+fn numbered(shares: [Int], moves: Moves, tuning: Tuning = :loops) -> Walk {
+  places = List.filled_by(shares.size, at => Place { name: "{at}", share: shares[at] })
+  wander.build(places, moves.map(((a, b)) => (places[a].name[..], places[b].name[..])), tuning)
+}
+
+fn corridor(size: Int) -> Moves { List.filled_by(size - 1, at => (Int(at), at + 1)) }
+
+// Returns the best of three times, since other work on the machine can only add to one.
+fn time_of<E>(work: fn() fails E) -> Duration fails E {
+  var best = 24h
+  for _ in 0..3 {
+    start = Clock.monotonic()
+    work()
+    best = min(best, Clock.monotonic() - start)
+  }
+
+  best
+}
+
+fn check_time(what: Str, found: Duration, limit: Duration) {
+  Console.print("{what}: {found}, with a limit of {limit}")
+  if found > limit { panic("{what} took too long") }
+}
+
+fn time_to_walk(walk: Walk) -> Duration {
+  var walker = walk.walker("0", seed: 1)
+  time_of(() => {
+    for _ in 0..100_000 { _ = walker.step() }
+  })
+}
+
+// The hub has half of all the shares, so every other step starts there.
+fn check_steps_from_a_hub() {
+  size = 100_000
+  star = numbered([size] + List.filled(size, 1), List.filled_by(size, at => (0, at + 1)))
+  easy = time_to_walk(numbered(List.filled(size, 1), corridor(size)))
+  check_time("100,000 steps around a hub", time_to_walk(star), easy * 300)
+}
+
+fn main() { check_steps_from_a_hub() }
