@@ -7,6 +7,7 @@ must terminate
 
 part proved
 
+import cost
 import random { Rng }
 import ./src/chain { Chain }
 import ./src/chance
@@ -195,6 +196,9 @@ pub fn Walker.step(edit self) -> Text {
   claim @at == old @at or @walk.chain.layout().has_move(old @at, @at)
   claim @walk.chain.is_step(old @at, @at, old @rng, @rng)
   claim never panics
+
+  // However large the map is, a step takes little work, apart from copying the name.
+  claim cost.steps() <= 1000 + result.size
 
   @at = @walk.chain.step(@at, edit @rng)
   @place()
