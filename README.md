@@ -100,6 +100,7 @@ These hold for every input and at every tuning. The claims are in wander.stet an
 
 **The walker**
 - A step either stands still or makes a listed move, and never panics.
+- A step's work has a fixed limit, however many neighbors the place has, apart from copying a name.
 - It takes each step with just the table's chance, if `random`'s draws are uniform and independent.
 - From a place with no share, it follows a shortest way to one that has a share. `walker` refuses a
   known place just when there's no such way.
@@ -108,7 +109,7 @@ These hold for every input and at every tuning. The claims are in wander.stet an
 apart from the one sum below.
 
 The proofs assume that memory and the stack don't run out, and that std and `random` keep their own
-claims. They say nothing about time. `stet add` doesn't read claims, so it still reports two
+claims. They count work only where that's said. `stet add` doesn't read claims, so it still reports two
 unproved guards.
 
 ## What's checked as it runs

@@ -4,22 +4,27 @@
 import random { Rng }
 import ./chance { Chance }
 import ./layout { Layout }
-import ./tickets { Count, Tickets }
+import ./tickets { Count, Run, Tickets }
 import ./ways_out { are_allowed_stops, are_shortest_ways, leaves_within }
 
 pub type Chain {
   pub readonly tickets: Tickets,
   // Where the walk goes from each place with no share. It's the place itself if there's no way out.
   next_stops: List<Size>,
+  // Each place's tickets, ready to draw from.
+  runs: List<List<Run>>,
 }
   claim are_allowed_stops(@next_stops, @tickets.layout)
   claim are_shortest_ways(@next_stops, @tickets.layout)
+  claim @runs.size == @next_stops.size
+    and every from, runs in @runs { @tickets.has_runs(from, runs) }
 
 pub fn Chain.new(take tickets: Tickets) -> Chain {
   claim identical(result.tickets, old tickets)
 
   next_stops = ways_out.find(tickets.layout)
-  Chain { tickets, next_stops }
+  runs = List.filled_by(next_stops.size, from => tickets.runs(from))
+  Chain { tickets, next_stops, runs }
 }
 
 pub fn Chain.layout(self) -> read Layout { @tickets.layout }
@@ -93,7 +98,11 @@ pub fn Chain.step(self, from: Size, edit rng: Rng) -> Size {
   claim result == from or @layout().has_move(from, result)
   claim @is_step(from, result, old rng, rng)
 
-  if @layout().has_share(from) { @tickets.draw(from, edit rng) } else { @next_stops[from] }
+  if @layout().has_share(from) {
+    @tickets.draw(from, @runs[from], edit rng)
+  } else {
+    @next_stops[from]
+  }
 }
 
 // Returns where the walk goes from a place that has no share.

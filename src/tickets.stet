@@ -366,15 +366,63 @@ fn two_draws(take rng: Rng, first_range: Int, second_range: Int) -> (Int, Int, R
   (first, second, rng)
 }
 
+// The tickets from the end of the run before this one, up to `end`, all name the place `to`.
+pub data Run { to: Size, end: Count }
+
+// The runs are a place's tickets in order, and cover them all.
+pub spec fn Tickets.has_runs(self, from: Size, runs: [Run]) -> Bool {
+  from < @rows.size
+    and start_of(runs, runs.size) == @layout.places[from].share * @per_share
+    and every at, run in runs { @has_run(from, start_of(runs, at), run) }
+}
+
+spec fn Tickets.has_run(self, from: Size, start: Int, run: Run) -> Bool {
+  require from < @rows.size
+
+  (run.to == from or @layout.is_open(from, run.to))
+    and every ticket in start..run.end { @name_on(from, ticket) == run.to }
+}
+
+spec fn start_of(runs: [Run], at: Int) -> Int {
+  if 0 < at <= runs.size { runs[at - 1].end } else { 0 }
+}
+
+// Returns a place's tickets in a form that's quick to draw from.
+pub fn Tickets.runs(self, from: Size) -> List<Run> {
+  proved require from < @layout.places.size
+  claim @has_runs(from, result)
+  claim never panics
+
+  proof row_adds_up(self, from)
+  entries = @rows[from].entry_list()
+  var runs = List<Run>(), end: Count = 0
+  for done, entry in entries {
+    invariant runs.size == done and end == start_of(runs, done)
+    invariant end == entries[..done].sum(earlier => earlier.value)
+    invariant every at, run in runs { @has_run(from, start_of(runs, at), run) }
+
+    prove end + entry.value <= entries.sum(other => other.value) < 1 << 126
+    prove every ticket in end..end + entry.value { @name_on(from, ticket) == entry.key } by {
+      names_its_entry(entries, 0, done, ticket)
+    }
+
+    end += entry.value
+    runs.push(Run { to: entry.key, end })
+  }
+
+  runs
+}
+
 // Draws one of a place's tickets, each as likely as any other, and returns the place that it names.
-pub fn Tickets.draw(self, from: Size, edit rng: Rng) -> Size {
+pub fn Tickets.draw(self, from: Size, runs: [Run], edit rng: Rng) -> Size {
   require from < @layout.places.size, @layout.has_share(from)
+  proved require @has_runs(from, runs)
   claim result == from or @layout.is_open(from, result)
   claim any ticket: Count {
     @is_drawn(from, ticket, old rng, rng) and result == @name_on(from, ticket)
   }
 
-  @named_by(from, @random_ticket(from, edit rng))
+  named_by(runs, @random_ticket(from, edit rng))
 }
 
 fn Tickets.random_ticket(self, from: Size, edit rng: Rng) -> Count {
@@ -387,27 +435,11 @@ fn Tickets.random_ticket(self, from: Size, edit rng: Rng) -> Count {
   i128(unit) * @per_share + rng.below(@per_share)
 }
 
-fn Tickets.named_by(self, from: Size, ticket: Count) -> Size {
-  proved require from < @rows.size and ticket < @layout.places[from].share * @per_share
-  claim result == from or @layout.is_open(from, result)
-  claim result == @name_on(from, ticket)
-  claim never panics
+fn named_by(runs: [Run], ticket: Count) -> Size {
+  proved require ticket < start_of(runs, runs.size)
+  claim any at, run in runs { result == run.to and start_of(runs, at) <= ticket < run.end }
 
-  proof row_adds_up(self, from)
-  spec entries = @rows[from].entry_list()
-  spec var done = 0
-  var unspent = ticket
-  row = @rows[from]
-  for to, count in row {
-    invariant unspent < entries[done..].sum(entry => entry.value)
-    invariant @name_on(from, ticket) == name_among(entries[done..], ticket - unspent, ticket)
-
-    if unspent < count { return to }
-    unspent -= count
-    spec done += 1
-  }
-
-  never  // A place's counts add up to its total.
+  runs[runs.partition_point(run => run.end <= ticket)].to
 }
 
 // Has two neighbors each give `amount` of the tickets that stand still to the move between them.

@@ -33,7 +33,8 @@ test "each destination is named by exactly its count of a place's tickets" {
   tickets = Tickets.metropolis(Layout.new(places, [("a", "b"), ("b", "c"), ("c", "a")]))
   for from in 0..3 {
     var named = List.filled(3, Count(0))
-    for ticket in 0..Int(tickets.total(from)) { named[tickets.named_by(from, ticket)] += 1 }
+    runs = tickets.runs(from)
+    for ticket in 0..Int(tickets.total(from)) { named[named_by(runs, ticket)] += 1 }
     expect named == counts(tickets)[from]
   }
 }

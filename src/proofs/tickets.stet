@@ -51,6 +51,18 @@ proof fn names_match_entries(entries: [MapEntry<Size, Count>], first: Int, to: I
   }
 }
 
+proof fn names_its_entry(entries: [MapEntry<Size, Count>], first: Int, at: Int, ticket: Int) {
+  require 0 <= at < entries.size
+  require 0 <= ticket - first - entries[..at].sum(entry => entry.value) < entries[at].value
+  claim name_among(entries, first, ticket) == entries[at].key
+
+  if at > 0 {
+    prove entries[..at].sum(entry => entry.value)
+      == entries[0].value + entries[1..][..at - 1].sum(entry => entry.value)
+    names_its_entry(entries[1..], first + entries[0].value, at - 1, ticket)
+  }
+}
+
 proof fn lookup_is_a_sum(row: Row, to: Size) {
   claim row.entry_list().sum(entry => value_if(entry, to)) == (row.get(to) else 0)
 }
