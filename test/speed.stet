@@ -45,4 +45,25 @@ fn check_steps_from_a_hub() {
   check_time("100,000 steps around a hub", time_to_walk(star), easy * 300)
 }
 
-fn main() { check_steps_from_a_hub() }
+fn time_to_ask(walk: Walk, size: Int, to: Str) -> Duration {
+  times = walk.travel_times()
+  time_of(() => {
+    for from in 0..size { _ = times.between("{from}", to) }
+  })
+}
+
+// Only the first place has a share. The others are either all beside it, or in one long corridor.
+fn check_times_along_a_way_out() {
+  size = 30_000
+  shares = [1] + List.filled(size - 1, 0)
+  easy = time_to_ask(numbered(shares, List.filled_by(size - 1, at => (0, at + 1))), size, "0")
+  long = numbered(shares, corridor(size))
+  for to in ["0", "1", "{size - 1}"] {
+    check_time("30,000 travel times to place {to}", time_to_ask(long, size, to), easy * 20)
+  }
+}
+
+fn main() {
+  check_steps_from_a_hub()
+  check_times_along_a_way_out()
+}
