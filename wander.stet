@@ -214,5 +214,8 @@ pub fn Walk.travel_times(self) -> TravelTimes { TravelTimes { times: Times.new(@
 // Returns the expected number of steps until a walker at `from` first gets to `to`, which is 0 if
 // they're the same. Returns none if it never would, which takes a place with no share.
 pub fn TravelTimes.between(self, from: Str, to: Str) -> F64? fails Problem {
+  // However large the map is, this takes little work, apart from looking up the names.
+  claim cost.steps() <= 1000 + from.size + to.size
+
   @times.between(@times.chain.layout().number_of(from), @times.chain.layout().number_of(to))
 }
