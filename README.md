@@ -105,6 +105,8 @@ These hold for every input and at every tuning. The claims are in wander.stet an
 - From a place with no share, it follows a shortest way to one that has a share. `walker` refuses a
   known place just when there's no such way.
 
+**Travel times:** `between` has a fixed limit on its work, apart from looking up the two names.
+
 **The whole package:** every loop ends, no index is out of range, and no integer overflows,
 apart from the one sum below.
 
@@ -117,7 +119,7 @@ unproved guards.
 checks, such as that tuning takes no more chance than a move has, are proved never to fail.
 
 ## What's only tested
-- Travel times. On generated maps they match an exact solution from the table to 12 digits, from
+- The travel times themselves. On generated maps they match an exact solution from the table to 12 digits, from
   and to places with no share too, and even with shares of 1 beside 2^63 - 1.
 - What tuning gains: how much lingering it removes, how evenly it spreads stays, which loops it
   turns, and that `:moves` and `:loops` make no round trip longer.

@@ -6,14 +6,16 @@
 
 import ./chain { Chain }
 import ./tickets { Tickets }
-import ./ways_out { leaves_within }
+import ./trails { Trail }
 
 pub type Times {
   pub readonly chain: Frozen<Chain>,
   // Each place that has a share has a row and a column in `steps`.
   positions: Map<Size, Size>,
   steps: Matrix,
+  trails: List<Trail>,
 }
+  claim @trails.size == @chain.layout().places.size
   claim has_shape(@steps, @positions.size, @positions.size)
   claim every _, position in @positions { position < @positions.size }
   claim every number, place in @chain.layout().places {
@@ -48,7 +50,7 @@ pub fn Times.new(take chain: Frozen<Chain>) -> Times {
   }
 
   steps = all_times(Traffic.among(positions.keys(), chain.tickets))
-  Times { chain, positions, steps }
+  Times { trails: trails.find(chain), chain, positions, steps }
 }
 
 fn Traffic.among(places: [Size], tickets: Tickets) -> Traffic {
@@ -69,21 +71,12 @@ fn flows_from(from: Size, places: [Size], tickets: Tickets) -> List<F64> {
 
 // Returns the expected steps until the walk first gets to `to`, or none if it never would.
 pub fn Times.between(self, from: Size, to: Size) -> F64? {
-  proved require from < @chain.layout().places.size
+  proved require max(from, to) < @chain.layout().places.size
   claim never panics
 
-  var at = from
-  for taken in 0..@chain.layout().places.size {
-    invariant (taken == 0 and at == from)
-      or leaves_within(@chain.layout(), at, @chain.layout().places.size - 1 - taken)
-
-    if at == to { return F64(taken) }
-    if @positions.get(at) is some(row) { return F64(taken) + @steps[row][try @positions.get(to)] }
-    if @chain.is_stranded(at) { return none }
-    at = @chain.next_stop(at)
-  }
-
-  never  // A shortest way out repeats no place.
+  trail = @trails[from]
+  if trail.passes(@trails[to]) { return F64(trail.steps - @trails[to].steps) }
+  F64(trail.steps) + @steps[try @positions.get(trail.root)][try @positions.get(to)]
 }
 
 // Returns the times from each place to each place. Half of the targets share the work of taking out

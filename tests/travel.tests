@@ -96,6 +96,24 @@ test "so do those from and to places with no share" (sketch: Sketch, seed: Int, 
   expect_exact_times(sample, sample.places[choice % sample.places.size].name)
 }
 
+test "the time to a place on the way out is the steps that the table takes" (seed: Int) {
+  sample = lettered([1, 2], "ab").with_outskirts(24, seed)
+  walk = sample.build()
+  times = walk.travel_times()
+  rows = Map.of(walk.table(), row => (row.place, row))
+  for from in sample.places {
+    var taken = Map<Text, F64>(), at = copy from.name
+    while at != "a" and at != "b" and not taken.has(at) {
+      taken[at] = F64(taken.size)
+      at = rows[at].exits[0].to
+    }
+
+    for to in sample.places.filter(place => place.share == 0) {
+      expect times.between(from.name, to.name) == taken.get(to.name)
+    }
+  }
+}
+
 test "each step of a long way out is counted" {
   times = lettered([0, 0, 0, 0, 0, 1, 1], "ab bc cd de ef fg").build().travel_times()
   expect ["b", "c", "d", "e", "f", "g"].map(to => times.between("a", to))
