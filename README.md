@@ -96,7 +96,8 @@ These hold for every input and at every tuning. The claims are in wander.stet an
 - From `:moves` on, no two neighbors with shares both stand still.
 - `:moves` makes no move less likely, and `:detours` leaves each at least an eighth of its untuned
   chance. Up to there, each move has the same traffic both ways.
-- `:loops` leans no move by more than 7 to 1.
+- `:loops` leans no move by more than 7 to 1, and leaves each direction at least 1/32 of its untuned
+  chance.
 
 **The walker**
 - A step either stands still or makes a listed move, and never panics.

@@ -91,7 +91,9 @@ spec fn is_tuned_from(tuned: Tickets, untuned: Tickets, tuning: Tuning) -> Bool 
     :untuned => identical(tuned, untuned)
     :moves => no_neighbors_both_linger(tuned) and is_reversible(tuned) and keeps_part(tuned, 1)
     :detours => no_neighbors_both_linger(tuned) and is_reversible(tuned) and keeps_part(tuned, 8)
-    :loops => no_neighbors_both_linger(tuned) and loops.is_within_seven_to_one(tuned)
+    :loops => no_neighbors_both_linger(tuned)
+      and loops.is_within_seven_to_one(tuned)
+      and keeps_part(tuned, 32)
   }
 }
 
