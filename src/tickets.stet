@@ -399,6 +399,8 @@ pub fn Tickets.runs(self, from: Size) -> List<Run> {
   for done, entry in entries {
     invariant runs.size == done and end == start_of(runs, done)
     invariant end == entries[..done].sum(earlier => earlier.value)
+
+    // Each run so far has just the tickets that name its place.
     invariant every at, run in runs { @has_run(from, start_of(runs, at), run) }
 
     prove end + entry.value <= entries.sum(other => other.value) < 1 << 126

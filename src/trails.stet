@@ -18,7 +18,6 @@ pub fn find(chain: Chain) -> List<Trail> {
   size = chain.layout().places.size
   var leading_to = List.filled(size, List<Size>()), pending = List<(Size, Trail)>()
   for place in 0..size {
-    invariant every item in pending { item.0 < size and item.1.steps == 0 }
     invariant every places in leading_to {
       every earlier in places { earlier < size }
     }

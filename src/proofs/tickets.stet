@@ -40,7 +40,6 @@ proof fn names_match_entries(entries: [MapEntry<Size, Count>], first: Int, to: I
     middle = first + entries[0].value
     end = first + entries.sum(entry => entry.value)
     names_match_entries(entries[1..], middle, to)
-    range_list_join(first, middle, end)
     count_same(
       range_list(middle, end),
       ticket => name_among(entries, first, ticket) == to,
@@ -57,8 +56,6 @@ proof fn names_its_entry(entries: [MapEntry<Size, Count>], first: Int, at: Int, 
   claim name_among(entries, first, ticket) == entries[at].key
 
   if at > 0 {
-    prove entries[..at].sum(entry => entry.value)
-      == entries[0].value + entries[1..][..at - 1].sum(entry => entry.value)
     names_its_entry(entries[1..], first + entries[0].value, at - 1, ticket)
   }
 }
