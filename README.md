@@ -66,11 +66,18 @@ Each level includes the ones above it. The last column is for the demo's six roo
 | `:loops`, the default | Loops get a direction, by up to 7 to 1, so the walker turns back less. | 6% |
 
 Tuning doesn't seek the least lingering possible, which can trap a walker between two places. Some
-is unavoidable, as when a place has a larger share than all its neighbors together. Detours may
-lengthen some trips, while the other two levels make no round trip longer.
+is unavoidable, as when a place has a larger share than all its neighbors together. Any level may
+lengthen a trip one way, and only detours may lengthen a round trip.
 
-A share may be any Int from 0 up. A grid of a million places took 14 s and 1.2 GB to build. Travel
-times take cubic time, and are only worked out on request: 4 s for a grid of 4,900 places.
+## Large maps
+A share may be any Int from 0 up. A grid of a million places took 9 s and 1.1 GB to build.
+
+Detours can take cubic time where most places are neighbors. A map of 1,000 places and 375,000
+moves took 34 s to build, and under 2 s with the tuning `:moves`.
+
+Travel times are only worked out on request. They take cubic time and square memory in the places
+that have a share. For 4,900 that's about 750 MB, and the time depends on the map and its order: 3 s
+for a grid listed by rows, 12 s for it shuffled, and 80 s for a star whose hub is listed last.
 
 ## What's proved
 These hold for every input and at every tuning. The claims are in wander.stet and proved.stet.
@@ -112,16 +119,19 @@ These hold for every input and at every tuning. The claims are in wander.stet an
 apart from the one sum below.
 
 The proofs assume that memory and the stack don't run out, and that std and `random` keep their own
-claims. They count work only where that's said. `stet add` doesn't read claims, so it still reports two
-unproved guards.
+claims. The two limits on work assume that a hash table lookup costs only the size of its key.
+Nothing else is proved about time.
+
+`stet add` reports two unproved guards. One is a sum of tickets, which `build`'s proof covers. The
+other is the stack in Euclid's algorithm, which goes under 200 calls deep.
 
 ## What's checked as it runs
 `lingering()` panics if its total doesn't fit in 127 bits, which takes over 2^28 places. The other
 checks, such as that tuning takes no more chance than a move has, are proved never to fail.
 
 ## What's only tested
-- The travel times themselves. On generated maps they match an exact solution from the table to 12 digits, from
-  and to places with no share too, and even with shares of 1 beside 2^63 - 1.
+- The travel times themselves. On generated maps they match an exact solution from the table to 12
+  digits, from and to places with no share too, and even with shares of 1 beside 2^63 - 1.
 - What tuning gains: how much lingering it removes, how evenly it spreads stays, which loops it
   turns, and that `:moves` and `:loops` make no round trip longer.
 - Which failure an invalid map gets, and the name in it.
