@@ -108,19 +108,15 @@ These hold for every input and at every tuning. The claims are in wander.stet an
 
 **The walker**
 - A step either stands still or makes a listed move, and never panics.
-- A step's work has a fixed limit, however many neighbors the place has, apart from copying a name.
 - It takes each step with just the table's chance, if `random`'s draws are uniform and independent.
 - From a place with no share, it follows a shortest way to one that has a share. `walker` refuses a
   known place just when there's no such way.
-
-**Travel times:** `between` has a fixed limit on its work, apart from looking up the two names.
 
 **The whole package:** every loop ends, no index is out of range, and no integer overflows,
 apart from the one sum below.
 
 The proofs assume that memory and the stack don't run out, and that std and `random` keep their own
-claims. The two limits on work assume that a hash table lookup costs only the size of its key.
-Nothing else is proved about time.
+claims. Nothing is proved about how long a call takes.
 
 `stet add` reports two unproved guards. One is a sum of tickets, which `build`'s proof covers. The
 other is the stack in Euclid's algorithm, which goes under 200 calls deep.
@@ -134,6 +130,8 @@ checks, such as that tuning takes no more chance than a move has, are proved nev
   digits, from and to places with no share too, and even with shares of 1 beside 2^63 - 1.
 - What tuning gains: how much lingering it removes, how evenly it spreads stays, which loops it
   turns, and that `:moves` and `:loops` make no round trip longer.
+- That a step stays quick however many neighbors the place has, and that `between` does however long
+  the way out from a place with no share is. test/speed.stet times both.
 - Which failure an invalid map gets, and the name in it.
 - The order of groups, of their names and of exits, and that a group names no place twice.
 - That a `Chance` is in lowest terms, how it's printed, and `to_float()`.

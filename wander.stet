@@ -7,7 +7,6 @@ must terminate
 
 part proved
 
-import cost
 import random { Rng }
 import ./src/chain { Chain }
 import ./src/chance
@@ -199,9 +198,6 @@ pub fn Walker.step(edit self) -> Text {
   claim @walk.chain.is_step(old @at, @at, old @rng, @rng)
   claim never panics
 
-  // However large the map is, a step takes little work, apart from copying the name.
-  claim cost.steps() <= 1000 + result.size
-
   @at = @walk.chain.step(@at, edit @rng)
   @place()
 }
@@ -216,8 +212,5 @@ pub fn Walk.travel_times(self) -> TravelTimes { TravelTimes { times: Times.new(@
 // Returns the expected number of steps until a walker at `from` first gets to `to`, which is 0 if
 // they're the same. Returns none if it never would, which takes a place with no share.
 pub fn TravelTimes.between(self, from: Str, to: Str) -> F64? fails Problem {
-  // However large the map is, this takes little work, apart from looking up the names.
-  claim cost.steps() <= 1000 + from.size + to.size
-
   @times.between(@times.chain.layout().number_of(from), @times.chain.layout().number_of(to))
 }

@@ -37,9 +37,10 @@ fn time_to_walk(walk: Walk) -> Duration {
   })
 }
 
-// The hub has half of all the shares, so every other step starts there.
+// The hub has half of all the shares, so every other step starts there. It's large enough that even
+// a tight loop over its neighbors is several times over the limit.
 fn check_steps_from_a_hub() {
-  size = 100_000
+  size = 300_000
   star = numbered([size] + List.filled(size, 1), List.filled_by(size, at => (0, at + 1)))
   easy = time_to_walk(numbered(List.filled(size, 1), corridor(size)))
   check_time("100,000 steps around a hub", time_to_walk(star), easy * 300)
