@@ -1,23 +1,6 @@
 # Notes
 
 ## Open questions about the spec
-- **Which Metropolis rule?** The original one, whose proposals are symmetric. Each neighbor is
-  proposed with the chance 1/D, where D is the most neighbors that any place has, and is accepted
-  with the chance min(1, its share / this place's share). Only places with a share are counted.
-- **Is a report of separate groups a failure?** Yes. No one walk could keep the shares, so none is
-  returned. Each group can be built by itself.
-- **May the walker pass through a place whose share is 0?** No, since that would spend time there.
-  So such a place doesn't join two groups.
-- **How little lingering is enough?** The least possible can trap the walker: in a corridor of four
-  equal places, it would bounce between two of them forever. So tuning never closes a move.
-- **Should lingering be shifted around loops of more than three places?** It isn't. A ring with the
-  shares 3, 2, 2, 2, 2 stands still 1/11 of the time at every tuning, though it could keep every
-  move open and never stand still. Longer loops are only given a direction.
-- **May tuning lengthen a trip?** It may, since the spec asks only for less lingering. On small
-  random maps, the default made one trip 4.8 times as long as untuned, and one round trip 1.4 times.
-- **May a walk be periodic?** Yes, since shares are of time in the long run. Two equal places simply
-  alternate, so a caller who looks at every second step sees only one. Keeping a little lingering
-  would prevent that.
 - **Should a dense map build faster, or spread its detours evenly?** Evenly: a lingering place draws
   on every move between two of its neighbors, which takes cubic time. Drawing on only some would be
   faster, but would change the chances, and could leave more lingering.
@@ -35,8 +18,17 @@
 7. A walker leaves places with no share by a shortest way.
 8. Building a walk never panics or runs forever, and a valid map is never refused.
 9. Taking a step or looking up a travel time stays quick, however large the map is.
+10. The walker never passes through a place with no share on its way between places that have one.
+11. Tuning never closes a move, even where that would leave less lingering.
 
 ## Other rules
+- The Metropolis rule is the original one, whose proposals are symmetric. Each neighbor is proposed
+  with the chance 1/D, where D is the most neighbors that any place has, and is accepted with the
+  chance min(1, its share / this place's share). Only places with a share are counted.
+- Groups that are cut off are a failure, and no walk is returned. Each group can be built by itself.
+- Lingering needn't be shifted around loops of more than three places. Those only get a direction.
+- Tuning may lengthen a trip.
+- A walk may be periodic, since shares are of time in the long run.
 - A move that's listed twice, in either order, counts once. A move from a place to itself changes
   nothing, since standing still is always allowed.
 - Names are compared exactly. Groups, and the names in each, are in the order the places were given.

@@ -66,8 +66,14 @@ Each level includes the ones above it. The last column is for the demo's six roo
 | `:loops`, the default | Loops get a direction, by up to 7 to 1, so the walker turns back less. | 6% |
 
 Tuning doesn't seek the least lingering possible, which can trap a walker between two places. Some
-is unavoidable, as when a place has a larger share than all its neighbors together. Any level may
-lengthen a trip one way, and only detours may lengthen a round trip.
+is unavoidable, as when a place has a larger share than all its neighbors together.
+
+- **Lingering isn't shifted around loops of more than three places.** A ring of five with the shares
+  3, 2, 2, 2, 2 stands still on 1/11 of steps at every tuning, though some walk on it never would.
+- **Tuning may lengthen a trip.** Any level may do so one way, and only detours may lengthen a round
+  trip.
+- **A walk may be periodic.** Two neighbors with equal shares simply alternate, so if you look at
+  every second step, you see only one of them.
 
 ## Large maps
 A share may be any Int from 0 up. A grid of a million places took 9 s and 1.1 GB to build.

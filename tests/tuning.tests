@@ -84,6 +84,15 @@ test "a display that can show any slide next needn't repeat one" {
   expect sample.build(:detours).lingering().numerator == 0
 }
 
+test "lingering isn't shifted around a loop of five" {
+  walk = lettered([3, 2, 2, 2, 2], "ab bc cd de ea").build(each(Tuning.all))
+  expect "{walk.lingering()}" == "1/11"
+}
+
+test "two equal places simply alternate" {
+  expect shown(lettered([1, 1], "ab").build(each(Tuning.all))) == ["a -> b 1", "b -> a 1"]
+}
+
 test "a ring gets a direction, but the walker may still turn back" {
   walk = lettered([1, 1, 1, 1], "ab bc cd da").build()
   expect shown(walk)
