@@ -18,6 +18,8 @@ fn grid(width: Int) -> Moves {
   moves
 }
 
+fn corridor(size: Int) -> Moves { List.filled_by(size - 1, at => (Int(at), at + 1)) }
+
 fn ring(size: Int) -> Moves { List.filled_by(size, at => (Int(at), (at + 1) % size)) }
 
 fn wheel(size: Int) -> Moves {
@@ -37,6 +39,10 @@ fn all_pairs(size: Int) -> Moves {
 fn uneven_places(size: Int, bits: Int) -> List<Place> {
   var rng = random.new(1)
   List.filled_by(size, at => Place { name: "{at}", share: 1 + rng.below(2 << rng.below(bits)) })
+}
+
+fn equal_places(size: Int) -> List<Place> {
+  List.filled_by(size, at => Place { name: "{at}", share: 1 })
 }
 
 fn build_and_walk(title: Str, places: [Place], moves: Moves) -> Walk {
@@ -83,6 +89,12 @@ fn check_return_times(places: [Place], walk: Walk) {
   }
 }
 
+fn check_default_limit() {
+  walk = build_and_walk("a corridor of 10,001", equal_places(10_001), corridor(10_001))
+  _ = walk.travel_times() catch _ { return }
+  panic("the travel times of 10,001 places weren't refused")
+}
+
 fn check_close(found: F64, expected: F64, what: Str) {
   if not (found - expected).abs() <= expected * 1e-9 { panic("{what} is {found}, not {expected}") }
 }
@@ -96,4 +108,5 @@ fn main() {
 
   places = uneven_places(900, bits)
   check_return_times(places, build_and_walk("a grid of 900", places, grid(30)))
+  check_default_limit()
 }
