@@ -206,8 +206,22 @@ pub fn Walker.step(edit self) -> Text {
 pub type TravelTimes { times: Times }
 
 // Works out all the travel times, so keep the result. For n places with a share, it takes time in
-// proportion to n cubed, and memory to n squared.
-pub fn Walk.travel_times(self) -> TravelTimes { TravelTimes { times: Times.new(@chain) } }
+// proportion to n cubed, and memory to n squared, which is about 3 GB for 10,000. If n is over the
+// limit, it fails at once with `:too_many_places`.
+pub fn Walk.travel_times(self, limit: Int = 10_000) -> TravelTimes fails Problem {
+  spec with_share = @chain.layout().places.count(place => place.share > 0)
+  claim fails == (with_share > limit)
+  claim if fails {
+    fails :too_many_places(found, allowed) and found == with_share and allowed == limit
+  }
+
+  claim if limit < 1 { fails }
+
+  // The memory is never spent on a walk that's over the limit.
+  claim before Times.new(_) { with_share <= limit }
+
+  TravelTimes { times: Times.new(@chain) }
+}
 
 // Returns the expected number of steps until a walker at `from` first gets to `to`, which is 0 if
 // they're the same. Returns none if it never would, which takes a place with no share.

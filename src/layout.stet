@@ -13,6 +13,7 @@ pub type Problem =
   | no_shares
   | cut_off(List<List<Text>>)
   | stranded(Text)
+  | too_many_places(count: Int, limit: Int)
 
 Problem is Shown {
   fn text(self) -> Text {
@@ -26,6 +27,9 @@ Problem is Shown {
         "these groups of places are cut off from each other: {listed}"
       }
       :stranded(name) => "no place with a share can be reached from {name}"
+      :too_many_places(count, limit) => {
+        "too many places have a share for travel times: {count}, with a limit of {limit}"
+      }
     }
   }
 }
