@@ -4,9 +4,6 @@
 - **Should a dense map build faster, or spread its detours evenly?** Evenly: a lingering place draws
   on every move between two of its neighbors, which takes cubic time. Drawing on only some would be
   faster, but would change the chances, and could leave more lingering.
-- **Are travel times needed on maps of far over 5,000 places?** They're taken not to be. All pairs
-  are worked out at once, so 30,000 places would need about 28 GB, and nothing refuses to try. A
-  call for just one destination could need much less.
 
 ## Rules that must always hold
 1. Each place's outgoing chances add up to exactly one, and none is negative.
@@ -20,6 +17,7 @@
 9. Taking a step or looking up a travel time stays quick, however large the map is.
 10. The walker never passes through a place with no share on its way between places that have one.
 11. Tuning never closes a move, even where that would leave less lingering.
+12. Travel times are refused just when more places have a share than the limit allows.
 
 ## Other rules
 - The Metropolis rule is the original one, whose proposals are symmetric. Each neighbor is proposed

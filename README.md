@@ -45,11 +45,11 @@ demo/main.stet is a longer example. Build it with `stet build demo/main.stet -o 
 | `walk.chance(from, to)` | One `Chance`, with a `numerator`, a `denominator` and `to_float()`. |
 | `walk.lingering()` | The part of all steps that stand still, as a `Chance`. |
 | `walk.walker(start, seed)` | A `Walker`, with `step()` and `place()`. Many can share one walk. |
-| `walk.travel_times()` | `TravelTimes`, whose `between(from, to)` is the expected steps, as a float. |
+| `walk.travel_times(limit)` | `TravelTimes`, whose `between(from, to)` is the expected steps, as a float. The limit is optional. |
 
 If places with positive shares can't all reach each other, `build` fails with `:cut_off(groups)`,
 which lists the names in each group. The other failures are `:repeated_place`, `:negative_share`,
-`:no_shares`, `:unknown_place` and `:stranded`.
+`:no_shares`, `:unknown_place`, `:stranded` and `:too_many_places`.
 
 A place whose share is 0 is never entered from one that has a share, so it doesn't join two groups.
 A walker that starts there leaves by a shortest way. If there's none, `walker` fails with
@@ -85,6 +85,12 @@ Travel times are only worked out on request. They take cubic time and square mem
 that have a share. For 4,900 that's about 750 MB, and the time depends on the map and its order: 3 s
 for a grid listed by rows, 12 s for it shuffled, and 80 s for a star whose hub is listed last.
 
+So `travel_times` has a limit on the number of places with a share. **It's 10,000 by default,** which
+takes about 3 GB. Over the limit, the call fails at once with `:too_many_places(count, limit)`. You
+may set it higher or lower, as in `walk.travel_times(limit: 2000)`, and one under 1 refuses every
+walk. If you raise it, allow 32 bytes times the count squared. It has no bearing on building, the
+table or walkers.
+
 ## What's proved
 These hold for every input and at every tuning. The claims are in wander.stet and proved.stet.
 
@@ -117,6 +123,9 @@ These hold for every input and at every tuning. The claims are in wander.stet an
 - It takes each step with just the table's chance, if `random`'s draws are uniform and independent.
 - From a place with no share, it follows a shortest way to one that has a share. `walker` refuses a
   known place just when there's no such way.
+
+**Travel times** are refused just when more places have a share than the limit allows. The failure
+gives both numbers, and comes before any time is worked out.
 
 **The whole package:** every loop ends, no index is out of range, and no integer overflows,
 apart from the one sum below.

@@ -220,6 +220,8 @@ pub fn Walk.travel_times(self, limit: Int = 10_000) -> TravelTimes fails Problem
   // The memory is never spent on a walk that's over the limit.
   claim before Times.new(_) { with_share <= limit }
 
+  count = @chain.layout().places.count(place => place.share > 0)
+  if count > limit { fail :too_many_places(count, limit) }
   TravelTimes { times: Times.new(@chain) }
 }
 

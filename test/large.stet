@@ -89,10 +89,24 @@ fn check_return_times(places: [Place], walk: Walk) {
   }
 }
 
-fn check_default_limit() {
-  walk = build_and_walk("a corridor of 10,001", equal_places(10_001), corridor(10_001))
-  _ = walk.travel_times() catch _ { return }
-  panic("the travel times of 10,001 places weren't refused")
+fn path(walk: Walk) -> List<Text> {
+  var walker = walk.walker("0", seed: 1)
+  List.filled_by(1000, _ => walker.step())
+}
+
+// The default limit refuses the map at once, and its walk is as good as before.
+fn check_refusal(title: Str, size: Int, moves: Moves) {
+  walk = build_and_walk(title, equal_places(size), moves)
+  before = path(walk)
+  start = Clock.monotonic()
+  _ = walk.travel_times() catch problem {
+    if Clock.monotonic() - start > 1s { panic("the refusal took over a second") }
+    if problem != :too_many_places(size, 10_000) { panic("the refusal was wrong: {problem}") }
+    if path(walk) != before { panic("the refusal changed the walker's steps") }
+    return
+  }
+
+  panic("the travel times of {title} weren't refused")
 }
 
 fn check_close(found: F64, expected: F64, what: Str) {
@@ -108,5 +122,10 @@ fn main() {
 
   places = uneven_places(900, bits)
   check_return_times(places, build_and_walk("a grid of 900", places, grid(30)))
-  check_default_limit()
+  check_refusal("a corridor of 10,001", 10_001, corridor(10_001))
+  check_refusal(
+    "a grid of 40,000 with no diagonals",
+    40_000,
+    grid(200).filter(((a, b)) => b - a <= 200),
+  )
 }

@@ -62,6 +62,8 @@ fn check_times_along_a_way_out() {
   for to in ["0", "1", "{size - 1}"] {
     check_time("30,000 travel times to place {to}", time_to_ask(long, size, to), easy * 20)
   }
+
+  if long.travel_times().between("29999", "0") != 29_999.0 { panic("the way out was miscounted") }
 }
 
 fn main() {

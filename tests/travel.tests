@@ -140,3 +140,34 @@ test "a place with no share is only reached on the way out" {
   expect times.between("e", "e") == 0.0
   expect times.between("a", "z") fails :unknown_place("z")
 }
+
+test "the limit only counts places with a share" {
+  walk = lettered([1, 1, 1, 0], "ab bc cd").build()
+  times = walk.travel_times(limit: 3)
+  expect times.between("a", "c") == 6.0 and times.between("d", "a") == 7.0
+  expect times.between("a", "d") is none
+  expect walk.travel_times(limit: 2) fails :too_many_places(3, 2)
+  expect walk.travel_times(limit: 0) fails :too_many_places(3, 0)
+}
+
+test "a refusal says how many places have a share, and the limit" {
+  expect lettered([1, 1, 1], "ab bc").build().travel_times(2) fails problem
+    and "{problem}" == "too many places have a share for travel times: 3, with a limit of 2"
+}
+
+test "a limit either refuses a walk or changes nothing" (sketch: Sketch) {
+  sample = sketch.sample()
+  walk = sample.build()
+  count = sample.places.count(place => place.share > 0)
+  for limit in [count - 1, 0, -1, Int.min_value()] {
+    expect walk.travel_times(limit) fails problem and problem == :too_many_places(count, limit)
+  }
+
+  usual = walk.travel_times()
+  times = walk.travel_times(each(count, Int.max_value()))
+  for a in sample.places {
+    for b in sample.places {
+      expect times.between(a.name, b.name) == usual.between(a.name, b.name)
+    }
+  }
+}
