@@ -83,3 +83,17 @@ pub fn Sample.with_outskirts(take self, count: Size, seed: Int) -> Sample {
   rng.shuffle(edit @places)
   self
 }
+
+// Names the slides by their numbers. Any slide may follow one of another kind, and each has the
+// share of its kind.
+pub fn slides(kinds: [Int], shares: [Int]) -> Sample {
+  var sample = Sample { places: [], moves: [] }
+  for a, kind in kinds {
+    sample.places.push(Place { name: "{a}", share: shares[kind] })
+    for b in a + 1..kinds.size {
+      if kinds[b] != kind { sample.moves.push(("{a}", "{b}")) }
+    }
+  }
+
+  sample
+}
