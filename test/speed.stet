@@ -66,7 +66,36 @@ fn check_times_along_a_way_out() {
   if long.travel_times().between("29999", "0") != 29_999.0 { panic("the way out was miscounted") }
 }
 
+fn moves_where(size: Int, is_joined: fn(Int, Int) -> Bool) -> Moves {
+  var moves = Moves()
+  for a in 0..size {
+    for b in a + 1..size {
+      if is_joined(a, b) { moves.push((a, b)) }
+    }
+  }
+
+  moves
+}
+
+fn time_to_build(shares: [Int], moves: Moves, tuning: Tuning = :loops) -> Duration {
+  time_of(() => { _ = numbered(shares, moves, tuning) })
+}
+
+// There are four kinds of slide, and any slide may follow one of another kind.
+fn check_displays(size: Int) {
+  moves = moves_where(size, (a, b) => a % 4 != b % 4)
+  easy = time_to_build(List.filled(size, 1), moves)
+  for (share, most_lingering) in [(2, 0.005), (5, 0.287)] {
+    what = "{size} slides, with a share of {share} for one kind"
+    shares = List.filled_by(size, at => if at % 4 == 0 { share } else { 1 })
+    check_time(what, time_to_build(shares, moves), easy * 10)
+    lingering = numbered(shares, moves).lingering()
+    if lingering.to_float() > most_lingering { panic("{what} stand still on {lingering} of steps") }
+  }
+}
+
 fn main() {
   check_steps_from_a_hub()
   check_times_along_a_way_out()
+  check_displays(1000)
 }
