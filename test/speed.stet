@@ -1,6 +1,7 @@
 // Times calls on the maps that are hardest for them. Each is compared with easier work in the same
 // run, so that the machine's speed doesn't matter.
 
+import random
 import wander { Place, Tuning, Walk }
 
 type Moves = List<(Int, Int)>
@@ -94,8 +95,47 @@ fn check_displays(size: Int) {
   }
 }
 
+// Uneven shares take about twice as long. At these sizes, cubic time makes that eight times.
+fn check_against_equal_shares(what: Str, shares: [Int], moves: Moves) {
+  easy = time_to_build(List.filled(shares.size, 1), moves)
+  check_time(what, time_to_build(shares, moves), easy * 4)
+}
+
+// The first kind has the largest share, so all of its places are left lingering.
+fn check_drawn_dense_map(seed: Int) {
+  var rng = random.new(seed)
+  shares = [3 + rng.below(8)] + List.filled_by(2 + rng.below(3), _ => 1 + rng.below(2))
+  var kinds = List.filled_by(800, _ => rng.below(shares.size))
+  if seed % 2 == 1 { kinds.sort() }
+  percent = 70 + rng.below(31)
+  moves = moves_where(kinds.size, (a, b) => kinds[a] != kinds[b] and rng.below(100) < percent)
+  check_against_equal_shares("the dense map of seed {seed}", kinds.map(kind => shares[kind]), moves)
+}
+
+// The kinds make a row, so the search for detours goes through many moves and finds none.
+fn check_dense_map_without_detours() {
+  shares = List.filled_by(1000, at => [5, 1, 1, 5][at % 4])
+  moves = moves_where(1000, (a, b) => (a % 4 - b % 4).abs() == 1)
+  check_against_equal_shares("a row of four kinds", shares, moves)
+}
+
+// Nearly all the moves lead to places with no share, so tuning should add little.
+fn check_dense_outskirts() {
+  shares = List.filled(1000, 0) + List.filled_by(1000, at => [5, 1][at % 2])
+  moves = moves_where(2000, (a, b) => a < 1000 <= b or b == a + 1)
+  easy = time_to_build(shares, moves, :untuned)
+  check_time(
+    "a corridor beside 1,000 places with no share",
+    time_to_build(shares, moves),
+    easy * 10,
+  )
+}
+
 fn main() {
   check_steps_from_a_hub()
   check_times_along_a_way_out()
   check_displays(1000)
+  for seed in 0..4 { check_drawn_dense_map(seed) }
+  check_dense_map_without_detours()
+  check_dense_outskirts()
 }
