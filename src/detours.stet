@@ -50,6 +50,8 @@ fn bypasses(tickets: Tickets, neighbors: [List<Size>], via: Size) -> List<Bypass
 
   var found = List<Bypass>()
   for a in neighbors[via] {
+    if not tickets.layout.has_share(a) { continue }
+
     // Searching the shorter list keeps a hub from being searched once for each of its neighbors.
     quieter = if neighbors[a].size < neighbors[via].size { a } else { via }
     for b in neighbors[quieter] {
