@@ -1,10 +1,5 @@
 # Notes
 
-## Open questions about the spec
-- **Should a dense map build faster, or spread its detours evenly?** Evenly: a lingering place draws
-  on every move between two of its neighbors, which takes cubic time. Drawing on only some would be
-  faster, but would change the chances, and could leave more lingering.
-
 ## Rules that must always hold
 1. Each place's outgoing chances add up to exactly one, and none is negative.
 2. A step preserves the shares that I asked for, exactly.
@@ -18,6 +13,7 @@
 10. The walker never passes through a place with no share on its way between places that have one.
 11. Tuning never closes a move, even where that would leave less lingering.
 12. Travel times are refused just when more places have a share than the limit allows.
+13. Each tuning keeps every promise that README.md lists for it, on every map, dense or not.
 
 ## Other rules
 - The Metropolis rule is the original one, whose proposals are symmetric. Each neighbor is proposed
@@ -35,6 +31,9 @@
 - A place with no share and no way out stands still with chance one in the table.
 - When `:moves` hands part of a move's traffic on to lingering neighbors, the move keeps about half.
 - One loop never undoes the direction that another gave to a move.
+- A dense map builds in time roughly in proportion to its moves. Only a map where some place has
+  over 30 neighbors with a share gives anything up for that. Any other keeps its exact tables and
+  seeded steps.
 - A detour leaves a move at least an eighth of its Metropolis chance.
 - The order of the places and moves can change the tuned chances, such as which way a loop turns.
   The same input always gives the same walk.

@@ -78,18 +78,35 @@ is unavoidable, as when a place has a larger share than all its neighbors togeth
 ## Large maps
 A share may be any Int from 0 up. A grid of a million places took 9 s and 1.1 GB to build.
 
-Detours can take cubic time where most places are neighbors. A map of 1,000 places and 375,000
-moves took 34 s to build, and under 2 s with the tuning `:moves`.
+### Dense maps
+Building takes time roughly in proportion to the moves. A display of 1,000 slides and 375,000 moves
+took about 1 s, and one of 2,000 and 1.5 million about 5 s. Shares of many different sizes can take
+up to five times as long.
 
+What's given up for that is **evenness**. A lingering place with up to 30 neighbors that have a
+share takes its detours evenly from all the moves between them. One with more takes all that some of
+those moves can spare, and stops when it has enough. So on such a map:
+- Moves that look alike can get different chances. One may be down to an eighth of its untuned
+  chance while another is untouched. The same input still always gives the same walk.
+- The walk may linger a little more or less than it would with even detours. In a trial of over
+  2,600 generated maps, it lingered less on average, and at worst on 1 more step in 100.
+
+Every promise under "What's proved" holds on dense maps too.
+
+One part of the search for detours can still outgrow the moves, where lingering places have many
+neighbors with few moves between them. On such a map of 7 million moves, it was a quarter of the
+time.
+
+### Travel times
 Travel times are only worked out on request. They take cubic time and square memory in the places
 that have a share. For 4,900 that's about 750 MB, and the time depends on the map and its order: 3 s
 for a grid listed by rows, 12 s for it shuffled, and 80 s for a star whose hub is listed last.
 
-So `travel_times` has a limit on the number of places with a share. **It's 10,000 by default,** which
-takes about 3 GB. Over the limit, the call fails at once with `:too_many_places(count, limit)`. You
-may set it higher or lower, as in `walk.travel_times(limit: 2000)`, and one under 1 refuses every
-walk. If you raise it, allow 32 bytes times the count squared. It has no bearing on building, the
-table or walkers.
+So `travel_times` has a limit on the number of places with a share. **It's 10,000 by default,**
+which takes about 3 GB. The limit has no bearing on building, the table or walkers.
+- Over it, the call fails at once with `:too_many_places(count, limit)`.
+- You may set it higher or lower, as in `walk.travel_times(limit: 2000)`. One under 1 refuses every
+  walk. If you raise it, allow 32 bytes times the count squared.
 
 ## What's proved
 These hold for every input and at every tuning. The claims are in wander.stet and proved.stet.
@@ -147,6 +164,9 @@ checks, such as that tuning takes no more chance than a move has, are proved nev
   turns, and that `:moves` and `:loops` make no round trip longer.
 - That a step stays quick however many neighbors the place has, and that `between` does however long
   the way out from a place with no share is. test/speed.stet times both.
+- How long dense maps take to build, that they linger about as little as with even detours, and that
+  detours stay even up to 30 neighbors.
+- That the default limit on travel times is 10,000, and that a refusal takes under a second.
 - Which failure an invalid map gets, and the name in it.
 - The order of groups, of their names and of exits, and that a group names no place twice.
 - That a `Chance` is in lowest terms, how it's printed, and `to_float()`.

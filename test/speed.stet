@@ -78,30 +78,36 @@ fn moves_where(size: Int, is_joined: fn(Int, Int) -> Bool) -> Moves {
   moves
 }
 
-fn time_to_build(shares: [Int], moves: Moves, tuning: Tuning = :loops) -> Duration {
-  time_of(() => { _ = numbered(shares, moves, tuning) })
+data Build { shares: List<Int>, tuning: Tuning = :loops }
+
+fn Build.time(self, moves: Moves) -> Duration {
+  start = Clock.monotonic()
+  _ = numbered(@shares, moves, @tuning)
+  Clock.monotonic() - start
+}
+
+// Builds are slow, so a pair is only timed again if it's over the limit.
+fn check_build(what: Str, moves: Moves, hard: Build, easy: Build, factor: Int) {
+  for attempt in 1..=3 {
+    (found, limit) = (hard.time(moves), easy.time(moves) * factor)
+    if found <= limit or attempt == 3 { return check_time(what, found, limit) }
+  }
 }
 
 // There are four kinds of slide, and any slide may follow one of another kind.
 fn check_displays(size: Int) {
   moves = moves_where(size, (a, b) => a % 4 != b % 4)
-  easy = time_to_build(List.filled(size, 1), moves)
   for (share, most_lingering) in [(2, 0.005), (5, 0.287)] {
     what = "{size} slides, with a share of {share} for one kind"
     shares = List.filled_by(size, at => if at % 4 == 0 { share } else { 1 })
-    check_time(what, time_to_build(shares, moves), easy * 10)
+    check_build(what, moves, Build { shares }, Build { shares: List.filled(size, 1) }, 10)
     lingering = numbered(shares, moves).lingering()
     if lingering.to_float() > most_lingering { panic("{what} stand still on {lingering} of steps") }
   }
 }
 
-// Uneven shares take about twice as long. At these sizes, cubic time makes that eight times.
-fn check_against_equal_shares(what: Str, shares: [Int], moves: Moves) {
-  easy = time_to_build(List.filled(shares.size, 1), moves)
-  check_time(what, time_to_build(shares, moves), easy * 4)
-}
-
-// The first kind has the largest share, so all of its places are left lingering.
+// The first kind has the largest share, so its places are left lingering. That takes up to twice as
+// long as equal shares, where cubic time would take about eight times.
 fn check_drawn_dense_map(seed: Int) {
   var rng = random.new(seed)
   shares = [3 + rng.below(8)] + List.filled_by(2 + rng.below(3), _ => 1 + rng.below(2))
@@ -109,26 +115,26 @@ fn check_drawn_dense_map(seed: Int) {
   if seed % 2 == 1 { kinds.sort() }
   percent = 70 + rng.below(31)
   moves = moves_where(kinds.size, (a, b) => kinds[a] != kinds[b] and rng.below(100) < percent)
-  check_against_equal_shares("the dense map of seed {seed}", kinds.map(kind => shares[kind]), moves)
+  uneven = Build { shares: kinds.map(kind => shares[kind]) }
+  equal = Build { shares: List.filled(kinds.size, 1) }
+  check_build("the dense map of seed {seed}", moves, uneven, equal, 4)
 }
 
-// The kinds make a row, so the search for detours goes through many moves and finds none.
+// The kinds make a row, so the search for detours goes through many moves and finds none. The ends
+// would linger with equal shares too, so this is compared with a tuning that doesn't search.
 fn check_dense_map_without_detours() {
-  shares = List.filled_by(1000, at => [5, 1, 1, 5][at % 4])
-  moves = moves_where(1000, (a, b) => (a % 4 - b % 4).abs() == 1)
-  check_against_equal_shares("a row of four kinds", shares, moves)
+  shares = List.filled_by(1600, at => [5, 1, 1, 5][at % 4])
+  moves = moves_where(1600, (a, b) => (a % 4 - b % 4).abs() == 1)
+  easy = Build { shares, tuning: :moves }
+  check_build("a row of four kinds", moves, Build { shares, tuning: :detours }, easy, 4)
 }
 
 // Nearly all the moves lead to places with no share, so tuning should add little.
 fn check_dense_outskirts() {
   shares = List.filled(1000, 0) + List.filled_by(1000, at => [5, 1][at % 2])
   moves = moves_where(2000, (a, b) => a < 1000 <= b or b == a + 1)
-  easy = time_to_build(shares, moves, :untuned)
-  check_time(
-    "a corridor beside 1,000 places with no share",
-    time_to_build(shares, moves),
-    easy * 10,
-  )
+  easy = Build { shares, tuning: :untuned }
+  check_build("a corridor beside 1,000 places with no share", moves, Build { shares }, easy, 10)
 }
 
 fn main() {

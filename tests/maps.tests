@@ -97,3 +97,22 @@ pub fn slides(kinds: [Int], shares: [Int]) -> Sample {
 
   sample
 }
+
+// Returns a map of a few kinds of place, of which many have over 30 neighbors and some have fewer.
+// The first kind has larger shares, so it's left lingering.
+pub fn crowded(largest_share: Int, seed: Int) -> Sample {
+  var rng = random.new(seed), sample = Sample { places: [], moves: [] }
+  (size, kind_count, ratio) = (56 + rng.below(16), 3 + rng.below(3), 2 + rng.below(4))
+  for a in 0..size {
+    most = if a % kind_count == 0 { largest_share } else { largest_share / ratio }
+    sample.places.push(Place { name: "{a}", share: most - rng.below(most.ceil_div(2)) })
+    percent = 50 + rng.below(51)
+    for b in a + 1..size {
+      if b == a + 1 or (a % kind_count != b % kind_count and rng.below(100) < percent) {
+        sample.moves.push(("{a}", "{b}"))
+      }
+    }
+  }
+
+  sample
+}

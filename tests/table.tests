@@ -1,6 +1,6 @@
 import big { Integer }
 import wander { Chance, Tuning, Walk }
-import ./maps { Sample, Sketch, lettered, scattered }
+import ./maps { Sample, Sketch, crowded, lettered, scattered }
 
 fn shown(walk: Walk) -> List<Text> { walk.table().map(row => "{row}") }
 
@@ -42,6 +42,11 @@ test "chances add up to one, keep the shares and use only listed moves" (sketch:
 
 test "the promises hold on maps of 26 places, from sparse to dense" {
   sample = scattered(26, each(5, 30, 300), each(3, 1000, Int.max_value()), each(0..10))
+  expect_promises(sample, sample.build())
+}
+
+test "the promises hold where places have over 30 neighbors" {
+  sample = crowded(each(5, Int.max_value()), each(0..3))
   expect_promises(sample, sample.build())
 }
 
