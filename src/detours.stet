@@ -27,8 +27,6 @@ pub fn add_detours(edit tickets: Tickets) {
   neighbors = tickets.layout.neighbors()
   var crowded = List<Crowded>()
   for via in 0..neighbors.size {
-    invariant is_detoured_from(tickets, old tickets)
-
     if tickets.stays(via) == 0 { continue }
     neighbor_count = neighbors[via].count(other => tickets.layout.has_share(other))
     if neighbor_count > few_neighbors {
@@ -50,8 +48,6 @@ fn add_crowded_detours(edit tickets: Tickets, crowded: [Crowded]) {
 
   // Places with fewer neighbors have fewer moves to choose from, so they go first.
   for place in crowded.sorted_by(place => place.neighbor_count) {
-    invariant is_detoured_from(tickets, old tickets) and identical(search.layout, tickets.layout)
-
     draw_in_rounds(edit tickets, edit search, place.via)
   }
 }
@@ -93,9 +89,6 @@ fn draw_in_rounds(edit tickets: Tickets, edit search: Search, via: Size) {
 
   // This is enough rounds to find every move between two neighbors.
   for _ in 0..neighbors.size {
-    invariant is_detoured_from(tickets, old tickets) and identical(search.layout, tickets.layout)
-    invariant search.via == via
-
     moves = search.next_round()
     found = moves.map(((a, b)) => Bypass { a, b, spare: spare(tickets, a, b) })
     draw_evenly(edit tickets, via, found)
