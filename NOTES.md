@@ -6,14 +6,19 @@
 3. The walker never makes a move that I didn't list.
 4. If places with positive shares are cut off from each other, I'm told the groups.
 5. Tuning never adds lingering, and never cuts the walker off from a place that has a share.
-6. The walker follows the table that I'm shown, and the travel times are that table's.
+6. A walker without momentum follows the table that I'm shown, and the travel times are that table's.
 7. A walker leaves places with no share by a shortest way.
 8. Building a walk never panics or runs forever, and a valid map is never refused.
 9. Taking a step or looking up a travel time stays quick, however large the map is.
 10. The walker never passes through a place with no share on its way between places that have one.
 11. Tuning never closes a move, even where that would leave less lingering.
-12. Travel times are refused just when more places have a share than the limit allows.
+12. Travel times are refused just when more places have a share than the limit allows. With momentum,
+    each move between two of them counts as two more.
 13. Each tuning keeps every promise that README.md lists for it, on every map, dense or not.
+14. With momentum, the chances add up to exactly one, and every move keeps exactly the table's
+    traffic, so the shares are exactly preserved.
+15. Momentum makes no step more likely to turn back, and no other step less likely.
+16. A walker with momentum follows the chances that I'm shown, and its travel times are theirs.
 
 ## Other rules
 - The Metropolis rule is the original one, whose proposals are symmetric. Each neighbor is proposed
@@ -37,3 +42,11 @@
 - A detour leaves a move at least an eighth of its Metropolis chance.
 - The order of the places and moves can change the tuned chances, such as which way a loop turns.
   The same input always gives the same walk.
+- Adding momentum takes time and memory roughly in proportion to the moves, even at a hub.
+- Where a place's moves don't all have the same traffic, the chance that momentum takes from turning
+  back may all go to one way on. The order of the places decides which.
+- Momentum refuses a share that's too large at every momentum, even 0, and names the first such
+  place. A momentum that's out of range is reported before that, and an unknown name before a
+  missing move.
+- At a momentum of 0 the chances are the table's, but a seed needn't give the same steps as it does
+  without momentum.
