@@ -14,6 +14,7 @@ import ./src/detours
 import ./src/groups { are_the_groups, is_connected }
 import ./src/layout { Layout, is_listed, is_well_formed }
 import ./src/loops
+import ./src/momentum { Momentum }
 import ./src/rules { is_reversible, keeps_part, lingers_no_more, no_neighbors_both_linger }
 import ./src/stays
 import ./src/tickets { Tickets }
@@ -229,4 +230,27 @@ pub fn Walk.travel_times(self, limit: Int = 10_000) -> TravelTimes fails Problem
 // they're the same. Returns none if it never would, which takes a place with no share.
 pub fn TravelTimes.between(self, from: Str, to: Str) -> F64? fails Problem {
   @times.between(@times.chain.layout().number_of(from), @times.chain.layout().number_of(to))
+}
+
+// A walk whose chances also depend on the place that the walker's last move left. Each move has the
+// same traffic as in the walk that it was made from. It never changes, and is cheap to copy.
+pub type MomentumWalk { momentum: Frozen<Momentum> }
+
+// Returns a walk that turns back less. At a momentum of 100 it does so as seldom as it can, and at
+// 0 as often as this one. It fails with `:bad_momentum` outside that range, and with
+// `:share_too_large` if the chances might not be exact.
+pub fn Walk.with_momentum(self, momentum: Int = 90) -> MomentumWalk fails Problem {
+  MomentumWalk { momentum: Frozen.of(Momentum.new(@chain, momentum)) }
+}
+
+// Returns the chances of a walker that's at one place and came from another, as a row like the
+// table's. It fails with `:no_move` unless they're two different places that a listed move joins.
+pub fn MomentumWalk.row(self, at: Str, came_from: Str) -> Row fails Problem {
+  layout = @momentum.chain.layout()
+  (here, from) = (layout.number_of(at), layout.number_of(came_from))
+  if not layout.has_move(from, here) { fail :no_move(came_from, at) }
+
+  exits = @momentum.chain.destinations(here)
+    .map(to => Exit { to: layout.places[to].name, chance: @momentum.chance(from, here, to) })
+  Row { place: at, exits: exits.filter(exit => exit.chance.numerator > 0) }
 }

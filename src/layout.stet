@@ -14,6 +14,9 @@ pub type Problem =
   | cut_off(List<List<Text>>)
   | stranded(Text)
   | too_many_places(count: Int, limit: Int)
+  | bad_momentum(Int)
+  | share_too_large(place: Text, limit: Int)
+  | no_move(from: Text, to: Text)
 
 Problem is Shown {
   fn text(self) -> Text {
@@ -30,6 +33,11 @@ Problem is Shown {
       :too_many_places(count, limit) => {
         "too many places have a share for travel times: {count}, with a limit of {limit}"
       }
+      :bad_momentum(momentum) => "the momentum is {momentum}, but has to be from 0 to 100"
+      :share_too_large(name, limit) => {
+        "the share of {name} is too large for momentum, whose limit on this map is {limit}"
+      }
+      :no_move(from, to) => "there's no move from {from} to {to}"
     }
   }
 }

@@ -70,6 +70,13 @@ pub fn scattered(size: Size, extra: Size, largest_share: Int, seed: Int) -> Samp
   sample
 }
 
+// Cuts the shares that momentum might refuse, on a map where up to ten places have one.
+pub fn Sample.within_momentum_limit(take self) -> Sample {
+  for edit place in @places { place.share = min(place.share, 5_000_000_000_000_000 / 9) }
+
+  self
+}
+
 // Adds places with no share, and enough moves from them for long ways out, rings and dead ends.
 pub fn Sample.with_outskirts(take self, count: Size, seed: Int) -> Sample {
   var rng = random.new(seed)

@@ -1,0 +1,73 @@
+// A walk that remembers where it came from, by place number.
+//
+// The table's tickets that would turn back are redrawn on the place's wheel, `percent` times in a
+// hundred. All the others stay as they are. A walker that hasn't moved came from its own place.
+
+import ./chain { Chain }
+import ./chance { Chance }
+import ./layout { Problem }
+import ./tickets { Count, Tickets }
+import ./wheel { Wheel }
+
+// A chance's denominator can be 100 times the square of a place's tickets, and has to fit an i128.
+const most_tickets = 1_200_000_000_000_000_000
+
+pub type Percent = Int where 0 <= it <= 100
+
+pub type Momentum {
+  pub readonly chain: Frozen<Chain>,
+  pub readonly percent: Percent,
+  junctions: List<Junction>,
+}
+
+// The places that an open move joins to one place, in order. Each has that slot on the wheel.
+type Junction { neighbors: List<Size>, wheel: Wheel }
+
+pub fn Momentum.new(take chain: Frozen<Chain>, momentum: Int) -> Momentum fails Problem {
+  percent = Percent.of(momentum) else fail :bad_momentum(momentum)
+  places = chain.layout().places
+  limit = most_tickets / chain.tickets.per_share
+  if places.first_where(place => place.share > limit) is some(place) {
+    fail :share_too_large(place.name, limit)
+  }
+
+  junctions = List.filled_by(places.size, at => Junction.new(chain.tickets, at))
+  Momentum { chain, percent, junctions }
+}
+
+// By the table, the traffic that turns back along a move is in proportion to the product of its
+// traffic each way.
+fn Junction.new(tickets: Tickets, at: Size) -> Junction {
+  neighbors = tickets.neighbors(at).sorted()
+  widths = neighbors.map(other => Count(tickets.count(other, at) * tickets.count(at, other)))
+  is_even = neighbors.all(other => {
+    traffic = tickets.count(at, neighbors[0])
+    tickets.count(other, at) == traffic and tickets.count(at, other) == traffic
+  })
+
+  Junction { neighbors, wheel: Wheel.new(widths, is_even) }
+}
+
+fn Junction.slot_of(self, place: Size) -> Size? {
+  slot = @neighbors.partition_point(neighbor => neighbor < place)
+  if @neighbors.get(slot) == place { slot } else { none }
+}
+
+// Returns the chance that a step from `at` ends at `to`, for a walker that came from `from`.
+pub fn Momentum.chance(self, from: Size, at: Size, to: Size) -> Chance {
+  (count, total) = @fraction(from, at, to) else return @chain.chance(at, to)
+  Chance.of(count, total)
+}
+
+// The same chance, but not in lowest terms. It's none if the walker just follows the table.
+fn Momentum.fraction(self, from: Size, at: Size, to: Size) -> (Count, Count)? {
+  junction = @junctions[at]
+  slot = try junction.slot_of(from)
+
+  // With each ticket split into this many parts, those that turn back are the points of the arc.
+  parts = @chain.tickets.count(from, at) * junction.wheel.spread
+  by_table = @chain.tickets.count(at, to) * parts
+  redrawn = junction.slot_of(to).map(other => junction.wheel.overlap(slot, other)) else 0
+  at_full = if to == from { redrawn } else { by_table + redrawn }
+  (at_full * @percent + by_table * (100 - @percent), @chain.tickets.total(at) * parts * 100)
+}

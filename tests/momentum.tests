@@ -1,0 +1,192 @@
+import big { Integer }
+import wander { Chance, MomentumWalk, Row, Tuning, Walk }
+import ./maps { Sample, Sketch, lettered, scattered }
+
+fn shown(walk: MomentumWalk, at: Str, came_from: Str) -> Text { "{walk.row(at, came_from)}" }
+
+test "in a corridor, a walker only turns back at the ends" {
+  walk = lettered([1, 1, 1, 1, 1], "ab bc cd de").build()
+  expect shown(walk.with_momentum(100), "b", "a") == "b -> c 1"
+  expect shown(walk.with_momentum(100), "a", "b") == "a -> a 1/2, b 1/2"
+  expect shown(walk.with_momentum(), "b", "a") == "b -> a 1/20, c 19/20"
+  expect shown(walk.with_momentum(0), "b", "a") == "b -> a 1/2, c 1/2"
+}
+
+test "the busier side of a corridor has to turn some walkers back" {
+  walk = lettered([1, 3, 2], "ab bc").build(:untuned).with_momentum(100)
+  expect shown(walk, "b", "a") == "b -> b 1/2, c 1/2"
+  expect shown(walk, "b", "c") == "b -> a 1/4, b 1/2, c 1/4"
+}
+
+test "a loop that has a direction keeps its traffic" {
+  // These are the hall, the lab and the store.
+  walk = lettered([3, 2, 2], "ab bc ca").build().with_momentum(100)
+  expect shown(walk, "a", "b") == "a -> c 1"
+  expect shown(walk, "b", "a") == "b -> a 8/15, c 7/15"
+  expect shown(walk, "c", "a") == "c -> a 8/9, b 1/9"
+}
+
+test "a hub's ways on are equally likely if they have the same traffic" {
+  even = lettered([1, 1, 1, 1, 4], "ea eb ec ed").build().with_momentum(100)
+  expect shown(even, "e", "a") == "e -> b 1/3, c 1/3, d 1/3"
+  expect shown(even, "a", "e") == "a -> e 1"
+
+  uneven = lettered([2, 1, 1, 4], "da db dc").build().with_momentum(100)
+  expect shown(uneven, "d", "a") == "d -> a 1/4, b 3/8, c 3/8"
+  expect shown(uneven, "d", "b") == "d -> a 3/4, c 1/4"
+}
+
+test "a walker that's at or came from a place with no share follows the table" {
+  walk = lettered([1, 1, 1, 1, 1, 0], "ab bc cd de fc").build().with_momentum(100)
+  expect shown(walk, "c", "f") == "c -> b 1/2, d 1/2"
+  expect shown(walk, "f", "c") == "f -> c 1"
+}
+
+test "a row is only given for two places that a move joins" {
+  walk = lettered([1, 1, 1, 1, 1, 0], "ab bc cd de fc cc").build().with_momentum(100)
+  expect walk.row("c", "a") fails problem
+    and problem == :no_move("a", "c")
+    and "{problem}" == "there's no move from a to c"
+  expect walk.row("c", "c") fails :no_move("c", "c")
+  expect walk.row("f", "a") fails :no_move("a", "f")
+  expect walk.row("y", "z") fails :unknown_place("y")
+  expect walk.row("c", "z") fails :unknown_place("z")
+}
+
+test "a momentum is from 0 to 100" {
+  walk = lettered([1, Int.max_value()], "ab").build()
+  momentum = each(101, -1, Int.max_value(), Int.min_value())
+  expect walk.with_momentum(momentum) fails problem
+    and problem == :bad_momentum(momentum)
+    and "{problem}" == "the momentum is {momentum}, but has to be from 0 to 100"
+}
+
+test "a share times the most neighbors may be up to 5 * 10^15" {
+  limit = 5_000_000_000_000_000 / 3
+  sample = lettered([limit, 1, limit - 1, limit, 0], "ab bc cd da ac ae")
+  expect_rules(sample, each(Tuning.all), 99)
+
+  over = lettered([limit, 1, limit + 1, limit + 2, 0], "ab bc cd da ac ae").build()
+  expect over.with_momentum(0) fails problem
+    and problem == :share_too_large("c", limit)
+    and "{problem}"
+      == "the share of c is too large for momentum, whose limit on this map is {limit}"
+
+  expect_rules(lettered([5_000_000_000_000_000, 5_000_000_000_000_000], "ab"), :loops, 99)
+}
+
+// An exact fraction, whose bottom is positive.
+data Ratio { top: Integer, bottom: Integer }
+
+fn ratio(top: i128, bottom: i128 = 1) -> Ratio {
+  Ratio { top: Integer.from_i128(top), bottom: Integer.from_i128(bottom) }
+}
+
+fn Ratio.times(self, other: Ratio) -> Ratio {
+  Ratio { top: @top.mul(other.top), bottom: @bottom.mul(other.bottom) }
+}
+
+fn Ratio.plus(self, other: Ratio) -> Ratio {
+  top = @top.mul(other.bottom).add(other.top.mul(@bottom))
+  Ratio { top, bottom: @bottom.mul(other.bottom) }
+}
+
+fn Ratio.minus(self, other: Ratio) -> Ratio { @plus(other.times(ratio(-1))) }
+fn Ratio.equals(self, other: Ratio) -> Bool { @minus(other).top.is_zero() }
+fn Ratio.is_under(self, other: Ratio) -> Bool { @minus(other).top.sign() < 0 }
+
+fn total(terms: [Ratio]) -> Ratio {
+  var sum = ratio(0)
+  for term in terms { sum = sum.plus(term) }
+  sum
+}
+
+fn exact(chance: Chance) -> Ratio { ratio(chance.numerator, chance.denominator) }
+
+fn chance_in(row: Row, to: Str) -> Ratio {
+  exit = row.exits.first_where(exit => exit.to == to) else return ratio(0)
+  exact(exit.chance)
+}
+
+// A move, as it's seen from one of its ends.
+data Side { name: Text, arriving: Ratio, leaving: Ratio }
+
+fn sides(sample: Sample, walk: Walk, at: Str, share: Int) -> List<Side> {
+  sample.places
+    .filter(other => other.name != at and other.share > 0 and sample.allows(at, other.name))
+    .map(other => Side {
+      name: other.name,
+      arriving: ratio(other.share).times(exact(walk.chance(other.name, at))),
+      leaving: ratio(share).times(exact(walk.chance(at, other.name))),
+    })
+}
+
+// Checks the ticket's five rules for one place, at a momentum of 100.
+fn expect_full_momentum(walk: MomentumWalk, table: Row, share: Int, sides: [Side]) {
+  at = table.place
+  rows = sides.map(side => walk.row(at, side.name))
+  moving = total(sides.map(side => side.leaving))
+  traffic = sides.flat_map(side => [side.arriving, side.leaving])
+  is_even = traffic.all(amount => amount.equals(traffic[0]))
+
+  for slot, side in sides {
+    row = rows[slot]
+    expect total(row.exits.map(exit => exact(exit.chance))).equals(ratio(1))
+    expect chance_in(row, at).equals(chance_in(table, at))
+    ways_on = table.exits.filter(exit => exit.to != at and exit.to != side.name)
+    for exit in ways_on {
+      expect not chance_in(row, exit.to).is_under(exact(exit.chance))
+      if is_even {
+        expect chance_in(row, exit.to).equals(chance_in(row, ways_on[0].to))
+      }
+    }
+
+    // Walkers stay for `share / moving` steps, so all the traffic here is scaled by the inverse.
+    flows = List.filled_by(sides.size, k => sides[k].arriving.times(chance_in(rows[k], side.name)))
+    expect total(flows).times(ratio(share)).equals(side.leaving.times(moving))
+
+    // The traffic that comes from this side can only go on as far as rules 2 and 3 leave room. Each
+    // other side has its leaving traffic, less the table's part of what comes from the third sides.
+    room = total(sides.filter(other => other.name != side.name).map(other => {
+      from_third_sides = moving.minus(side.arriving).minus(other.arriving)
+      other.leaving.times(moving.minus(from_third_sides))
+    }))
+
+    excess = side.arriving.times(moving).minus(room)
+    expect flows[slot].times(ratio(share))
+      .equals(if excess.is_under(ratio(0)) { ratio(0) } else { excess })
+  }
+}
+
+fn expect_rules(sample: Sample, tuning: Tuning, momentum: Int) {
+  walk = sample.build(tuning)
+  (full, partial) = (walk.with_momentum(100), walk.with_momentum(momentum))
+  for number, table in walk.table() {
+    (at, share) = (table.place, sample.places[number].share)
+    if share > 0 {
+      expect_full_momentum(full, table, share, sides(sample, walk, at, share))
+    }
+
+    for from in sample.places.filter(from => from.name != at and sample.allows(at, from.name)) {
+      (row, full_row) = (partial.row(at, from.name), full.row(at, from.name))
+      if share == 0 or from.share == 0 { expect row == table and full_row == table }
+
+      kept = table.exits.filter(exit => chance_in(row, exit.to).top.sign() > 0)
+      expect row.place == at and row.exits.map(exit => exit.to) == kept.map(exit => exit.to)
+      for exit in table.exits {
+        mixed = chance_in(full_row, exit.to)
+          .times(ratio(momentum, 100))
+          .plus(exact(exit.chance).times(ratio(100 - momentum, 100)))
+        expect chance_in(row, exit.to).equals(mixed)
+      }
+    }
+  }
+}
+
+test "the chances keep the rules of momentum" (sketch: Sketch, tuning: Tuning, momentum: u8) {
+  expect_rules(sketch.sample().within_momentum_limit(), tuning, momentum % 101)
+}
+
+test "the rules hold on maps of 12 places, from sparse to dense" {
+  expect_rules(scattered(12, each(3, 15, 150), each(1, 3, 1_000_000), each(0..3)), :loops, 90)
+}
