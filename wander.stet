@@ -254,3 +254,27 @@ pub fn MomentumWalk.row(self, at: Str, came_from: Str) -> Row fails Problem {
     .map(to => Exit { to: layout.places[to].name, chance: @momentum.chance(from, here, to) })
   Row { place: at, exits: exits.filter(exit => exit.chance.numerator > 0) }
 }
+
+// Something that follows a MomentumWalk. A copy goes on to take the same steps as the original.
+pub type MomentumWalker { pub readonly walk: MomentumWalk, came_from: Size, at: Size, rng: Rng }
+
+// Returns a walker that stands at `start` and hasn't moved yet. The same seed gives the same steps.
+// It fails with `:stranded` if no place with a share can be reached from there.
+pub fn MomentumWalk.walker(self, start: Str, seed: Int) -> MomentumWalker fails Problem {
+  plain = Walk { chain: @momentum.chain }.walker(start, seed)
+  MomentumWalker { walk: self, came_from: plain.at, at: plain.at, rng: plain.rng }
+}
+
+// Returns the name of the place where the walker is.
+pub fn MomentumWalker.place(self) -> Str { @walk.momentum.chain.layout().places[@at].name }
+
+// Takes one step, which may be to stand still, and returns the place where it ends.
+pub fn MomentumWalker.step(edit self) -> Text {
+  to = @walk.momentum.step(@came_from, @at, edit @rng)
+  if to != @at {
+    @came_from = @at
+    @at = to
+  }
+
+  @place()
+}

@@ -3,6 +3,7 @@
 // The table's tickets that would turn back are redrawn on the place's wheel, `percent` times in a
 // hundred. All the others stay as they are. A walker that hasn't moved came from its own place.
 
+import random { Rng }
 import ./chain { Chain }
 import ./chance { Chance }
 import ./layout { Problem }
@@ -63,11 +64,30 @@ pub fn Momentum.chance(self, from: Size, at: Size, to: Size) -> Chance {
 fn Momentum.fraction(self, from: Size, at: Size, to: Size) -> (Count, Count)? {
   junction = @junctions[at]
   slot = try junction.slot_of(from)
-
-  // With each ticket split into this many parts, those that turn back are the points of the arc.
-  parts = @chain.tickets.count(from, at) * junction.wheel.spread
+  parts = @parts(from, at)
   by_table = @chain.tickets.count(at, to) * parts
   redrawn = junction.slot_of(to).map(other => junction.wheel.overlap(slot, other)) else 0
   at_full = if to == from { redrawn } else { by_table + redrawn }
   (at_full * @percent + by_table * (100 - @percent), @chain.tickets.total(at) * parts * 100)
+}
+
+// With each ticket split into this many parts, those that turn back are the points of the arc.
+fn Momentum.parts(self, from: Size, at: Size) -> Int {
+  Int(@chain.tickets.count(from, at)) * @junctions[at].wheel.spread
+}
+
+// Takes one step at random from `at`, for a walker that came from `from`, and returns where it
+// ends.
+pub fn Momentum.step(self, from: Size, at: Size, edit rng: Rng) -> Size {
+  to = @chain.step(at, edit rng)
+  if to != from { return to }
+
+  junction = @junctions[at]
+  slot = junction.slot_of(from) else return to
+  roll = rng.below(100)
+
+  // The arc's length may not fit in an Int, but its two factors do.
+  parts = @parts(from, at)
+  offset = i128(rng.below(Int(@chain.tickets.count(at, from)))) * parts + rng.below(parts)
+  if roll < @percent { junction.neighbors[junction.wheel.landing(slot, offset)] } else { from }
 }
