@@ -255,6 +255,9 @@ pub fn MomentumWalk.row(self, at: Str, came_from: Str) -> Row fails Problem {
   Row { place: at, exits: exits.filter(exit => exit.chance.numerator > 0) }
 }
 
+// Returns the part of all steps that go back to where the walker came from, in the long run.
+pub fn MomentumWalk.turning_back(self) -> F64 { @momentum.turning_back() }
+
 // Something that follows a MomentumWalk. A copy goes on to take the same steps as the original.
 pub type MomentumWalker { pub readonly walk: MomentumWalk, came_from: Size, at: Size, rng: Rng }
 

@@ -91,3 +91,34 @@ pub fn Momentum.step(self, from: Size, at: Size, edit rng: Rng) -> Size {
   offset = i128(rng.below(Int(@chain.tickets.count(at, from)))) * parts + rng.below(parts)
   if roll < @percent { junction.neighbors[junction.wheel.landing(slot, offset)] } else { from }
 }
+
+// Returns the part of all steps that turn back, in the long run.
+pub fn Momentum.turning_back(self) -> F64 {
+  size = @junctions.size
+  turning = accurate_sum(List.filled_by(size, at => @tickets_turning_back(at)))
+  turning / accurate_sum(List.filled_by(size, at => F64(@chain.tickets.total(at))))
+}
+
+// Returns how many of a place's tickets turn back, on average over where its walkers came from.
+fn Momentum.tickets_turning_back(self, at: Size) -> F64 {
+  wheel = @junctions[at].wheel
+  if wheel.length() == 0 { return 0.0 }
+
+  turning = F64(wheel.forced_back()) * F64(@percent) + F64(wheel.length()) * F64(100 - @percent)
+  turning / (F64(@chain.tickets.total(at) - @chain.tickets.stays(at)) * 100.0)
+}
+
+// This is Kahan's sum. A plain one is good to fewer than 12 digits on a large map.
+fn accurate_sum(terms: [F64]) -> F64 {
+  var sum = 0.0, excess = 0.0
+  for term in terms {
+    corrected = term - excess
+    next = sum + corrected
+    excess = (next - sum) - corrected
+    sum = next
+  }
+
+  sum
+}
+
+expect accurate_sum(List.filled(1_000_000, 0.1)) == 100_000.0

@@ -28,6 +28,9 @@ pub fn Wheel.new(widths: [Count], is_even: Bool) -> Wheel {
 
 pub fn Wheel.length(self) -> Count { @bounds[@bounds.size - 1] }
 
+// Returns how much of all the arcs lies over their own slots.
+pub fn Wheel.forced_back(self) -> Count { max(@widest - (@length() - @widest), 0) }
+
 // Returns how much of one slot's arc lies over another slot.
 pub fn Wheel.overlap(self, from: Size, to: Size) -> Count {
   start = @bounds[from] + @widest

@@ -190,3 +190,42 @@ test "the chances keep the rules of momentum" (sketch: Sketch, tuning: Tuning, m
 test "the rules hold on maps of 12 places, from sparse to dense" {
   expect_rules(scattered(12, each(3, 15, 150), each(1, 3, 1_000_000), each(0..3)), :loops, 90)
 }
+
+fn is_close(found: F64, expected: F64) -> Bool { (found - expected).abs() <= expected * 1e-12 }
+
+test "the part of all steps that turn back" {
+  corridor = lettered([1, 1, 1, 1, 1], "ab bc cd de").build()
+  expect is_close(corridor.with_momentum(100).turning_back(), 0.2)
+  expect is_close(corridor.with_momentum().turning_back(), 0.23)
+  expect is_close(corridor.with_momentum(0).turning_back(), 0.5)
+
+  uneven = lettered([1, 3, 2], "ab bc").build(:untuned)
+  expect is_close(uneven.with_momentum(100).turning_back(), 1.0 / 3.0)
+  triangle = lettered([3, 2, 2], "ab bc ca").build()
+  expect is_close(triangle.with_momentum(100).turning_back(), 2.0 / 7.0)
+
+  ring = lettered([1, 1, 1, 1, 1, 1], "ab bc cd de ef fa").build(:untuned)
+  expect ring.with_momentum(100).turning_back() == 0.0
+  expect lettered([1, 0], "ab").build().with_momentum().turning_back() == 0.0
+}
+
+test "that part is the rows' own, weighted by traffic" (sketch: Sketch, tuning: Tuning, seed: u8) {
+  sample = sketch.sample().within_momentum_limit()
+  plain = sample.build(tuning)
+  walk = plain.with_momentum(each(100, seed % 100))
+  var turning = ratio(0)
+  for place in sample.places.filter(place => place.share > 0) {
+    arrivals = sides(sample, plain, place.name, place.share)
+    if arrivals.is_empty() { continue }
+
+    moving = total(arrivals.map(side => side.arriving))
+    back = arrivals.map(
+      side => side.arriving.times(chance_in(walk.row(place.name, side.name), side.name))
+    )
+    stay_length = ratio(place.share).times(Ratio { top: moving.bottom, bottom: moving.top })
+    turning = turning.plus(total(back).times(stay_length))
+  }
+
+  part = turning.times(ratio(1, sample.places.sum(place => place.share)))
+  expect is_close(walk.turning_back(), part.top.divide_to_float(part.bottom) else panic("no part"))
+}
