@@ -1,5 +1,5 @@
-// Expected travel times, by state reduction. It takes places out of the walk one at a time, and
-// sends the traffic into each on to where it would go next.
+// Expected travel times, by state reduction. It takes states out of the walk one at a time, and
+// sends the traffic into each on to where it would go next. Each place with a share is a state.
 //
 // Nothing is ever subtracted, so a time keeps its relative accuracy however uneven the shares are.
 // The usual matrix inverse loses a digit for each factor of ten between them.
@@ -28,14 +28,14 @@ spec fn has_shape(matrix: [List<F64>], height: Int, width: Int) -> Bool {
   matrix.size == height and every row in matrix { row.size == width }
 }
 
-// A walk on some of the places. `flows[a][b]` is the traffic from a to b, and `costs[a]` is the
-// steps that all the traffic from a takes, counting those through the places that were taken out.
+// A walk on some of the states. `flows[a][b]` is the traffic from a to b, and `costs[a]` is the
+// steps that all the traffic from a takes, counting those through the states that were taken out.
 data Traffic { flows: Matrix, costs: List<F64> }
 
-// The first `count` places are still in the walk, and the rest were taken out, last first.
+// The first `count` states are still in the walk, and the rest were taken out, last first.
 spec fn Traffic.has_left(self, count: Int) -> Bool {
-  @flows.size == @costs.size and every place, row in @flows {
-    row.size == if place < count { @costs.size } else { place }
+  @flows.size == @costs.size and every state, row in @flows {
+    row.size == if state < count { @costs.size } else { state }
   }
 }
 
@@ -49,7 +49,7 @@ pub fn Times.new(take chain: Frozen<Chain>) -> Times {
     if layout.has_share(place) { positions[place] = positions.size }
   }
 
-  steps = all_times(Traffic.among(positions.keys(), chain.tickets))
+  steps = all_times(Traffic.among(positions.keys(), chain.tickets), List.filled(positions.size, 1))
   Times { trails: trails.find(chain), chain, positions, steps }
 }
 
@@ -79,33 +79,49 @@ pub fn Times.between(self, from: Size, to: Size) -> F64? {
   F64(trail.steps) + @steps[try @positions.get(trail.root)][try @positions.get(to)]
 }
 
-// Returns the times from each place to each place. Half of the targets share the work of taking out
-// the other half, so all the targets together take cubic time, as one would by itself.
-fn all_times(traffic: Traffic) -> Matrix {
-  proved require traffic.costs.size > 0 and traffic.has_left(traffic.costs.size)
-  claim has_shape(result, traffic.costs.size, traffic.costs.size)
-  decreases traffic.costs.size
+// Returns the times from each state to each target. A target is a run of states, of the given size,
+// and is reached at any of them. Half of the targets share the work of taking out the other half,
+// so all the targets together take cubic time, as one would by itself.
+fn all_times(traffic: Traffic, targets: [Size]) -> Matrix {
+  proved require traffic.has_left(traffic.costs.size) and targets.sum() == traffic.costs.size
+  proved require targets.size > 0 and every states in targets { states > 0 }
+  claim has_shape(result, traffic.costs.size, targets.size)
+  decreases targets.size
 
   size = traffic.costs.size
-  if size <= 1 { return [[0.0]] }
-  var times = List.filled(size, List.filled(size, 0.0))
-  for (first, target_count) in [(0, size / 2), (size / 2, size - size / 2)] {
+  if targets.size <= 1 { return List.filled(size, [0.0]) }
+  middle = middle_target(targets)
+  var times = List.filled(size, List.filled(targets.size, 0.0))
+  for (start, end) in [(0, middle), (middle, targets.size)] {
+    (first, kept) = (targets[..start].sum(), targets[start..end].sum())
     var rotated = traffic.starting_at(first)
-    for place in reverse target_count..size { rotated.take_out(place) }
+    for state in reverse kept..size { rotated.take_out(state) }
 
-    // allow(deep-input): each call has half as many places.
-    var to_targets = all_times(rotated.first_places(target_count))
-    for place in target_count..size { to_targets.push(rotated.times_from(place, to_targets)) }
+    // allow(deep-input): any two calls in a row halve the states.
+    var to_targets = all_times(rotated.first_states(kept), targets[start..end])
+    for state in kept..size { to_targets.push(rotated.times_from(state, to_targets)) }
 
-    for row, found in to_targets {
-      times[(first + row) % size][first..first + target_count].copy_from(found)
-    }
+    for row, found in to_targets { times[(first + row) % size][start..end].copy_from(found) }
   }
 
   times
 }
 
-// Renumbers the places so that `first` is 0, and those before it come last.
+// Returns where to split the targets, so that each side has about half of the states.
+fn middle_target(targets: [Size]) -> Size {
+  proved require targets.size > 1
+  claim 0 < result < targets.size
+
+  var room = targets.sum() / 2 - targets[0]
+  for middle in 1..targets.size {
+    if targets[middle] > room { return middle }
+    room -= targets[middle]
+  }
+
+  targets.size - 1
+}
+
+// Renumbers the states so that `first` is 0, and those before it come last.
 fn Traffic.starting_at(self, first: Size) -> Traffic {
   proved require first <= @costs.size and @has_left(@costs.size)
   claim result.costs.size == @costs.size and result.has_left(@costs.size)
@@ -116,42 +132,42 @@ fn Traffic.starting_at(self, first: Size) -> Traffic {
   }
 }
 
-fn Traffic.first_places(self, count: Size) -> Traffic {
+fn Traffic.first_states(self, count: Size) -> Traffic {
   proved require count <= @costs.size and @has_left(count)
   claim result.costs.size == count and result.has_left(count)
 
   Traffic { flows: @flows[..count].map(row => copy row[..count]), costs: copy @costs[..count] }
 }
 
-// Takes out the last place that's left. Its own row becomes the chance that each earlier place is
+// Takes out the last state that's left. Its own row becomes the chance that each earlier state is
 // the first that it reaches, and its cost becomes the expected steps until then.
-fn Traffic.take_out(edit self, place: Size) {
-  proved require place < @costs.size and @has_left(place + 1)
-  claim @costs.size == (old @costs).size and @has_left(place)
+fn Traffic.take_out(edit self, state: Size) {
+  proved require state < @costs.size and @has_left(state + 1)
+  claim @costs.size == (old @costs).size and @has_left(state)
 
-  leaving = @flows[place][..place].sum()
-  exits = @flows[place][..place].map(flow => flow / leaving)
-  @costs[place] /= leaving
-  for from in 0..place {
-    arriving = @flows[from][place]
-    add_multiple(edit @flows[from][..place], arriving, exits)
-    @costs[from] += arriving * @costs[place]
+  leaving = @flows[state][..state].sum()
+  exits = @flows[state][..state].map(flow => flow / leaving)
+  @costs[state] /= leaving
+  for from in 0..state {
+    arriving = @flows[from][state]
+    add_multiple(edit @flows[from][..state], arriving, exits)
+    @costs[from] += arriving * @costs[state]
   }
 
-  @flows[place] = exits
+  @flows[state] = exits
 }
 
-// Returns the times to the targets from a place that was taken out, given those from earlier
-// places.
-fn Traffic.times_from(self, place: Size, earlier: Matrix) -> List<F64> {
-  proved require 0 < place < @costs.size
+// Returns the times to the targets from a state that was taken out, given those from earlier
+// states.
+fn Traffic.times_from(self, state: Size, earlier: Matrix) -> List<F64> {
+  proved require 0 < state < @costs.size
     and @flows.size == @costs.size
-    and @flows[place].size == place
-  proved require earlier.size == place and has_shape(earlier, place, earlier[0].size)
+    and @flows[state].size == state
+  proved require earlier.size == state and has_shape(earlier, state, earlier[0].size)
   claim result.size == earlier[0].size
 
-  var times = List.filled(earlier[0].size, @costs[place])
-  for next, chance in @flows[place] { add_multiple(edit times, chance, earlier[next]) }
+  var times = List.filled(earlier[0].size, @costs[state])
+  for next, chance in @flows[state] { add_multiple(edit times, chance, earlier[next]) }
   times
 }
 
@@ -160,4 +176,18 @@ simd fn add_multiple(edit totals: [F64], factor: F64, terms: [F64]) {
 
   if factor == 0.0 { return }  // Most are, on a map with few moves.
   for at in 0..totals.size { totals[at] += factor * terms[at] }
+}
+
+test "a target is reached at any of its states" {
+  // Each state leads to the next, round a ring, and a step from the last takes twice as long.
+  flows = List.filled_by(4, from => List.filled_by(4, to => F64(Int(to == (from + 1) % 4))))
+  times = all_times(Traffic { flows, costs: [1.0, 1.0, 1.0, 2.0] }, [1, 2, 1])
+  expect times == [[0.0, 1.0, 3.0], [4.0, 0.0, 2.0], [3.0, 0.0, 1.0], [2.0, 3.0, 0.0]]
+}
+
+test middle_target {
+  [1, 1, 1, 1, 1] => 2
+  [9, 1, 1]       => 1
+  [1, 1, 9]       => 2
+  [2, 1, 1, 1, 3] => 3
 }
