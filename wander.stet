@@ -281,3 +281,14 @@ pub fn MomentumWalker.step(edit self) -> Text {
 
   @place()
 }
+
+// Works out all the travel times for a walker that hasn't moved yet, so keep the result. It costs
+// what Walk.travel_times does for n places, where n is the places with a share plus twice the moves
+// between them. If n is over the limit, it fails at once with `:too_many_states`.
+pub fn MomentumWalk.travel_times(self, limit: Int = 10_000) -> TravelTimes fails Problem {
+  layout = @momentum.chain.layout()
+  count = layout.places.count(place => place.share > 0)
+    + 2 * layout.moves.count(((a, b)) => layout.has_share(a) and layout.has_share(b))
+  if count > limit { fail :too_many_states(count, limit) }
+  TravelTimes { times: Times.with_momentum(@momentum.value) }
+}

@@ -17,6 +17,7 @@ pub type Problem =
   | bad_momentum(Int)
   | share_too_large(place: Text, limit: Int)
   | no_move(from: Text, to: Text)
+  | too_many_states(count: Int, limit: Int)
 
 Problem is Shown {
   fn text(self) -> Text {
@@ -38,6 +39,9 @@ Problem is Shown {
         "the share of {name} is too large for momentum, whose limit on this map is {limit}"
       }
       :no_move(from, to) => "there's no move from {from} to {to}"
+      :too_many_states(count, limit) => {
+        "too many places and moves for travel times with momentum: {count}, with a limit of {limit}"
+      }
     }
   }
 }

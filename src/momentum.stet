@@ -54,21 +54,28 @@ fn Junction.slot_of(self, place: Size) -> Size? {
   if @neighbors.get(slot) == place { slot } else { none }
 }
 
+// Returns the places that an open move joins to this one, in order.
+pub fn Momentum.neighbors(self, at: Size) -> [Size] { @junctions[at].neighbors }
+
 // Returns the chance that a step from `at` ends at `to`, for a walker that came from `from`.
 pub fn Momentum.chance(self, from: Size, at: Size, to: Size) -> Chance {
-  (count, total) = @fraction(from, at, to) else return @chain.chance(at, to)
-  Chance.of(count, total)
+  if not @chain.layout().has_share(at) { return @chain.chance(at, to) }
+  Chance.of(@count(from, at, to), @total(from, at))
 }
 
-// The same chance, but not in lowest terms. It's none if the walker just follows the table.
-fn Momentum.fraction(self, from: Size, at: Size, to: Size) -> (Count, Count)? {
+// At a place with a share, that chance is `@count(from, at, to) / @total(from, at)`.
+pub fn Momentum.count(self, from: Size, at: Size, to: Size) -> Count {
   junction = @junctions[at]
-  slot = try junction.slot_of(from)
-  parts = @parts(from, at)
-  by_table = @chain.tickets.count(at, to) * parts
+  slot = junction.slot_of(from) else return @chain.tickets.count(at, to)
+  by_table = @chain.tickets.count(at, to) * @parts(from, at)
   redrawn = junction.slot_of(to).map(other => junction.wheel.overlap(slot, other)) else 0
   at_full = if to == from { redrawn } else { by_table + redrawn }
-  (at_full * @percent + by_table * (100 - @percent), @chain.tickets.total(at) * parts * 100)
+  at_full * @percent + by_table * (100 - @percent)
+}
+
+pub fn Momentum.total(self, from: Size, at: Size) -> Count {
+  if @junctions[at].slot_of(from) is none { return @chain.tickets.total(at) }
+  @chain.tickets.total(at) * @parts(from, at) * 100
 }
 
 // With each ticket split into this many parts, those that turn back are the points of the arc.

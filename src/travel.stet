@@ -1,10 +1,13 @@
 // Expected travel times, by state reduction. It takes states out of the walk one at a time, and
-// sends the traffic into each on to where it would go next. Each place with a share is a state.
+// sends the traffic into each on to where it would go next. Each place with a share is a state, and
+// with momentum it has one more for each neighbor that a walker may have come from.
 //
 // Nothing is ever subtracted, so a time keeps its relative accuracy however uneven the shares are.
 // The usual matrix inverse loses a digit for each factor of ten between them.
 
 import ./chain { Chain }
+import ./layout { Layout }
+import ./momentum { Momentum }
 import ./tickets { Tickets }
 import ./trails { Trail }
 
@@ -40,7 +43,32 @@ spec fn Traffic.has_left(self, count: Int) -> Bool {
 }
 
 pub fn Times.new(take chain: Frozen<Chain>) -> Times {
-  layout = chain.layout()
+  positions = positions_in(chain.layout())
+  steps = all_times(Traffic.among(positions.keys(), chain.tickets), List.filled(positions.size, 1))
+  Times { trails: trails.find(chain), chain, positions, steps }
+}
+
+// A walker that hasn't moved came from its own place. One that has only moved from places with no
+// share follows the table too, so a way out ends in that same state.
+data State { from: Size, at: Size }
+
+pub fn Times.with_momentum(momentum: Momentum) -> Times {
+  positions = positions_in(momentum.chain.layout())
+  var states = List<State>(), targets = List<Size>(), starts = List<Size>()
+  for at in positions.keys() {
+    starts.push(states.size)
+    states.push(State { from: at, at })
+    for from in momentum.neighbors(at) { states.push(State { from, at }) }
+    targets.push(1 + momentum.neighbors(at).size)
+  }
+
+  times = all_times(Traffic.with_momentum(states, momentum), targets)
+  steps = starts.map(start => copy times[start])
+  Times { trails: trails.find(momentum.chain), chain: momentum.chain, positions, steps }
+}
+
+// Numbers the places that have a share.
+fn positions_in(layout: Layout) -> Map<Size, Size> {
   var positions = Map<Size, Size>()
   for place in 0..layout.places.size {
     invariant every number, position in positions { number < place and position < positions.size }
@@ -49,8 +77,7 @@ pub fn Times.new(take chain: Frozen<Chain>) -> Times {
     if layout.has_share(place) { positions[place] = positions.size }
   }
 
-  steps = all_times(Traffic.among(positions.keys(), chain.tickets), List.filled(positions.size, 1))
-  Times { trails: trails.find(chain), chain, positions, steps }
+  positions
 }
 
 fn Traffic.among(places: [Size], tickets: Tickets) -> Traffic {
@@ -67,6 +94,20 @@ fn flows_from(from: Size, places: [Size], tickets: Tickets) -> List<F64> {
   require from < tickets.layout.places.size
 
   places.map(to => F64(tickets.count(from, to)))
+}
+
+// Standing still is left out of the flows, since the times never depend on a state's flow to
+// itself.
+fn Traffic.with_momentum(states: [State], momentum: Momentum) -> Traffic {
+  Traffic {
+    flows: states.map(state => states.map(next => flow_between(state, next, momentum))),
+    costs: states.map(state => F64(momentum.total(state.from, state.at))),
+  }
+}
+
+fn flow_between(state: State, next: State, momentum: Momentum) -> F64 {
+  if next.from != state.at or next.at == state.at { return 0.0 }
+  F64(momentum.count(state.from, state.at, next.at))
 }
 
 // Returns the expected steps until the walk first gets to `to`, or none if it never would.

@@ -1,35 +1,32 @@
 import big { Integer }
-import wander { TravelTimes, Walk }
-import ./maps { Sample, Sketch, lettered }
+import wander { Chance, Row, TravelTimes, Tuning, Walk }
+import ./maps { Sample, Sketch, lettered, scattered }
 
 fn is_close(found: F64?, expected: F64) -> Bool {
   found is some(steps) and (steps - expected).abs() <= expected * 1e-12
 }
 
-// The equation for one place, with whole coefficients: its time is one step, plus the mean of the
+// The equation for one state, with whole coefficients: its time is one step, plus the mean of the
 // times from where that step leads. The last number is the right-hand side.
-fn equation(walk: Walk, names: [Text], from: Str, target: Str) -> List<Integer> {
-  if from == target {
-    return names.map(to => Integer.from_int(Int(to == from))) + [Integer.from_int(0)]
-  }
-
-  chances = names.map(to => walk.chance(from, to))
+fn equation(from: Size, chances: [Chance?]) -> List<Integer> {
   var whole = Integer.from_int(1)
-  for chance in chances {
+  for chance in chances.filter_map(chance => chance) {
     denominator = Integer.from_i128(chance.denominator)
     whole = divided(whole.mul(denominator), whole.magnitude.gcd(denominator.magnitude).to_integer())
   }
 
-  var row = chances.map(
-    chance => divided(whole, Integer.from_i128(chance.denominator))
-      .mul(Integer.from_i128(-chance.numerator))
-  )
+  var row = chances.map(found => {
+    chance = found else return Integer.from_int(0)
+    divided(whole, Integer.from_i128(chance.denominator)).mul(Integer.from_i128(-chance.numerator))
+  })
 
-  for at, name in names {
-    if name == from { row[at] = row[at].add(whole) }
-  }
-
+  row[from] = row[from].add(whole)
   row + [whole]
+}
+
+// The equation for a state that's at the target, whose time is 0.
+fn arrival(at: Size, size: Size) -> List<Integer> {
+  List.filled_by(size + 1, k => Integer.from_int(Int(k == at)))
 }
 
 fn divided(a: Integer, b: Integer) -> Integer {
@@ -37,9 +34,9 @@ fn divided(a: Integer, b: Integer) -> Integer {
 }
 
 // Solves the equations exactly, by Gauss-Jordan elimination without fractions.
-fn exact_times(walk: Walk, names: [Text], target: Str) -> List<F64> {
-  size = names.size
-  var rows = names.map(from => equation(walk, names, from, target)), previous = Integer.from_int(1)
+fn solve(take rows: List<List<Integer>>) -> List<F64> {
+  size = rows.size
+  var previous = Integer.from_int(1)
   for at in 0..size {
     pivot = copy rows[at]
     for other in 0..size {
@@ -55,6 +52,13 @@ fn exact_times(walk: Walk, names: [Text], target: Str) -> List<F64> {
   }
 
   List.filled_by(size, at => rows[at][size].divide_to_float(rows[at][at]) else panic("no time"))
+}
+
+fn exact_times(walk: Walk, names: [Text], target: Str) -> List<F64> {
+  solve(List.filled_by(names.size, at => {
+    if names[at] == target { return arrival(at, names.size) }
+    equation(at, names.map(to => some(walk.chance(names[at], to))))
+  }))
 }
 
 // Returns the places from which the table's steps can lead to the target, which is among them.
@@ -170,4 +174,114 @@ test "a limit either refuses a walk or changes nothing" (sketch: Sketch) {
       expect times.between(a.name, b.name) == usual.between(a.name, b.name)
     }
   }
+}
+
+// A walker that hasn't moved came from nowhere.
+data State { at: Text, came_from: Text? }
+
+fn State.after(self, to: Str) -> State {
+  if to == @at { self } else { State { at: to, came_from: @at } }
+}
+
+// Solves for every state that the rows lead to, from the places that can reach the target.
+fn expect_exact_times_with_momentum(sample: Sample, tuning: Tuning, momentum: Int, target: Str) {
+  plain = sample.build(tuning)
+  walk = plain.with_momentum(momentum)
+  table = Map.of(plain.table(), row => (row.place, row))
+  names = leading_to(plain, target)
+  var states = names.map(at => State { at, came_from: none }), rows = List<Row>()
+  while rows.size < states.size {
+    state = copy states[rows.size]
+    row = if state.came_from is some(from) { walk.row(state.at, from) } else { table[state.at] }
+    if state.at != target {
+      for exit in row.exits { states.push_unique(state.after(exit.to)) }
+    }
+
+    rows.push(row)
+  }
+
+  expected = solve(List.filled_by(states.size, at => {
+    if states[at].at == target { return arrival(at, states.size) }
+    exits = rows[at].exits
+    equation(
+      at,
+      states.map(next => exits.first_where(exit => states[at].after(exit.to) == next)?.chance),
+    )
+  }))
+
+  times = walk.travel_times()
+  for at, from in names { expect is_close(times.between(from, target), expected[at]) }
+  for from in sample.places.filter(place => not names.has(place.name)) {
+    expect times.between(from.name, target) is none
+  }
+}
+
+// The exact solution is slow, so these maps are smaller than most sketches.
+type SmallSketch = Sketch where it.sprouts.size <= 5 and it.other_moves.size <= 4
+
+test "travel times with momentum match an exact solution from its rows" (
+  sketch: SmallSketch,
+  tuning: Tuning,
+  seed: u16,
+) {
+  sample = sketch.sample().within_momentum_limit().with_outskirts(3, seed)
+  target = sample.places[seed % sample.places.size].name
+  expect_exact_times_with_momentum(sample, tuning, each(100, seed % 100), target)
+}
+
+test "so do those of rings, where a walker may never turn round" {
+  shares = each([1, 1, 1, 1], [2, 1, 2, 1], [3, 2, 2, 1])
+  ring = lettered(shares, "ab bc cd da")
+  expect_exact_times_with_momentum(ring, each(Tuning.all), each(99, 100), each("a", "b", "d"))
+}
+
+test "so do those of maps with many loops" {
+  sample = scattered(6, 8, each(1, 4), each(0..2))
+  expect_exact_times_with_momentum(sample, :loops, 100, each("a", "d", "f"))
+}
+
+test "short trips with momentum stay accurate beside trips of 10^15 steps" {
+  most = 5_000_000_000_000_000 / 3
+  sample = lettered([most, 1, 2, 1, most, 3], "ab bc cd de ef bd")
+  expect_exact_times_with_momentum(sample, :loops, each(90, 100), each("a", "c", "f"))
+}
+
+test "momentum shortens the trips along a corridor" {
+  corridor = lettered([1, 1, 1, 1, 1], "ab bc cd de").build()
+  times = corridor.with_momentum(100).travel_times()
+  expect is_close(times.between("a", "e"), 5.0) and is_close(times.between("c", "e"), 4.5)
+  expect is_close(corridor.with_momentum().travel_times().between("a", "e"), 110.0 / 19.0)
+  expect is_close(corridor.with_momentum(0).travel_times().between("a", "e"), 20.0)
+}
+
+test "trips with momentum where some walkers have to turn back" {
+  uneven = lettered([1, 3, 2], "ab bc").build(:untuned).with_momentum(100).travel_times()
+  expect is_close(uneven.between("b", "a"), 22.0 / 3.0) and is_close(uneven.between("c", "a"), 8.0)
+  triangle = lettered([3, 2, 2], "ab bc ca").build().with_momentum(100).travel_times()
+  expect is_close(triangle.between("b", "a"), 23.0 / 16.0)
+}
+
+test "with full momentum, any trip round a ring of six takes three steps" {
+  ring = lettered([1, 1, 1, 1, 1, 1], "ab bc cd de ef fa")
+  times = ring.build(:untuned).with_momentum(100).travel_times()
+  for a in ring.places {
+    for b in ring.places {
+      expect is_close(times.between(a.name, b.name), if a == b { 0.0 } else { 3.0 })
+    }
+  }
+}
+
+test "with momentum, the limit also counts each move between places with a share twice" {
+  walk = lettered([1, 1, 1, 1, 1, 0], "ab bc cd de fc ba cc").build().with_momentum(100)
+  times = walk.travel_times(limit: 13)
+  expect is_close(times.between("f", "e"), 5.5) and times.between("e", "f") is none
+  expect times.between("f", "f") == 0.0 and times.between("a", "z") fails :unknown_place("z")
+  expect walk.travel_times(limit: 12) fails problem
+    and problem == :too_many_states(13, 12)
+    and "{problem}"
+      == "too many places and moves for travel times with momentum: 13, with a limit of 12"
+
+  alone = lettered([1], "").build().with_momentum()
+  expect alone.travel_times(limit: 1).between("a", "a") == 0.0
+  expect alone.travel_times(limit: 0) fails :too_many_states(1, 0)
 }
