@@ -45,10 +45,13 @@ fn equal_places(size: Int) -> List<Place> {
   List.filled_by(size, at => Place { name: "{at}", share: 1 })
 }
 
+fn build(places: [Place], moves: Moves) -> Walk {
+  wander.build(places, moves.map(((a, b)) => (places[a].name[..], places[b].name[..])))
+}
+
 fn build_and_walk(title: Str, places: [Place], moves: Moves) -> Walk {
-  named = moves.map(((a, b)) => (places[a].name[..], places[b].name[..]))
   start = Clock.monotonic()
-  walk = wander.build(places, named)
+  walk = build(places, moves)
   built = Clock.monotonic()
   var walker = walk.walker("0", seed: 1)
   for _ in 0..100_000 { _ = walker.step() }
@@ -109,8 +112,52 @@ fn check_refusal(title: Str, size: Int, moves: Moves) {
   panic("the travel times of {title} weren't refused")
 }
 
-fn check_close(found: F64, expected: F64, what: Str) {
-  if not (found - expected).abs() <= expected * 1e-9 { panic("{what} is {found}, not {expected}") }
+// The default limit refuses the grid at once, and a walker with momentum still steps.
+fn check_refusal_with_momentum() {
+  moves = grid(200).filter(((a, b)) => b - a <= 200)
+  walk = build(equal_places(40_000), moves).with_momentum(100)
+  start = Clock.monotonic()
+  _ = walk.travel_times() catch problem {
+    if Clock.monotonic() - start > 1s { panic("the refusal took over a second") }
+    if problem != :too_many_states(199_200, 10_000) { panic("the refusal was wrong: {problem}") }
+
+    var walker = walk.walker("0", seed: 1)
+    if Set.of(List.filled_by(1000, _ => walker.step())).size < 100 { panic("the walker is stuck") }
+    return
+  }
+
+  panic("the travel times with momentum weren't refused")
+}
+
+// A walker turns back at each leaf, and at the hub on what momentum leaves of the table's chance.
+fn check_turning_back_at_a_hub(size: Int) {
+  var places = equal_places(size + 1)
+  places[0].share = size
+  walk = build(places, List.filled_by(size, at => (0, at + 1))).with_momentum()
+  check_close(walk.turning_back(), 0.5 + 0.05 / F64(size), "turning back at a hub", within: 1e-12)
+
+  exits = walk.row("0", came_from: "1").exits
+  if exits.size != size or "{exits[0].chance}" != "1/{10 * size}" {
+    panic("the hub's row is wrong")
+  }
+}
+
+// Along a corridor of n equal places, a walker that turns back with the chance q takes
+// n + n(n - 2) q / (1 - q) steps. For five places, that's the ticket's 5, 110/19 and 20.
+fn check_corridor_with_momentum(size: Int) {
+  walk = build(equal_places(size), corridor(size))
+  for momentum in [0, 90, 100] {
+    turning = F64(100 - momentum) / F64(100 + momentum)
+    found = walk.with_momentum(momentum).travel_times().between("0", "{size - 1}") else 0.0
+    expected = F64(size) + F64(size * (size - 2)) * turning
+    check_close(found, expected, "a corridor at a momentum of {momentum}", within: 1e-12)
+  }
+}
+
+fn check_close(found: F64, expected: F64, what: Str, within: F64 = 1e-9) {
+  if not (found - expected).abs() <= expected * within {
+    panic("{what} is {found}, not {expected}")
+  }
 }
 
 fn main() {
@@ -128,4 +175,8 @@ fn main() {
     40_000,
     grid(200).filter(((a, b)) => b - a <= 200),
   )
+
+  check_refusal_with_momentum()
+  check_turning_back_at_a_hub(300_000)
+  check_corridor_with_momentum(700)
 }

@@ -137,6 +137,34 @@ fn check_dense_outskirts() {
   check_build("a corridor beside 1,000 places with no share", moves, Build { shares }, easy, 10)
 }
 
+// Momentum is timed against the same walk without it. Names are made beforehand, to keep that out
+// of the time to build.
+fn check_momentum(what: Str, shares: [Int], moves: Moves) {
+  places = List.filled_by(shares.size, at => Place { name: "{at}", share: shares[at] })
+  named = moves.map(((a, b)) => (places[a].name[..], places[b].name[..]))
+  start = Clock.monotonic()
+  walk = wander.build(places, named)
+  building = Clock.monotonic() - start
+  check_time("adding momentum to {what}", time_of(() => { _ = walk.with_momentum() }), building * 5)
+
+  var walker = walk.with_momentum().walker("0", seed: 1)
+  walking = time_of(() => {
+    for _ in 0..100_000 { _ = walker.step() }
+  })
+
+  check_time("100,000 steps with momentum on {what}", walking, time_to_walk(walk) * 10)
+}
+
+fn check_momentum_on_large_maps() {
+  size = 300_000
+  spokes = List.filled_by(size, at => (0, at + 1))
+  check_momentum("a hub", [size] + List.filled(size, 1), spokes)
+  check_momentum("an uneven hub", [1_000_000] + List.filled_by(size, at => 1 + at % 5), spokes)
+
+  shares = List.filled_by(1000, at => if at % 4 == 0 { 1_000_000 } else { 199_999 })
+  check_momentum("1,000 slides", shares, moves_where(1000, (a, b) => a % 4 != b % 4))
+}
+
 fn main() {
   check_steps_from_a_hub()
   check_times_along_a_way_out()
@@ -144,4 +172,5 @@ fn main() {
   for seed in 0..4 { check_drawn_dense_map(seed) }
   check_dense_map_without_detours()
   check_dense_outskirts()
+  check_momentum_on_large_maps()
 }
