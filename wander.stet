@@ -14,7 +14,7 @@ import ./src/detours
 import ./src/groups { are_the_groups, is_connected }
 import ./src/layout { Layout, is_listed, is_well_formed }
 import ./src/loops
-import ./src/momentum { Momentum }
+import ./src/momentum { Momentum, fits_momentum }
 import ./src/rules { is_reversible, keeps_part, lingers_no_more, no_neighbors_both_linger }
 import ./src/stays
 import ./src/tickets { Tickets }
@@ -240,19 +240,75 @@ pub type MomentumWalk { momentum: Frozen<Momentum> }
 // 0 as often as this one. It fails with `:bad_momentum` outside that range, and with
 // `:share_too_large` if the chances might not be exact.
 pub fn Walk.with_momentum(self, momentum: Int = 90) -> MomentumWalk fails Problem {
+  claim succeeds == (0 <= momentum <= 100 and fits_momentum(@chain.value))
+  claim if succeeds {
+    identical(result.momentum.chain, @chain) and result.momentum.percent == momentum
+  }
+
+  claim never panics
+
   MomentumWalk { momentum: Frozen.of(Momentum.new(@chain, momentum)) }
 }
 
 // Returns the chances of a walker that's at one place and came from another, as a row like the
 // table's. It fails with `:no_move` unless they're two different places that a listed move joins.
 pub fn MomentumWalk.row(self, at: Str, came_from: Str) -> Row fails Problem {
+  spec known = @momentum.chain.layout()
+  claim if not (known.has_place(at) and known.has_place(came_from)) { fails }
+  claim every a, first in known.places {
+    every b, second in known.places {
+      if first.name == came_from and second.name == at {
+        if known.has_move(a, b) {
+          succeeds and @has_row(a, b, result)
+        } else {
+          fails :no_move(_, _)
+        }
+      }
+    }
+  }
+
   layout = @momentum.chain.layout()
   (here, from) = (layout.number_of(at), layout.number_of(came_from))
   if not layout.has_move(from, here) { fail :no_move(came_from, at) }
+  @numbered_row(from, here)
+}
 
-  exits = @momentum.chain.destinations(here)
-    .map(to => Exit { to: layout.places[to].name, chance: @momentum.chance(from, here, to) })
-  Row { place: at, exits: exits.filter(exit => exit.chance.numerator > 0) }
+// The row has one exit for each place that a step may lead to, with that step's chance.
+pub spec fn MomentumWalk.has_row(self, from: Size, at: Size, row: Row) -> Bool {
+  spec places = @momentum.chain.layout().places
+  at < places.size
+    and row.place == places[at].name
+    and row.exits.all_distinct(exit => exit.to)
+    and (every exit in row.exits {
+      any to, place in places {
+        place.name == exit.to and @has_exit(from, at, to, exit.chance)
+      }
+    })
+    and every to, place in places {
+      @momentum.ways(from, at, to) == 0 or any exit in row.exits { exit.to == place.name }
+    }
+}
+
+spec fn MomentumWalk.has_exit(self, from: Size, at: Size, to: Size, chance: Chance) -> Bool {
+  require at < @momentum.chain.layout().places.size
+
+  spec ways = @momentum.ways(from, at, to)
+  ways > 0 and chance.numerator * @momentum.all_ways(from, at) == ways * chance.denominator
+}
+
+fn MomentumWalk.numbered_row(self, from: Size, at: Size) -> Row {
+  proved require at < @momentum.chain.layout().places.size
+  claim @has_row(from, at, result)
+
+  places = @momentum.chain.layout().places
+  destinations = @momentum.destinations(from, at)
+  exits =
+    destinations.map(to => Exit { to: places[to].name, chance: @momentum.chance(from, at, to) })
+  prove every number, to in destinations {
+    exits[number].to == places[to].name and @has_exit(from, at, to, exits[number].chance)
+  }
+
+  Row { place: places[at].name, exits }
 }
 
 // Returns the part of all steps that go back to where the walker came from, in the long run.
@@ -260,6 +316,7 @@ pub fn MomentumWalk.turning_back(self) -> F64 { @momentum.turning_back() }
 
 // Something that follows a MomentumWalk. A copy goes on to take the same steps as the original.
 pub type MomentumWalker { pub readonly walk: MomentumWalk, came_from: Size, at: Size, rng: Rng }
+  claim @at < @walk.momentum.chain.layout().places.size
 
 // Returns a walker that stands at `start` and hasn't moved yet. The same seed gives the same steps.
 // It fails with `:stranded` if no place with a share can be reached from there.
@@ -286,9 +343,21 @@ pub fn MomentumWalker.step(edit self) -> Text {
 // what Walk.travel_times does for n places, where n is the places with a share plus twice the moves
 // between them. If n is over the limit, it fails at once with `:too_many_states`.
 pub fn MomentumWalk.travel_times(self, limit: Int = 10_000) -> TravelTimes fails Problem {
+  spec known = @momentum.chain.layout()
+  spec states = known.places.count(place => place.share > 0)
+    + 2 * known.moves.keys()
+      .count(((a, b)) => known.places[a].share > 0 and known.places[b].share > 0)
+  claim fails == (states > limit)
+  claim if fails {
+    fails :too_many_states(found, allowed) and found == states and allowed == limit
+  }
+
+  // The memory is never spent on a walk that's over the limit.
+  claim before Times.with_momentum(_) { states <= limit }
+
   layout = @momentum.chain.layout()
   count = layout.places.count(place => place.share > 0)
-    + 2 * layout.moves.count(((a, b)) => layout.has_share(a) and layout.has_share(b))
+    + 2 * layout.moves.keys().count(((a, b)) => layout.has_share(a) and layout.has_share(b))
   if count > limit { fail :too_many_states(count, limit) }
   TravelTimes { times: Times.with_momentum(@momentum.value) }
 }

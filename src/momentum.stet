@@ -3,12 +3,14 @@
 // The table's tickets that would turn back are redrawn on the place's wheel, `percent` times in a
 // hundred. All the others stay as they are. A walker that hasn't moved came from its own place.
 
+part proofs/momentum
+
 import random { Rng }
 import ./chain { Chain }
 import ./chance { Chance }
-import ./layout { Problem }
-import ./tickets { Count, Tickets }
-import ./wheel { Wheel }
+import ./layout { Layout, Problem }
+import ./tickets { Count, Tickets, counts_add_up }
+import ./wheel { Wheel, longest_wheel }
 
 // A chance's denominator can be 100 times the square of a place's tickets, and has to fit an i128.
 const most_tickets = 1_200_000_000_000_000_000
@@ -20,11 +22,45 @@ pub type Momentum {
   pub readonly percent: Percent,
   junctions: List<Junction>,
 }
+  claim @junctions.size == @chain.layout().places.size
+    and every at, junction in @junctions { junction.is_at(at, @chain.tickets) }
 
 // The places that an open move joins to one place, in order. Each has that slot on the wheel.
 type Junction { neighbors: List<Size>, wheel: Wheel }
+  claim @wheel.slots() == @neighbors.size
+  claim every j in 0..@neighbors.size {
+    every i in 0..j { @neighbors[i] < @neighbors[j] }
+  }
+
+spec fn Junction.is_at(self, at: Size, tickets: Tickets) -> Bool {
+  at < tickets.layout.places.size
+    and held_by(tickets, at) <= most_tickets
+    and are_neighbors_of(@neighbors, at, tickets.layout)
+    and every slot, other in @neighbors {
+      @wheel.width(slot) == tickets.exact_count(other, at) * tickets.exact_count(at, other)
+        and 0 < tickets.exact_count(other, at) * @wheel.spread <= held_by(tickets, at)
+    }
+}
+
+spec fn held_by(tickets: Tickets, at: Size) -> Int {
+  require at < tickets.layout.places.size
+
+  tickets.layout.places[at].share * tickets.per_share
+}
+
+spec fn are_neighbors_of(neighbors: [Size], at: Size, layout: Layout) -> Bool {
+  (every other in neighbors { layout.are_neighbors(at, other) })
+    and every other in 0..layout.places.size {
+      if layout.are_neighbors(at, other) { neighbors.has(other) }
+    }
+}
 
 pub fn Momentum.new(take chain: Frozen<Chain>, momentum: Int) -> Momentum fails Problem {
+  claim succeeds == (0 <= momentum <= 100 and fits_momentum((old chain).value))
+  claim if succeeds {
+    identical(result.chain, old chain) and result.percent == momentum
+  }
+
   percent = Percent.of(momentum) else fail :bad_momentum(momentum)
   places = chain.layout().places
   limit = most_tickets / chain.tickets.per_share
@@ -36,61 +72,174 @@ pub fn Momentum.new(take chain: Frozen<Chain>, momentum: Int) -> Momentum fails 
   Momentum { chain, percent, junctions }
 }
 
-// By the table, the traffic that turns back along a move is in proportion to the product of its
-// traffic each way.
+pub spec fn fits_momentum(chain: Chain) -> Bool {
+  every place in chain.layout().places { place.share * chain.tickets.per_share <= most_tickets }
+}
+
 fn Junction.new(tickets: Tickets, at: Size) -> Junction {
+  proved require at < tickets.layout.places.size and held_by(tickets, at) <= most_tickets
+  claim result.is_at(at, tickets)
+
   neighbors = tickets.neighbors(at).sorted()
-  widths = neighbors.map(other => Count(tickets.count(other, at) * tickets.count(at, other)))
+  proof traffic_fits(tickets, at, neighbors)
+  widths = neighbors.map(other => slot_width(tickets, at, other))
   is_even = neighbors.all(other => {
     traffic = tickets.count(at, neighbors[0])
     tickets.count(other, at) == traffic and tickets.count(at, other) == traffic
   })
 
+  prove widths.sum() <= longest_wheel by { widths_fit(tickets, at, neighbors, widths) }
   Junction { neighbors, wheel: Wheel.new(widths, is_even) }
 }
 
+// By the table, the traffic that turns back along a move is in proportion to the product of its
+// traffic each way.
+fn slot_width(tickets: Tickets, at: Size, other: Size) -> Count {
+  proved require max(at, other) < tickets.layout.places.size
+    and held_by(tickets, at) <= most_tickets
+  claim result == tickets.exact_count(other, at) * tickets.exact_count(at, other)
+
+  proof tickets.count_fits(other, at)
+  i128(Int(tickets.count(other, at))) * Int(tickets.count(at, other))
+}
+
 fn Junction.slot_of(self, place: Size) -> Size? {
+  claim (result is not none) == @neighbors.has(place)
+  claim if result is some(slot) { slot < @neighbors.size and @neighbors[slot] == place }
+  claim if result is some(slot) { slot == @slot(place) }
+
   slot = @neighbors.partition_point(neighbor => neighbor < place)
   if @neighbors.get(slot) == place { slot } else { none }
 }
 
-// Returns the places that an open move joins to this one, in order.
-pub fn Momentum.neighbors(self, at: Size) -> [Size] { @junctions[at].neighbors }
+// The same, for claims about a neighbor.
+spec fn Junction.slot(self, place: Int) -> Int {
+  @neighbors.find_where(neighbor => neighbor == place) else 0
+}
 
-// Returns the chance that a step from `at` ends at `to`, for a walker that came from `from`.
+// Returns the places that an open move joins to this one, in order.
+pub fn Momentum.neighbors(self, at: Size) -> [Size] {
+  proved require at < @chain.layout().places.size
+  claim every other in result { other < @chain.layout().places.size }
+
+  @junctions[at].neighbors
+}
+
+// For a walker that came from `from`, the chance that a step from `at` ends at `to` is exactly
+// `@ways(from, at, to) / @all_ways(from, at)`.
+pub spec fn Momentum.ways(self, from: Int, at: Size, to: Int) -> Int {
+  if not @chain.layout().are_neighbors(at, from) { return @chain.ways(at, to) }
+
+  spec by_table = @chain.ways(at, to) * @exact_parts(from, at)
+  spec at_full = @redrawn(from, at, to) + if to == from { 0 } else { by_table }
+  at_full * @percent + by_table * (100 - @percent)
+}
+
+pub spec fn Momentum.all_ways(self, from: Int, at: Size) -> Int {
+  require at < @chain.layout().places.size
+
+  if not @chain.layout().are_neighbors(at, from) { return @chain.all_ways(at) }
+  @chain.all_ways(at) * @exact_parts(from, at) * 100
+}
+
+// How much of the arc for walkers from one neighbor lies over another's slot.
+spec fn Momentum.redrawn(self, from: Int, at: Size, to: Int) -> Int {
+  if not @chain.layout().are_neighbors(at, to) { return 0 }
+  spec junction = @junctions[at]
+  junction.wheel.exact_overlap(junction.slot(from), junction.slot(to))
+}
+
+pub spec fn Momentum.exact_parts(self, from: Int, at: Size) -> Int {
+  if at >= @junctions.size { return 0 }
+  @chain.tickets.exact_count(from, at) * @junctions[at].wheel.spread
+}
+
+// Returns the places that a step may lead to, in order.
+pub fn Momentum.destinations(self, from: Size, at: Size) -> List<Size> {
+  proved require at < @chain.layout().places.size
+  claim every to in result { to < @chain.layout().places.size and @ways(from, at, to) > 0 }
+  claim every to in 0..@chain.layout().places.size { @ways(from, at, to) == 0 or result.has(to) }
+  claim result.all_distinct(to => to)
+
+  if not @chain.layout().has_share(at) { return @chain.destinations(at) }
+  prove every to in 0..@chain.layout().places.size {
+    @ways(from, at, to) >= 0 and (@chain.ways(at, to) > 0 or @ways(from, at, to) == 0)
+  } by {
+    opens_no_way(self, from, at, to)
+  }
+
+  by_table = @chain.destinations(at)
+  var kept = List<Size>()
+  for done, to in by_table {
+    invariant kept == by_table[..done].filter(earlier => @ways(from, at, earlier) > 0)
+
+    if @count(from, at, to) > 0 { kept.push(to) }
+  }
+
+  kept
+}
+
 pub fn Momentum.chance(self, from: Size, at: Size, to: Size) -> Chance {
+  proved require max(at, to) < @chain.layout().places.size
+  claim result.numerator * @all_ways(from, at) == @ways(from, at, to) * result.denominator
+
   if not @chain.layout().has_share(at) { return @chain.chance(at, to) }
   Chance.of(@count(from, at, to), @total(from, at))
 }
 
-// At a place with a share, that chance is `@count(from, at, to) / @total(from, at)`.
+// At a place with a share, the chance is `@count(from, at, to) / @total(from, at)`.
 pub fn Momentum.count(self, from: Size, at: Size, to: Size) -> Count {
+  proved require at < @chain.layout().places.size and @chain.layout().has_share(at)
+  claim result == @ways(from, at, to) and result <= @all_ways(from, at)
+
   junction = @junctions[at]
   slot = junction.slot_of(from) else return @chain.tickets.count(at, to)
+  proof ways_fit(self, from, at, to)
   by_table = @chain.tickets.count(at, to) * @parts(from, at)
   redrawn = junction.slot_of(to).map(other => junction.wheel.overlap(slot, other)) else 0
   at_full = if to == from { redrawn } else { by_table + redrawn }
-  at_full * @percent + by_table * (100 - @percent)
+  prove max(at_full, by_table) <= most_tickets * most_tickets
+  mix(at_full, by_table, @percent)
+}
+
+fn mix(at_full: Count, by_table: Count, percent: Percent) -> Count {
+  proved require max(at_full, by_table) <= most_tickets * most_tickets
+  claim result == at_full * percent + by_table * (100 - percent)
+
+  prove -100 * by_table <= (at_full - by_table) * percent <= 100 * max(at_full - by_table, 0)
+  by_table * 100 + (at_full - by_table) * percent
 }
 
 pub fn Momentum.total(self, from: Size, at: Size) -> Count {
+  proved require at < @chain.layout().places.size and @chain.layout().has_share(at)
+  claim result == @all_ways(from, at) and result > 0
+
   if @junctions[at].slot_of(from) is none { return @chain.tickets.total(at) }
   @chain.tickets.total(at) * @parts(from, at) * 100
 }
 
 // With each ticket split into this many parts, those that turn back are the points of the arc.
 fn Momentum.parts(self, from: Size, at: Size) -> Int {
+  proved require @chain.layout().are_neighbors(at, from)
+  claim result == @exact_parts(from, at) and 0 < result <= most_tickets
+
+  proof arc_is_the_way_back(self, from, at)
   Int(@chain.tickets.count(from, at)) * @junctions[at].wheel.spread
 }
 
 // Takes one step at random from `at`, for a walker that came from `from`, and returns where it
 // ends.
 pub fn Momentum.step(self, from: Size, at: Size, edit rng: Rng) -> Size {
+  proved require at < @chain.layout().places.size
+  claim result < @chain.layout().places.size
+  claim result == at or @chain.layout().has_move(at, result)
+
   to = @chain.step(at, edit rng)
   if to != from { return to }
 
   junction = @junctions[at]
   slot = junction.slot_of(from) else return to
+  proof arc_is_the_way_back(self, from, at)
   roll = rng.below(100)
 
   // The arc's length may not fit in an Int, but its two factors do.
@@ -108,6 +257,8 @@ pub fn Momentum.turning_back(self) -> F64 {
 
 // Returns how many of a place's tickets turn back, on average over where its walkers came from.
 fn Momentum.tickets_turning_back(self, at: Size) -> F64 {
+  proved require at < @junctions.size
+
   wheel = @junctions[at].wheel
   if wheel.length() == 0 { return 0.0 }
 

@@ -52,14 +52,22 @@ pub fn Times.new(take chain: Frozen<Chain>) -> Times {
 // share follows the table too, so a way out ends in that same state.
 data State { from: Size, at: Size }
 
+spec fn State.is_in(self, momentum: Momentum) -> Bool {
+  @at < momentum.chain.layout().places.size and momentum.chain.layout().has_share(@at)
+}
+
 pub fn Times.with_momentum(momentum: Momentum) -> Times {
   positions = positions_in(momentum.chain.layout())
   var states = List<State>(), targets = List<Size>(), starts = List<Size>()
-  for at in positions.keys() {
+  for done, at in positions.keys() {
+    invariant targets.size == done and starts.size == done and targets.sum() == states.size
+    invariant (every start in starts { start < states.size }) and every size in targets { size > 0 }
+    invariant every state in states { state.is_in(momentum) }
+
     starts.push(states.size)
-    states.push(State { from: at, at })
-    for from in momentum.neighbors(at) { states.push(State { from, at }) }
-    targets.push(1 + momentum.neighbors(at).size)
+    origins = [at] + momentum.neighbors(at)
+    states.extend(origins.map(from => State { from, at }))
+    targets.push(origins.size)
   }
 
   times = all_times(Traffic.with_momentum(states, momentum), targets)
@@ -69,6 +77,10 @@ pub fn Times.with_momentum(momentum: Momentum) -> Times {
 
 // Numbers the places that have a share.
 fn positions_in(layout: Layout) -> Map<Size, Size> {
+  claim result.size > 0
+  claim every number, position in result { number < layout.places.size and position < result.size }
+  claim every number, place in layout.places { result.has(number) == (place.share > 0) }
+
   var positions = Map<Size, Size>()
   for place in 0..layout.places.size {
     invariant every number, position in positions { number < place and position < positions.size }
@@ -99,15 +111,23 @@ fn flows_from(from: Size, places: [Size], tickets: Tickets) -> List<F64> {
 // Standing still is left out of the flows, since the times never depend on a state's flow to
 // itself.
 fn Traffic.with_momentum(states: [State], momentum: Momentum) -> Traffic {
+  proved require every state in states { state.is_in(momentum) }
+  claim result.costs.size == states.size and result.has_left(states.size)
+
   Traffic {
-    flows: states.map(state => states.map(next => flow_between(state, next, momentum))),
+    flows: states.map(state => state.flows_to(states, momentum)),
     costs: states.map(state => F64(momentum.total(state.from, state.at))),
   }
 }
 
-fn flow_between(state: State, next: State, momentum: Momentum) -> F64 {
-  if next.from != state.at or next.at == state.at { return 0.0 }
-  F64(momentum.count(state.from, state.at, next.at))
+fn State.flows_to(self, states: [State], momentum: Momentum) -> List<F64> {
+  proved require @is_in(momentum)
+  claim result.size == states.size
+
+  states.map(next => {
+    is_move = next.from == @at and next.at != @at
+    if is_move { F64(momentum.count(@from, @at, next.at)) } else { 0.0 }
+  })
 }
 
 // Returns the expected steps until the walk first gets to `to`, or none if it never would.
@@ -127,11 +147,12 @@ fn all_times(traffic: Traffic, targets: [Size]) -> Matrix {
   proved require traffic.has_left(traffic.costs.size) and targets.sum() == traffic.costs.size
   proved require targets.size > 0 and every states in targets { states > 0 }
   claim has_shape(result, traffic.costs.size, targets.size)
+  claim terminates
   decreases targets.size
 
   size = traffic.costs.size
   if targets.size <= 1 { return List.filled(size, [0.0]) }
-  middle = middle_target(targets)
+  middle = middle_target(targets, size)
   var times = List.filled(size, List.filled(targets.size, 0.0))
   for (start, end) in [(0, middle), (middle, targets.size)] {
     (first, kept) = (targets[..start].sum(), targets[start..end].sum())
@@ -149,11 +170,11 @@ fn all_times(traffic: Traffic, targets: [Size]) -> Matrix {
 }
 
 // Returns where to split the targets, so that each side has about half of the states.
-fn middle_target(targets: [Size]) -> Size {
+fn middle_target(targets: [Size], states: Size) -> Size {
   proved require targets.size > 1
   claim 0 < result < targets.size
 
-  var room = targets.sum() / 2 - targets[0]
+  var room = states / 2 - targets[0]
   for middle in 1..targets.size {
     if targets[middle] > room { return middle }
     room -= targets[middle]
@@ -227,8 +248,8 @@ test "a target is reached at any of its states" {
 }
 
 test middle_target {
-  [1, 1, 1, 1, 1] => 2
-  [9, 1, 1]       => 1
-  [1, 1, 9]       => 2
-  [2, 1, 1, 1, 3] => 3
+  [1, 1, 1, 1, 1], 5 => 2
+  [9, 1, 1], 11      => 1
+  [1, 1, 9], 11      => 2
+  [2, 1, 1, 1, 3], 8 => 3
 }

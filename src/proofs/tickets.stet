@@ -110,3 +110,41 @@ proof fn counts_fit(rows: [Row], layout: Layout, per_share: Int) {
     }
   }
 }
+
+pub proof fn Tickets.count_fits(self, from: Int, to: Int) {
+  spec places = @layout.places
+
+  claim @exact_count(from, to) >= 0
+  claim @exact_count(from, to) == 0 or from == to or @layout.are_neighbors(from, to)
+  claim if 0 <= from < places.size { @exact_count(from, to) <= places[from].share * @per_share }
+  claim if 0 <= to < places.size { @exact_count(from, to) <= places[to].share * @per_share }
+
+  if 0 <= from < places.size and 0 <= to < places.size {
+    term_fits(places.size, to, other => count_in(@rows, from, other))
+    term_fits(places.size, from, other => count_in(@rows, other, to))
+  }
+}
+
+pub proof fn Tickets.two_counts_fit(self, from: Size, a: Int, b: Int) {
+  spec size = @layout.places.size
+
+  require from < size, 0 <= a < size, a != b
+
+  claim @exact_count(from, a) + @exact_count(from, b) <= @layout.places[from].share * @per_share
+
+  @count_fits(from, a)
+  if 0 <= b < size {
+    term_fits(size, b, to => if to == a { 0 } else { count_in(@rows, from, to) })
+    sum_differs_at(
+      range_list(0, size),
+      a,
+      to => count_in(@rows, from, to),
+      to => if to == a { 0 } else { count_in(@rows, from, to) },
+    )
+  }
+}
+
+proof fn term_fits(size: Int, at: Int, term: fn(Int) -> Int) {
+  require 0 <= at < size, every other in 0..size { term(other) >= 0 }
+  claim term(at) <= range_list(0, size).sum(term)
+}
