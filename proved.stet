@@ -70,3 +70,62 @@ pub proof fn no_move_is_closed(walk: Walk, places: [Place], moves: [(Str, Str)],
   require places[a].share > 0, places[b].share > 0, is_listed(moves, places[a].name, places[b].name)
   claim walk.chain.ways(a, b) > 0 and walk.chain.ways(b, a) > 0
 }
+
+// With momentum, the chance of a step is `ways(from, at, to) / all_ways(from, at)`, as
+// MomentumWalk.row claims. So this says that a row's chances add up to one.
+pub proof fn chances_with_momentum_add_up_to_one(walk: MomentumWalk, from: Size, at: Size) {
+  spec places = range_list(0, walk.momentum.chain.layout().places.size)
+
+  require at < places.size
+
+  claim walk.momentum.all_ways(from, at) > 0
+  claim every to in places { walk.momentum.ways(from, at, to) >= 0 }
+  claim places.sum(to => walk.momentum.ways(from, at, to)) == walk.momentum.all_ways(from, at)
+
+  momentum.row_adds_up(walk.momentum.value, from, at)
+}
+
+// Put `all_ways(from, at)` walkers on a place for each neighbor that they came from, which is in
+// proportion to the table's traffic. Then each step is taken by just the table's part of them all.
+// So every move keeps the table's traffic, and the shares are preserved as they are by the table.
+pub proof fn momentum_keeps_the_traffic(walk: MomentumWalk, at: Size, to: Size) {
+  spec table = walk.momentum.chain.value
+  spec places = range_list(0, table.layout().places.size)
+  spec scale = walk.momentum.scale(at)
+
+  require at < places.size, to < places.size, table.layout().has_share(at)
+
+  claim scale > 0
+  claim every from in places {
+    if table.layout().are_neighbors(at, from) {
+      walk.momentum.all_ways(from, at) == table.ways(from, at) * scale * table.all_ways(at)
+    }
+  }
+
+  claim places.sum(from => walk.momentum.departures(from, at, to))
+    == (table.all_ways(at) - table.ways(at, at)) * scale * table.ways(at, to)
+
+  momentum.departures_add_up(walk.momentum.value, at, to)
+}
+
+// This compares a step's chance with the table's, with both over the same denominator.
+pub proof fn momentum_only_takes_from_turning_back(
+  walk: MomentumWalk,
+  from: Size,
+  at: Size,
+  to: Size,
+) {
+  spec table = walk.momentum.chain.value
+  spec with_momentum = walk.momentum.ways(from, at, to) * table.all_ways(at)
+  spec by_table = table.ways(at, to) * walk.momentum.all_ways(from, at)
+
+  require max(from, at) < table.layout().places.size
+
+  claim if to == from { with_momentum <= by_table } else { with_momentum >= by_table }
+  claim if to == at or from == at { with_momentum == by_table }
+  claim if not (table.layout().has_share(at) and table.layout().has_share(from)) {
+    with_momentum == by_table
+  }
+
+  momentum.only_turning_back_loses(walk.momentum.value, from, at, to)
+}

@@ -6,7 +6,7 @@
 part proofs/momentum
 
 import random { Rng }
-import ./chain { Chain }
+import ./chain { Chain, ways_add_up }
 import ./chance { Chance }
 import ./layout { Layout, Problem }
 import ./tickets { Count, Tickets, counts_add_up }

@@ -209,3 +209,184 @@ proof fn opens_no_way(momentum: Momentum, from: Int, at: Size, to: Int) {
     if momentum.chain.layout().are_neighbors(at, to) { arc_is_the_way_back(momentum, to, at) }
   }
 }
+
+pub proof fn row_adds_up(momentum: Momentum, from: Int, at: Size) {
+  spec chain = momentum.chain.value
+  spec places = range_list(0, chain.layout().places.size)
+
+  require at < places.size
+
+  claim every to in places { momentum.ways(from, at, to) >= 0 }
+  claim places.sum(to => momentum.ways(from, at, to)) == momentum.all_ways(from, at)
+
+  prove every to in places { momentum.ways(from, at, to) >= 0 } by {
+    opens_no_way(momentum, from, at, to)
+  }
+
+  ways_add_up(chain, at)
+  if chain.layout().are_neighbors(at, from) {
+    spec parts = momentum.exact_parts(from, at)
+    spec percent = momentum.percent
+    redraws_add_up(momentum, from, at)
+    sum_of_multiples(
+      places,
+      to => chain.ways(at, to) * (parts * 100) + momentum.redrawn(from, at, to) * percent,
+      to => chain.ways(at, to),
+      parts * 100,
+      to => momentum.redrawn(from, at, to),
+      percent,
+    )
+    sum_differs_at(
+      places,
+      from,
+      to => momentum.ways(from, at, to),
+      to => chain.ways(at, to) * (parts * 100) + momentum.redrawn(from, at, to) * percent,
+    )
+  } else {
+    sum_same(places, to => momentum.ways(from, at, to), to => chain.ways(at, to))
+  }
+}
+
+proof fn redraws_add_up(momentum: Momentum, from: Int, at: Size) {
+  spec size = momentum.chain.layout().places.size
+
+  require momentum.chain.layout().are_neighbors(at, from)
+
+  claim range_list(0, size).sum(to => momentum.redrawn(from, at, to))
+    == momentum.chain.ways(at, from) * momentum.exact_parts(from, at)
+
+  spec junction = momentum.junctions[at]
+  arc_is_the_way_back(momentum, from, at)
+  wheel.arc_is_dealt_out(junction.wheel, junction.slot(from))
+  sum_by_slots(
+    junction.neighbors,
+    size,
+    to => momentum.redrawn(from, at, to),
+    slot => junction.wheel.exact_overlap(junction.slot(from), slot),
+  )
+}
+
+proof fn sum_of_multiples<T: Exact>(
+  items: [T],
+  term: fn(T) -> Int,
+  first: fn(T) -> Int,
+  first_factor: Int,
+  second: fn(T) -> Int,
+  second_factor: Int,
+) {
+  require every item in items {
+    term(item) == first(item) * first_factor + second(item) * second_factor
+  }
+
+  claim items.sum(term) == items.sum(first) * first_factor + items.sum(second) * second_factor
+}
+
+// A walker from a neighbor has this many ways for each of the place's tickets and each ticket of
+// the traffic that it came by.
+pub spec fn Momentum.scale(self, at: Size) -> Int {
+  if at < @junctions.size { @junctions[at].wheel.spread * 100 } else { 0 }
+}
+
+// The same as `ways`, but only counting the walkers that came along an open move.
+pub spec fn Momentum.departures(self, from: Int, at: Size, to: Int) -> Int {
+  if @chain.layout().are_neighbors(at, from) { @ways(from, at, to) } else { 0 }
+}
+
+spec fn Momentum.redrawn_from(self, from: Int, at: Size, to: Int) -> Int {
+  if @chain.layout().are_neighbors(at, from) { @redrawn(from, at, to) } else { 0 }
+}
+
+proof fn redraws_refill(momentum: Momentum, at: Size, to: Int) {
+  spec size = momentum.chain.layout().places.size
+
+  require at < size
+
+  claim range_list(0, size).sum(from => momentum.redrawn_from(from, at, to))
+    == if momentum.chain.layout().are_neighbors(at, to) {
+      momentum.chain.ways(at, to) * momentum.exact_parts(to, at)
+    } else {
+      0
+    }
+
+  if momentum.chain.layout().are_neighbors(at, to) {
+    spec junction = momentum.junctions[at]
+    arc_is_the_way_back(momentum, to, at)
+    wheel.slot_is_refilled(junction.wheel, junction.slot(to))
+    sum_by_slots(
+      junction.neighbors,
+      size,
+      from => momentum.redrawn_from(from, at, to),
+      slot => junction.wheel.exact_overlap(slot, junction.slot(to)),
+    )
+  } else {
+    sum_bounds(range_list(0, size), from => momentum.redrawn_from(from, at, to), 0, 0)
+  }
+}
+
+pub proof fn departures_add_up(momentum: Momentum, at: Size, to: Size) {
+  spec chain = momentum.chain.value
+  spec places = range_list(0, chain.layout().places.size)
+
+  require at < places.size, to < places.size, chain.layout().has_share(at)
+
+  claim places.sum(from => momentum.departures(from, at, to))
+    == (chain.all_ways(at) - chain.ways(at, at)) * momentum.scale(at) * chain.ways(at, to)
+
+  spec by_table = momentum.scale(at) * chain.ways(at, to)
+  spec percent = momentum.percent
+  traffic_adds_up(chain.tickets, at)
+  redraws_refill(momentum, at, to)
+  sum_of_multiples(
+    places,
+    from => traffic(chain.tickets, from, at) * by_table
+      + momentum.redrawn_from(from, at, to) * percent,
+    from => traffic(chain.tickets, from, at),
+    by_table,
+    from => momentum.redrawn_from(from, at, to),
+    percent,
+  )
+
+  prove places.sum(from => traffic(chain.tickets, from, at)) * by_table
+    == (chain.all_ways(at) - chain.ways(at, at)) * momentum.scale(at) * chain.ways(at, to)
+  prove every from in places {
+    momentum.departures(from, at, to)
+      == traffic(chain.tickets, from, at) * by_table
+        + momentum.redrawn_from(from, at, to) * percent
+        - if from == to and chain.layout().are_neighbors(at, to) {
+          chain.ways(at, to) * momentum.exact_parts(to, at) * percent
+        } else {
+          0
+        }
+  } by {
+    chain.tickets.count_fits(from, at)
+  }
+
+  sum_differs_at(
+    places,
+    to,
+    from => momentum.departures(from, at, to),
+    from => traffic(chain.tickets, from, at) * by_table
+      + momentum.redrawn_from(from, at, to) * percent,
+  )
+}
+
+pub proof fn only_turning_back_loses(momentum: Momentum, from: Size, at: Size, to: Size) {
+  spec with_momentum = momentum.ways(from, at, to) * momentum.chain.all_ways(at)
+  spec by_table = momentum.chain.ways(at, to) * momentum.all_ways(from, at)
+
+  require at < momentum.chain.layout().places.size
+
+  claim if to == from { with_momentum <= by_table } else { with_momentum >= by_table }
+  claim if to == at { with_momentum == by_table }
+
+  if momentum.chain.layout().are_neighbors(at, from) {
+    redrawn_fits(momentum, from, at, to)
+    spec unchanged = momentum.chain.ways(at, to) * momentum.exact_parts(from, at) * 100
+    prove by_table == unchanged * momentum.chain.all_ways(at)
+    prove if to == from {
+      momentum.ways(from, at, to) <= unchanged
+    } else {
+      momentum.ways(from, at, to) >= unchanged
+    }
+  }
+}
