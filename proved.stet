@@ -129,3 +129,26 @@ pub proof fn momentum_only_takes_from_turning_back(
 
   momentum.only_turning_back_loses(walk.momentum.value, from, at, to)
 }
+
+// MomentumWalker.step claims to take the table's step, and if that would turn back along an open
+// move, to draw one of 100 rolls and one of `parts` offsets for each ticket back. So each ticket
+// stands for `parts * 100` equally likely ways, and this says that they give just the row's
+// chances.
+pub proof fn a_walker_with_momentum_follows_its_row(
+  walk: MomentumWalk,
+  from: Size,
+  at: Size,
+  to: Size,
+) {
+  spec table = walk.momentum.chain.value
+  spec parts = walk.momentum.exact_parts(from, at)
+
+  require table.layout().are_neighbors(at, from)
+
+  claim walk.momentum.all_ways(from, at) == table.all_ways(at) * parts * 100
+  claim walk.momentum.ways(from, at, to)
+    == range_list(0, 100).sum(roll => walk.momentum.offsets_to(from, at, roll, to))
+      + if to == from { 0 } else { table.ways(at, to) * parts * 100 }
+
+  momentum.redraws_are_counted(walk.momentum.value, from, at, to)
+}

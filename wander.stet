@@ -315,12 +315,26 @@ fn MomentumWalk.numbered_row(self, from: Size, at: Size) -> Row {
 pub fn MomentumWalk.turning_back(self) -> F64 { @momentum.turning_back() }
 
 // Something that follows a MomentumWalk. A copy goes on to take the same steps as the original.
+// Until it moves, `came_from` is its own place.
 pub type MomentumWalker { pub readonly walk: MomentumWalk, came_from: Size, at: Size, rng: Rng }
   claim @at < @walk.momentum.chain.layout().places.size
 
 // Returns a walker that stands at `start` and hasn't moved yet. The same seed gives the same steps.
 // It fails with `:stranded` if no place with a share can be reached from there.
 pub fn MomentumWalk.walker(self, start: Str, seed: Int) -> MomentumWalker fails Problem {
+  spec known = @momentum.chain.layout()
+  claim if succeeds {
+    result.place() == start and result.came_from == result.at and identical(result.walk, self)
+  }
+
+  claim every number, place in known.places {
+    if place.name == start {
+      succeeds == any steps: Size { leaves_within(known, number, steps) }
+    }
+  }
+
+  claim never panics
+
   plain = Walk { chain: @momentum.chain }.walker(start, seed)
   MomentumWalker { walk: self, came_from: plain.at, at: plain.at, rng: plain.rng }
 }
@@ -330,6 +344,12 @@ pub fn MomentumWalker.place(self) -> Str { @walk.momentum.chain.layout().places[
 
 // Takes one step, which may be to stand still, and returns the place where it ends.
 pub fn MomentumWalker.step(edit self) -> Text {
+  claim result == @place() and identical(@walk, old @walk)
+  claim @at == old @at or @walk.momentum.chain.layout().has_move(old @at, @at)
+  claim @walk.momentum.is_step(old @came_from, old @at, @at, old @rng, @rng)
+  claim @came_from == if @at == old @at { old @came_from } else { old @at }
+  claim never panics
+
   to = @walk.momentum.step(@came_from, @at, edit @rng)
   if to != @at {
     @came_from = @at

@@ -227,23 +227,80 @@ fn Momentum.parts(self, from: Size, at: Size) -> Int {
   Int(@chain.tickets.count(from, at)) * @junctions[at].wheel.spread
 }
 
+// The step is the table's, unless that would turn back along an open move. Then it's redrawn.
+pub spec fn Momentum.is_step(
+  self,
+  from: Size,
+  at: Size,
+  to: Size,
+  before: Rng,
+  after: Rng,
+) -> Bool {
+  require at < @chain.layout().places.size
+
+  if not @chain.layout().are_neighbors(at, from) { return @chain.is_step(at, to, before, after) }
+  (to != from and @chain.is_step(at, to, before, after)) or any between: Rng {
+    @chain.is_step(at, from, before, between) and @is_redrawn(from, at, to, between, after)
+  }
+}
+
+// The roll and the offset's two digits are the generator's next three draws, each from its whole
+// range.
+spec fn Momentum.is_redrawn(self, from: Size, at: Size, to: Size, before: Rng, after: Rng) -> Bool {
+  spec (back, parts) = (@chain.ways(at, from), @exact_parts(from, at))
+  if not (0 < back <= most_tickets and 0 < parts <= most_tickets) { return false }
+  (roll, high, low, rest) = three_draws(before, back, parts)
+  @redraw_ends_at(from, at, roll, high * parts + low, to) and identical(after, rest)
+}
+
+// Only claims use this, since they can't call `below` themselves.
+fn three_draws(take rng: Rng, second_range: Int, third_range: Int) -> (Int, Int, Int, Rng) {
+  require second_range > 0, third_range > 0
+
+  first = rng.below(100)
+  second = rng.below(second_range)
+  third = rng.below(third_range)
+  (first, second, third, rng)
+}
+
+pub spec fn Momentum.redraw_ends_at(
+  self,
+  from: Int,
+  at: Size,
+  roll: Int,
+  offset: Int,
+  to: Int,
+) -> Bool {
+  if roll >= @percent { return to == from }
+  if not @chain.layout().are_neighbors(at, to) { return false }
+  spec junction = @junctions[at]
+  junction.wheel.lands(junction.slot(from), offset, junction.slot(to))
+}
+
 // Takes one step at random from `at`, for a walker that came from `from`, and returns where it
 // ends.
 pub fn Momentum.step(self, from: Size, at: Size, edit rng: Rng) -> Size {
   proved require at < @chain.layout().places.size
   claim result < @chain.layout().places.size
   claim result == at or @chain.layout().has_move(at, result)
+  claim @is_step(from, at, result, old rng, rng)
 
   to = @chain.step(at, edit rng)
   if to != from { return to }
+  slot = @junctions[at].slot_of(from) else return to
+  @redraw(from, at, slot, edit rng)
+}
 
-  junction = @junctions[at]
-  slot = junction.slot_of(from) else return to
+fn Momentum.redraw(self, from: Size, at: Size, slot: Size, edit rng: Rng) -> Size {
+  proved require @chain.layout().are_neighbors(at, from) and slot == @junctions[at].slot(from)
+  claim @chain.layout().are_neighbors(at, result) and @is_redrawn(from, at, result, old rng, rng)
+
   proof arc_is_the_way_back(self, from, at)
+  junction = @junctions[at]
+  parts = @parts(from, at)
   roll = rng.below(100)
 
   // The arc's length may not fit in an Int, but its two factors do.
-  parts = @parts(from, at)
   offset = i128(rng.below(Int(@chain.tickets.count(at, from)))) * parts + rng.below(parts)
   if roll < @percent { junction.neighbors[junction.wheel.landing(slot, offset)] } else { from }
 }

@@ -390,3 +390,64 @@ pub proof fn only_turning_back_loses(momentum: Momentum, from: Size, at: Size, t
     }
   }
 }
+
+// The number of offsets that lead to a place with this roll.
+pub spec fn Momentum.offsets_to(self, from: Int, at: Size, roll: Int, to: Int) -> Int {
+  range_list(0, @chain.ways(at, from) * @exact_parts(from, at))
+    .count(offset => @redraw_ends_at(from, at, roll, offset, to))
+}
+
+proof fn offsets_are_counted(momentum: Momentum, from: Int, at: Size, roll: Int, to: Int) {
+  spec length = momentum.chain.ways(at, from) * momentum.exact_parts(from, at)
+
+  require momentum.chain.layout().are_neighbors(at, from)
+
+  claim momentum.offsets_to(from, at, roll, to)
+    == if roll < momentum.percent {
+      momentum.redrawn(from, at, to)
+    } else if to == from {
+      length
+    } else {
+      0
+    }
+
+  arc_is_the_way_back(momentum, from, at)
+  if roll < momentum.percent and momentum.chain.layout().are_neighbors(at, to) {
+    spec junction = momentum.junctions[at]
+    arc_is_the_way_back(momentum, to, at)
+    wheel.landings_match_overlap(junction.wheel, junction.slot(from), junction.slot(to))
+    count_same(
+      range_list(0, length),
+      offset => momentum.redraw_ends_at(from, at, roll, offset, to),
+      offset => junction.wheel.lands(junction.slot(from), offset, junction.slot(to)),
+    )
+  }
+}
+
+pub proof fn redraws_are_counted(momentum: Momentum, from: Size, at: Size, to: Size) {
+  spec rolls = range_list(0, 100)
+  spec parts = momentum.exact_parts(from, at)
+
+  require momentum.chain.layout().are_neighbors(at, from)
+
+  claim momentum.ways(from, at, to)
+    == rolls.sum(roll => momentum.offsets_to(from, at, roll, to))
+      + if to == from { 0 } else { momentum.chain.ways(at, to) * parts * 100 }
+
+  spec percent = momentum.percent
+  spec redrawn = momentum.redrawn(from, at, to)
+  spec kept = if to == from { momentum.chain.ways(at, from) * parts } else { 0 }
+  prove every roll in rolls {
+    momentum.offsets_to(from, at, roll, to) == if roll < percent { redrawn } else { kept }
+  } by {
+    offsets_are_counted(momentum, from, at, roll, to)
+  }
+
+  sum_bounds(
+    range_list(0, percent),
+    roll => momentum.offsets_to(from, at, roll, to),
+    redrawn,
+    redrawn,
+  )
+  sum_bounds(range_list(percent, 100), roll => momentum.offsets_to(from, at, roll, to), kept, kept)
+}
