@@ -70,6 +70,26 @@ fn print_time_spent(walk: Walk) {
   print_table("Time in {steps.with_commas()} steps", rows)
 }
 
+fn print_momentum(walk: Walk) {
+  Console.print("")
+  for momentum in [0, 90, 100] {
+    steady = walk.with_momentum(momentum)
+    var robot = steady.walker("dock", seed: 1)
+    trip = steady.travel_times().between("dock", "store")?.to_fixed(1) else "never"
+    turning = percent(steady.turning_back())
+    Console.print(
+      "momentum {momentum}: turns back on {turning} of steps, dock to store takes {trip}"
+    )
+    Console.print("  {List.filled_by(14, _ => robot.step()).join(" ")}")
+  }
+
+  Console.print("\nThe chances in the hall, with the default momentum")
+  steady = walk.with_momentum()
+  for room in ["dock", "lab", "workshop", "office"] {
+    Console.print("from the {room}: {steady.row("hall", came_from: room)}")
+  }
+}
+
 fn main() {
   for tuning in Tuning.all {
     walk = plan(tuning)
@@ -83,4 +103,5 @@ fn main() {
   for row in tuned.table() { Console.print("{row}") }
   print_travel_times(tuned)
   print_time_spent(tuned)
+  print_momentum(tuned)
 }
