@@ -63,7 +63,6 @@ pub fn Wheel.new(widths: [Count], is_even: Bool) -> Wheel {
     invariant every earlier in 0..slot { bounds[earlier + 1] - bounds[earlier] == widths[earlier] }
     invariant not is_even or slot == 0 or bounds[slot] == slot * widths[0]
 
-    prove widths[..slot].sum() + width <= widths.sum()
     bounds.push(bounds[slot] + width)
   }
 
@@ -81,7 +80,6 @@ pub fn Wheel.overlap(self, from: Size, to: Size) -> Count {
   proved require max(from, to) < @slots()
   claim result == @exact_overlap(from, to)
 
-  proof arc_fits(self, from)
   start = @bounds[from] + @widest
   end = start + (@bounds[from + 1] - @bounds[from]) * @spread
   @part_before(end, to) - @part_before(start, to)
@@ -116,7 +114,6 @@ pub fn Wheel.landing(self, from: Size, offset: Count) -> Size {
   proved require from < @slots() and offset < @arc_length(from)
   claim result < @slots() and every to in 0..@slots() { @lands(from, offset, to) == (to == result) }
 
-  proof arc_fits(self, from)
   ahead = @bounds[from] + @widest + offset
   point = if ahead < @length() { ahead } else { ahead - @length() }
   @bounds.partition_point(bound => bound <= point) - 1

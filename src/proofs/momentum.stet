@@ -34,8 +34,6 @@ proof fn sum_by_slots(
   } by {
     if neighbors.find_where(other => other == place) is some(own) {
       sum_differs_at(slots, own, slot => term_of(neighbors, slot, place, of_slot(slot)), _ => 0)
-    } else {
-      sum_bounds(slots, slot => term_of(neighbors, slot, place, of_slot(slot)), 0, 0)
     }
   }
 
@@ -104,7 +102,6 @@ proof fn traffic_fits(tickets: Tickets, at: Size, neighbors: [Size]) {
       and 0 < tickets.exact_count(at, other) <= held_by(tickets, at)
   } by {
     tickets.open_move_is_kept(other, at)
-    tickets.open_move_is_kept(at, other)
     tickets.count_fits(other, at)
     tickets.count_fits(at, other)
   }
@@ -174,11 +171,6 @@ proof fn redrawn_fits(momentum: Momentum, from: Int, at: Size, to: Int) {
     <= momentum.chain.ways(at, from) * momentum.exact_parts(from, at)
 
   arc_is_the_way_back(momentum, from, at)
-  if momentum.chain.layout().are_neighbors(at, to) {
-    spec junction = momentum.junctions[at]
-    arc_is_the_way_back(momentum, to, at)
-    wheel.overlap_fits(junction.wheel, junction.slot(from), junction.slot(to))
-  }
 }
 
 proof fn ways_fit(momentum: Momentum, from: Int, at: Size, to: Int) {
@@ -318,8 +310,6 @@ proof fn redraws_refill(momentum: Momentum, at: Size, to: Int) {
       from => momentum.redrawn_from(from, at, to),
       slot => junction.wheel.exact_overlap(slot, junction.slot(to)),
     )
-  } else {
-    sum_bounds(range_list(0, size), from => momentum.redrawn_from(from, at, to), 0, 0)
   }
 }
 
@@ -383,11 +373,6 @@ pub proof fn only_turning_back_loses(momentum: Momentum, from: Size, at: Size, t
     redrawn_fits(momentum, from, at, to)
     spec unchanged = momentum.chain.ways(at, to) * momentum.exact_parts(from, at) * 100
     prove by_table == unchanged * momentum.chain.all_ways(at)
-    prove if to == from {
-      momentum.ways(from, at, to) <= unchanged
-    } else {
-      momentum.ways(from, at, to) >= unchanged
-    }
   }
 }
 
@@ -414,7 +399,6 @@ proof fn offsets_are_counted(momentum: Momentum, from: Int, at: Size, roll: Int,
   arc_is_the_way_back(momentum, from, at)
   if roll < momentum.percent and momentum.chain.layout().are_neighbors(at, to) {
     spec junction = momentum.junctions[at]
-    arc_is_the_way_back(momentum, to, at)
     wheel.landings_match_overlap(junction.wheel, junction.slot(from), junction.slot(to))
     count_same(
       range_list(0, length),

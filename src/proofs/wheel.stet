@@ -2,19 +2,6 @@
 
 part of wheel
 
-proof fn arc_fits(wheel: Wheel, from: Int) {
-  require 0 <= from < wheel.slots()
-  claim 0 <= wheel.arc_length(from) <= wheel.bound(wheel.slots())
-  claim wheel.bound(from) + wheel.widest + wheel.arc_length(from) <= 2 * wheel.bound(wheel.slots())
-}
-
-pub proof fn overlap_fits(wheel: Wheel, from: Int, to: Int) {
-  require 0 <= from < wheel.slots(), 0 <= to < wheel.slots()
-  claim 0 <= wheel.exact_overlap(from, to) <= wheel.arc_length(from)
-
-  arc_fits(wheel, from)
-}
-
 // Every point of an arc lies over some slot.
 pub proof fn arc_is_dealt_out(wheel: Wheel, from: Int) {
   require 0 <= from < wheel.slots()
@@ -23,7 +10,6 @@ pub proof fn arc_is_dealt_out(wheel: Wheel, from: Int) {
 
   spec start = wheel.bound(from) + wheel.widest
   spec end = start + wheel.arc_length(from)
-  arc_fits(wheel, from)
   differences_add_up(
     wheel.slots(),
     to => wheel.exact_overlap(from, to),
@@ -48,12 +34,9 @@ pub proof fn slot_is_refilled(wheel: Wheel, to: Int) {
   } else {
     prove every from in slots {
       wheel.exact_overlap(from, to) == if from == to { 0 } else { wheel.widest }
-    } by {
-      prove wheel.arc_length(from) == wheel.bound(wheel.slots()) - wheel.widest
     }
 
     sum_differs_at(slots, to, from => wheel.exact_overlap(from, to), _ => wheel.widest)
-    sum_bounds(slots, _ => wheel.widest, wheel.widest, wheel.widest)
   }
 }
 
@@ -71,7 +54,6 @@ pub proof fn landings_match_overlap(wheel: Wheel, from: Int, to: Int) {
   claim range_list(0, wheel.arc_length(from)).count(offset => wheel.lands(from, offset, to))
     == wheel.exact_overlap(from, to)
 
-  arc_fits(wheel, from)
   landings_so_far(wheel, from, to, wheel.arc_length(from))
 }
 
