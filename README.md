@@ -2,8 +2,8 @@
 
 A random walk that keeps its promises. Give it places, two-way moves and whole-number shares, and
 it builds a walk that spends exactly those shares of its time in each place, in the long run. It
-starts from the Metropolis rule, and then tunes the walk to linger less. It suits a roaming
-character, a rotating display or a maintenance robot.
+starts from the Metropolis rule, and then tunes the walk to linger less. With momentum, it also
+turns back less. It suits a roaming character, a rotating display or a maintenance robot.
 
 Add it to a Stet project with `stet add PATH_TO_THIS_FOLDER local/wander`.
 
@@ -46,10 +46,11 @@ demo/main.stet is a longer example. Build it with `stet build demo/main.stet -o 
 | `walk.lingering()` | The part of all steps that stand still, as a `Chance`. |
 | `walk.walker(start, seed)` | A `Walker`, with `step()` and `place()`. Many can share one walk. |
 | `walk.travel_times(limit)` | `TravelTimes`, whose `between(from, to)` is the expected steps, as a float. The limit is optional. |
+| `walk.with_momentum(momentum)` | A `MomentumWalk`, which turns back less. See "Momentum" below. |
 
 If places with positive shares can't all reach each other, `build` fails with `:cut_off(groups)`,
 which lists the names in each group. The other failures are `:repeated_place`, `:negative_share`,
-`:no_shares`, `:unknown_place`, `:stranded` and `:too_many_places`.
+`:no_shares`, `:unknown_place`, `:stranded` and `:too_many_places`, and momentum has four of its own.
 
 A place whose share is 0 is never entered from one that has a share, so it doesn't join two groups.
 A walker that starts there leaves by a shortest way. If there's none, `walker` fails with
@@ -75,8 +76,67 @@ is unavoidable, as when a place has a larger share than all its neighbors togeth
 - **A walk may be periodic.** Two neighbors with equal shares simply alternate, so if you look at
   every second step, you see only one of them.
 
+## Momentum
+A plain walker forgets where it came from, so it dithers. Momentum makes it turn back less, while
+each move keeps exactly the same traffic, and so each place keeps its share. It's a whole number
+from 0 to 100, and 90 by default. In a corridor of 20 equal places, that cuts an average trip from
+133 steps to 19.
+
+These lines carry on from the first example:
+
+```stet
+steady = walk.with_momentum(100)
+Console.print("{steady.row("lab", came_from: "hall")}")
+Console.print("turns back on {steady.turning_back().to_fixed(3)} of steps")
+
+var rover = steady.walker("hall", seed: 3)
+Console.print(List.filled_by(6, _ => rover.step()).join(" "))
+
+trips = steady.travel_times()
+if trips.between("lab", "hall") is some(steps) { Console.print("{steps.to_fixed(2)} steps") }
+```
+```text
+lab -> hall 8/15, store 7/15
+turns back on 0.286 of steps
+store hall lab store hall lab
+1.44 steps
+```
+
+| Call | What it gives |
+|-|-|
+| `steady.row(at, came_from)` | A row like the table's, with the exact chances of a walker that's at one place and came from another. |
+| `steady.turning_back()` | The part of all steps that turn back, in the long run, as a float. |
+| `steady.walker(start, seed)` | A `MomentumWalker`, with `step()` and `place()`. It fails just as `walk.walker` does. |
+| `steady.travel_times(limit)` | `TravelTimes` for a walker that hasn't moved yet. The limit is optional. |
+
+A walker *came from* the place that its last move left, however long it has stood still since. To
+*turn back* is to move there. A move's *traffic*, each way, is the share of the place that it leaves
+times its chance in the table.
+
+At 100, a walker stands still with the table's chance, and no step but the one back is less likely
+than in the table. Within that, and with the same traffic, it turns back as seldom as possible. It
+still has to at a dead end, or where one move is much busier than the rest. If all of a place's
+moves have the same traffic both ways, the ways on are equally likely. At a momentum of m, each
+chance is m% of its chance at 100, plus the rest of its chance in the table.
+
+- **At 100, a walker may circle a ring one way forever.** Under 100, it turns round now and then.
+- A walker that hasn't moved yet follows the table. So does one that's at, or came from, a place
+  with no share.
+- **With momentum, a share may be at most 5 × 10^15 divided by D,** where D is the most neighbors
+  with a share that any place with a share has, or 1 if that's more. So a million works until a
+  place has five billion neighbors. Larger shares might make chances too long to keep exact.
+
+| Failure | When |
+|-|-|
+| `:bad_momentum(momentum)` | The momentum isn't from 0 to 100. |
+| `:share_too_large(place, limit)` | A share is over the limit for this map. |
+| `:no_move(from, to)` | `row` was given the same place twice, or two that no listed move joins. |
+| `:too_many_states(count, limit)` | The map is too large for travel times with momentum. |
+
 ## Large maps
-A share may be any Int from 0 up. A grid of a million places took 9 s and 1.1 GB to build.
+Without momentum, a share may be any Int from 0 up. A grid of a million places took 9 s and 1.1 GB
+to build, and 0.3 s more to add momentum. That takes time and memory roughly in proportion to the
+moves, even at a hub or on a dense map.
 
 ### Dense maps
 Building takes time roughly in proportion to the moves. A display of 1,000 slides and 375,000 moves
@@ -107,6 +167,11 @@ which takes about 3 GB. The limit has no bearing on building, the table or walke
 - Over it, the call fails at once with `:too_many_places(count, limit)`.
 - You may set it higher or lower, as in `walk.travel_times(limit: 2000)`. One under 1 refuses every
   walk. If you raise it, allow 32 bytes times the count squared.
+
+With momentum, the limit counts **the places with a share plus twice the moves between them,** and
+the failure is `:too_many_states(count, limit)`. The default and the memory are the same. At that
+limit, a grid of 45 by 45 took 12 s and 2.5 GB. A hub with 3,333 neighbors took 200 s, and so did
+100 places that are all joined.
 
 ## What's proved
 These hold for every input and at every tuning. The claims are in wander.stet and proved.stet.
@@ -144,14 +209,32 @@ These hold for every input and at every tuning. The claims are in wander.stet an
 **Travel times** are refused just when more places have a share than the limit allows. The failure
 gives both numbers, and comes before any time is worked out.
 
+**Momentum**
+- `with_momentum` never panics, and is refused just when the momentum is out of range or a share is
+  over the limit.
+- `row` answers just for two different places that a listed move joins. It lists each step that has
+  a chance once, and those chances add up to exactly one.
+- If walkers arrive at a place with the table's traffic, they leave it with exactly the table's
+  traffic, and stand still with the table's chance. So the shares are exactly preserved.
+- No step back is more likely than in the table, and no other step is less likely. How much less a
+  walker turns back is only tested.
+- A walker stands still or makes a listed move, never panics, and remembers the place that its last
+  move left. It takes each step with just its row's chance, if `random`'s draws are uniform and
+  independent.
+- It has the table's chances until it moves, and at or after a place with no share. `walker` refuses
+  the same starts as without momentum.
+- Travel times are refused just when their count is over the limit. The failure gives both numbers,
+  and comes before any time is worked out.
+
 **The whole package:** every loop ends, no index is out of range, and no integer overflows,
 apart from the one sum below.
 
 The proofs assume that memory and the stack don't run out, and that std and `random` keep their own
 claims. Nothing is proved about how long a call takes.
 
-`stet add` reports two unproved guards. One is a sum of tickets, which `build`'s proof covers. The
-other is the stack in Euclid's algorithm, which goes under 200 calls deep.
+`stet add` reports three unproved guards. One is a sum of tickets, which `build`'s proof covers. The
+others are the stack in Euclid's algorithm and in working out travel times, which each go under 200
+calls deep.
 
 ## What's checked as it runs
 `lingering()` panics if its total doesn't fit in 127 bits, which takes over 2^28 places. The other
@@ -159,7 +242,14 @@ checks, such as that tuning takes no more chance than a move has, are proved nev
 
 ## What's only tested
 - The travel times themselves. On generated maps they match an exact solution from the table to 12
-  digits, from and to places with no share too, and even with shares of 1 beside 2^63 - 1.
+  digits, from and to places with no share too, and even with shares of 1 beside 2^63 - 1. With
+  momentum, they match an exact solution from its rows just as well.
+- That a momentum of 100 turns back as seldom as possible, that ways on with the same traffic are
+  equally likely, and that a lower momentum mixes those chances with the table's. These are checked
+  in exact fractions on generated maps.
+- `turning_back()`, which matches an exact sum over the rows to 12 digits.
+- That adding momentum takes at most five times as long as building, and its steps at most ten times
+  as long as plain ones, at a hub of 300,000 and on 1,000 slides.
 - What tuning gains: how much lingering it removes, how evenly it spreads stays, which loops it
   turns, and that `:moves` and `:loops` make no round trip longer.
 - That a step stays quick however many neighbors the place has, and that `between` does however long
@@ -167,7 +257,8 @@ checks, such as that tuning takes no more chance than a move has, are proved nev
 - How long dense maps take to build, that they linger about as little as with even detours, and that
   detours stay even up to 30 neighbors.
 - That the default limit on travel times is 10,000, and that a refusal takes under a second.
-- Which failure an invalid map gets, and the name in it.
+- Which failure an invalid map, momentum or share gets, and the name in it.
 - The order of groups, of their names and of exits, and that a group names no place twice.
 - That a `Chance` is in lowest terms, how it's printed, and `to_float()`.
-- That the seed decides the steps, and that a long walk spends the shares.
+- That the seed decides the steps, that a copy takes the same ones, and that a long walk spends the
+  shares.
