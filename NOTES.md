@@ -6,14 +6,15 @@
 3. The walker never makes a move that I didn't list.
 4. If places with positive shares are cut off from each other, I'm told the groups.
 5. Tuning never adds lingering, and never cuts the walker off from a place that has a share.
-6. A walker without momentum follows the table that I'm shown, and the travel times are that table's.
+6. A walker without momentum follows the table that I'm shown, and the travel times are that
+   table's.
 7. A walker leaves places with no share by a shortest way.
 8. Building a walk never panics or runs forever, and a valid map is never refused.
 9. Taking a step or looking up a travel time stays quick, however large the map is.
 10. The walker never passes through a place with no share on its way between places that have one.
 11. Tuning never closes a move, even where that would leave less lingering.
-12. Travel times are refused just when more places have a share than the limit allows. With momentum,
-    each move between two of them counts as two more.
+12. Travel times are refused just when more places have a share than the limit allows. With
+    momentum, each move between two of them counts as two more.
 13. Each tuning keeps every promise that README.md lists for it, on every map, dense or not.
 14. With momentum, the chances add up to exactly one, and every move keeps exactly the table's
     traffic, so the shares are exactly preserved.

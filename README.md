@@ -50,7 +50,7 @@ demo/main.stet is a longer example. Build it with `stet build demo/main.stet -o 
 
 If places with positive shares can't all reach each other, `build` fails with `:cut_off(groups)`,
 which lists the names in each group. The other failures are `:repeated_place`, `:negative_share`,
-`:no_shares`, `:unknown_place`, `:stranded` and `:too_many_places`, and momentum has four of its own.
+`:no_shares`, `:unknown_place`, `:stranded` and `:too_many_places`. Momentum has four more.
 
 A place whose share is 0 is never entered from one that has a share, so it doesn't join two groups.
 A walker that starts there leaves by a shortest way. If there's none, `walker` fails with
@@ -221,8 +221,8 @@ gives both numbers, and comes before any time is worked out.
 - A walker stands still or makes a listed move, never panics, and remembers the place that its last
   move left. It takes each step with just its row's chance, if `random`'s draws are uniform and
   independent.
-- It has the table's chances until it moves, and at or after a place with no share. `walker` refuses
-  the same starts as without momentum.
+- It has the table's chances until it moves, and when it's at or came from a place with no share.
+  `walker` refuses the same starts as without momentum.
 - Travel times are refused just when their count is over the limit. The failure gives both numbers,
   and comes before any time is worked out.
 
