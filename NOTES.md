@@ -1,17 +1,26 @@
 # Notes
 
+## Open questions
+- **May a walker that's sent take a short cut through places with no share?** I asked for the fewest
+  listed moves, but didn't lift rule 7 or rule 10, so both still hold where they clash with that.
+  - Rule 10: in a corridor a, b, c, d, e, with z joined to a and e, a walker that's sent from a to e
+    enters b, c, d, e, and not z, e. Here z has no share.
+  - Rule 7: if z is joined only to a and y, and y to e, a walker that's sent from z to e enters
+    a, b, c, d, e, and not y, e. Here y has no share either, so the shortest way out is to a.
+
 ## Rules that must always hold
 1. Each place's outgoing chances add up to exactly one, and none is negative.
 2. A step preserves the shares that I asked for, exactly.
 3. The walker never makes a move that I didn't list.
 4. If places with positive shares are cut off from each other, I'm told the groups.
 5. Tuning never adds lingering, and never cuts the walker off from a place that has a share.
-6. A walker without momentum follows the table that I'm shown, and the travel times are that
-   table's.
-7. A walker leaves places with no share by a shortest way.
+6. The steps that a walker without momentum picks itself follow the table that I'm shown, and the
+   travel times are that table's.
+7. A walker leaves places with no share by a shortest way, even when it's sent.
 8. Building a walk never panics or runs forever, and a valid map is never refused.
 9. Taking a step or looking up a travel time stays quick, however large the map is.
-10. The walker never passes through a place with no share on its way between places that have one.
+10. The walker never passes through a place with no share on its way between places that have one,
+    even when it's sent.
 11. Tuning never closes a move, even where that would leave less lingering.
 12. Travel times are refused just when more places have a share than the limit allows. With
     momentum, each move between two of them counts as two more.
@@ -19,7 +28,10 @@
 14. With momentum, the chances add up to exactly one, and every move keeps exactly the table's
     traffic, so the shares are exactly preserved.
 15. Momentum makes no step more likely to turn back, and no other step less likely.
-16. A walker with momentum follows the chances that I'm shown, and its travel times are theirs.
+16. The steps that a walker with momentum picks itself follow the chances that I'm shown, and its
+    travel times are theirs.
+17. A walker that's sent makes only listed moves, and ends at the place that I named.
+18. A send that fails changes nothing.
 
 ## Other rules
 - The Metropolis rule is the original one, whose proposals are symmetric. Each neighbor is proposed
@@ -51,3 +63,11 @@
   missing move.
 - At a momentum of 0 the chances are the table's, but a seed needn't give the same steps as it does
   without momentum.
+- A walker that's sent takes the fewest moves that rules 7 and 10 allow. Where ways are equally
+  short, each move goes to the place that I gave first. So it may leave places with no share by
+  another shortest way than the table's.
+- A trip doesn't go by the chances, uses up no random draws, and isn't counted in the shares. With
+  momentum, the walker then came from the place that the trip's last move left.
+- Sending a walker to where it is changes nothing. Sending it to a place with no share fails, even
+  if it's there.
+- Sending takes time at most roughly in proportion to the places and moves.
