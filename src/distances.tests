@@ -1,0 +1,15 @@
+test "a distance is to the nearest goal, along moves that go one way" {
+  // The moves are 1 -> 0, 2 -> 1, 3 -> 2, 3 -> 4 and 4 -> 5.
+  leading_to: List<List<Size>> = [[1], [2], [3], [], [3], [4]]
+  to_first: List<Size?> = [0, 1, 2, 3, none, none]
+  to_either: List<Size?> = [0, 1, 2, 1, 0, none]
+  expect find(leading_to, List.filled_by(6, place => place == 0)) == to_first
+  expect find(leading_to, List.filled_by(6, place => place == 0 or place == 4)) == to_either
+  expect find(leading_to, List.filled(6, false)).all(distance => distance is none)
+}
+
+test "the search reaches the far end of a corridor" {
+  size = each(1, 2, 50)
+  leading_to = List.filled_by(size, place => List<Size>.filled(1, min(place + 1, size - 1)))
+  expect find(leading_to, List.filled_by(size, place => place == 0))[size - 1] == size - 1
+}
