@@ -19,6 +19,7 @@ import ./src/rules { is_reversible, keeps_part, lingers_no_more, no_neighbors_bo
 import ./src/stays
 import ./src/tickets { Tickets }
 import ./src/travel { Times }
+import ./src/trips
 import ./src/ways_out { leaves_within }
 
 pub type Place = layout.Place
@@ -201,6 +202,16 @@ pub fn Walker.step(edit self) -> Text {
 
   @at = @walk.chain.step(@at, edit @rng)
   @place()
+}
+
+// Goes to a place at once, and returns the places that it entered, ending with that one. It takes
+// the fewest moves, but leaves places with no share by a shortest way, and never goes back to them.
+// It fails with `:place_without_share` if the place has none.
+pub fn Walker.send_to(edit self, place: Str) -> List<Text> fails Problem {
+  layout = @walk.chain.layout()
+  trip = trips.find(layout, @at, place)
+  if trip.last() is some(end) { @at = end }
+  trip.map(entered => layout.places[entered].name)
 }
 
 // The expected number of steps between every two places.

@@ -18,6 +18,7 @@ pub type Problem =
   | share_too_large(place: Text, limit: Int)
   | no_move(from: Text, to: Text)
   | too_many_states(count: Int, limit: Int)
+  | place_without_share(Text)
 
 Problem is Shown {
   fn text(self) -> Text {
@@ -42,6 +43,7 @@ Problem is Shown {
       :too_many_states(count, limit) => {
         "too many places and moves for travel times with momentum: {count}, with a limit of {limit}"
       }
+      :place_without_share(name) => "a walker can't be sent to {name}, which has no share"
     }
   }
 }
