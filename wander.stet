@@ -370,6 +370,19 @@ pub fn MomentumWalker.step(edit self) -> Text {
   @place()
 }
 
+// Makes the same trip as Walker.send_to, and fails as it does. The walker then came from the place
+// that the trip's last move left.
+pub fn MomentumWalker.send_to(edit self, place: Str) -> List<Text> fails Problem {
+  layout = @walk.momentum.chain.layout()
+  trip = trips.find(layout, @at, place)
+  if trip.last() is some(end) {
+    @came_from = if trip.size > 1 { trip[trip.size - 2] } else { @at }
+    @at = end
+  }
+
+  trip.map(entered => layout.places[entered].name)
+}
+
 // Works out all the travel times for a walker that hasn't moved yet, so keep the result. It costs
 // what Walk.travel_times does for n places, where n is the places with a share plus twice the moves
 // between them. If n is over the limit, it fails at once with `:too_many_states`.

@@ -1,4 +1,4 @@
-import wander { Place, Problem, Tuning, Walker }
+import wander { MomentumWalker, Place, Problem, Tuning, Walk, Walker }
 import ./maps { Sample, Sketch, lettered, scattered }
 
 fn corridor() -> Sample { lettered([1, 1, 1, 1, 1], "ab bc cd de") }
@@ -10,25 +10,57 @@ fn Sample.beside(take self, names: Str, moves: Str) -> Sample {
   self
 }
 
-fn path(take walker: Walker, steps: Size) -> Text {
+// Lets one test try a walker of either kind.
+type Robot = plain(Walker) | steady(MomentumWalker)
+
+fn robot(walk: Walk, momentum: Int?, start: Str, seed: Int = 1) -> Robot {
+  percent = momentum else return :plain(walk.walker(start, seed))
+  :steady(walk.with_momentum(percent).walker(start, seed))
+}
+
+fn each_momentum() -> Int? { each(none, 0, 90, 100) }
+
+// Returns the places that it entered.
+fn Robot.send_to(edit self, place: Str) -> Text {
+  entered = match edit self {
+    :plain(walker) => walker.send_to(place)
+    :steady(walker) => walker.send_to(place)
+  }
+
+  expect @place() == place
+  entered.join(" ")
+}
+
+fn Robot.place(self) -> Str {
+  match self {
+    :plain(walker) => walker.place()
+    :steady(walker) => walker.place()
+  }
+}
+
+fn Robot.wander(edit self, steps: Size) -> Text {
   var visited = ""
-  for _ in 0..steps { visited.add(walker.step()) }
+  for _ in 0..steps {
+    visited.add(match edit self {
+      :plain(walker) => walker.step()
+      :steady(walker) => walker.step()
+    })
+  }
+
   visited
 }
 
 // Returns the places that a new walker enters when it's sent.
-fn trip(sample: Sample, from: Str, to: Str, tuning: Tuning = :loops, seed: Int = 1) -> Text {
-  var walker = sample.build(tuning).walker(from, seed)
-  entered = walker.send_to(to)
-  expect walker.place() == to
-  entered.join(" ")
+fn trip(sample: Sample, from: Str, to: Str, tuning: Tuning = :loops) -> Text {
+  var walker = robot(sample.build(tuning), each_momentum(), from)
+  walker.send_to(to)
 }
 
 test "a walker is sent along a corridor, back, and to where it is" {
-  var walker = corridor().build().walker("a", 1)
-  expect walker.send_to("d") == ["b", "c", "d"] and walker.place() == "d"
-  expect walker.send_to("b") == ["c", "b"] and walker.place() == "b"
-  expect walker.send_to("b").is_empty() and walker.place() == "b"
+  var walker = robot(corridor().build(), each_momentum(), "a")
+  expect walker.send_to("d") == "b c d"
+  expect walker.send_to("b") == "c b"
+  expect walker.send_to("b") == ""
 }
 
 test "trips between the demo's rooms are the same at every tuning" {
@@ -61,11 +93,35 @@ test "of equally short ways, each move goes to the place that was given first" {
 
 test "a send uses up no draws, and leaves a copy where it was" {
   walk = corridor().build()
-  var walker = walk.walker("a", 7)
+  var walker = robot(walk, none, "a", 7), fresh = robot(walk, none, "d", 7)
   before = copy walker
   _ = walker.send_to("d")
-  expect path(walker, 100) == path(walk.walker("d", 7), 100)
+  expect walker.wander(100) == fresh.wander(100)
   expect before.place() == "a"
+}
+
+test "with momentum, a walker carries on from the trip's last move" (seed: Int) {
+  walk = corridor().build()
+  var onward = robot(walk, 100, "a", seed)
+  expect onward.send_to("c") == "b c" and onward.send_to("c") == ""
+  expect onward.wander(2) == "de"
+
+  var back = robot(walk, 100, "e", seed)
+  expect back.send_to("c") == "d c" and back.wander(2) == "ba"
+
+  var turned = robot(walk, 100, "a", seed)
+  expect turned.send_to("c") == "b c" and turned.send_to("a") == "b a"
+
+  // A trip of one move came from its start.
+  expect turned.send_to("d") == "b c d" and turned.send_to("c") == "c" and turned.wander(2) == "ba"
+}
+
+// From a place with no share, a step has only one way to go, and draws nothing.
+test "with momentum, a send leaves a walker just as steps along the same way would" (seed: Int) {
+  walk = corridor().beside("y z", "yz zc").build()
+  var sent = robot(walk, 90, "y", seed), walked = copy sent
+  expect sent.send_to("c") == "z c" and walked.wander(2) == "zc"
+  expect sent.wander(100) == walked.wander(100)
 }
 
 test "a walker is sent from a place with no share" {
@@ -73,13 +129,20 @@ test "a walker is sent from a place with no share" {
 }
 
 test "a send that fails changes nothing" {
-  var walker = corridor().beside("z", "zc").build().walker(each("a", "z"), 7)
-  for _ in 0..each(0, 3) { _ = walker.step() }
-  before = copy walker
-  expect walker.send_to("z") fails :place_without_share("z")
-  expect path(copy walker, 100) == path(copy before, 100)
-  expect walker.send_to("q") fails :unknown_place("q")
-  expect path(walker, 100) == path(before, 100)
+  var walker = robot(corridor().beside("z", "zc").build(), each_momentum(), each("a", "z"), 7)
+  _ = walker.wander(each(0, 3))
+  var before = copy walker
+  (name, problem) = each(("z", Problem.place_without_share("z")), ("q", :unknown_place("q")))
+  expect walker.send_to(name) fails found and found == problem
+  expect walker.place() == before.place() and walker.wander(100) == before.wander(100)
+}
+
+test "a send to where the walker is changes nothing" {
+  var walker = robot(corridor().build(), each_momentum(), "c", 7)
+  _ = walker.wander(each(0, 3))
+  var before = copy walker
+  expect walker.send_to(before.place()) == ""
+  expect walker.wander(100) == before.wander(100)
 }
 
 expect "{Problem.place_without_share("z")}" == "a walker can't be sent to z, which has no share"
@@ -133,7 +196,7 @@ fn plain_trips(sample: Sample, start: Place) -> Map<Text, Text> {
   trips
 }
 
-fn expect_plain_trips(sample: Sample, tuning: Tuning, seed: Int) {
+fn expect_plain_trips(sample: Sample, tuning: Tuning, momentum: Int?, seed: Int) {
   walk = sample.build(tuning)
   for start in sample.places {
     trips = plain_trips(sample, start)
@@ -143,20 +206,26 @@ fn expect_plain_trips(sample: Sample, tuning: Tuning, seed: Int) {
     }
 
     for end in sample.places {
-      var walker = walk.walker(start.name, seed)
+      var walker = robot(walk, momentum, start.name, seed)
       if end.share == 0 {
         expect walker.send_to(end.name) fails :place_without_share(name) and name == end.name
       } else {
-        expect walker.send_to(end.name).join(" ") == trips[end.name] and walker.place() == end.name
+        expect walker.send_to(end.name) == trips[end.name]
       }
     }
   }
 }
 
 test "trips match a plain search on any small map" (sketch: Sketch, tuning: Tuning, seed: Int) {
-  expect_plain_trips(sketch.sample(), tuning, seed)
+  expect_plain_trips(sketch.sample(), tuning, none, seed)
+  expect_plain_trips(sketch.sample().within_momentum_limit(), tuning, seed.floor_mod(101), seed)
 }
 
 test "trips match a plain search on maps with many places that have no share" (seed: Int) {
-  expect_plain_trips(scattered(8, 2, 5, seed).with_outskirts(7, seed), :loops, seed)
+  expect_plain_trips(
+    scattered(8, 2, 5, seed).with_outskirts(7, seed),
+    :loops,
+    each(none, 100),
+    seed,
+  )
 }
