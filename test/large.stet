@@ -154,6 +154,23 @@ fn check_corridor_with_momentum(size: Int) {
   }
 }
 
+// Every shortest way between two corners ties, so the order of the places decides each move.
+fn check_trip_across_a_grid() {
+  walk = build(equal_places(250_000), grid(500).filter(((a, b)) => b - a <= 500))
+  along_first_row = List.filled_by(499, at => "{at + 1}")
+  down_last_column = List.filled_by(499, at => "{(at + 1) * 500 + 499}")
+  expected = along_first_row + down_last_column
+  var plain = walk.walker("0", seed: 1), steady = walk.with_momentum().walker("0", seed: 1)
+  for has_momentum in [false, true] {
+    start = Clock.monotonic()
+    entered = if has_momentum { steady.send_to("249999") } else { plain.send_to("249999") }
+    time = Clock.monotonic() - start
+    Console.print("a grid of 250,000: sent across it in {time}")
+    if time > 1s { panic("the send took over a second") }
+    if entered != expected { panic("the trip across the grid is wrong") }
+  }
+}
+
 fn check_close(found: F64, expected: F64, what: Str, within: F64 = 1e-9) {
   if not (found - expected).abs() <= expected * within {
     panic("{what} is {found}, not {expected}")
@@ -179,4 +196,5 @@ fn main() {
   check_refusal_with_momentum()
   check_turning_back_at_a_hub(300_000)
   check_corridor_with_momentum(700)
+  check_trip_across_a_grid()
 }

@@ -165,6 +165,28 @@ fn check_momentum_on_large_maps() {
   check_momentum("1,000 slides", shares, moves_where(1000, (a, b) => a % 4 != b % 4))
 }
 
+// Sends a walker from the last place to the first, and compares that with building the walk.
+fn check_send(what: Str, shares: [Int], moves: Moves, length: Int) {
+  start = Clock.monotonic()
+  walk = numbered(shares, moves, :untuned)
+  building = Clock.monotonic() - start
+  sending = time_of(() => {
+    var walker = walk.walker("{shares.size - 1}", seed: 1)
+    if walker.send_to("0").size != length { panic("the trip {what} has the wrong length") }
+  })
+
+  check_time("a send {what}", sending, building * 2)
+}
+
+fn check_sends_on_large_maps() {
+  size = 200_000
+  equal = List.filled(size, 1)
+  check_send("along a corridor", equal, corridor(size), size - 1)
+  check_send("along a way out", [1] + List.filled(size - 1, 0), corridor(size), size - 1)
+  check_send("through a hub", equal, corridor(2) + List.filled_by(size - 2, at => (1, at + 2)), 2)
+  check_send("among 1,000 slides", equal[..1000], moves_where(1000, (a, b) => a % 3 != b % 3), 2)
+}
+
 fn main() {
   check_steps_from_a_hub()
   check_times_along_a_way_out()
@@ -173,4 +195,5 @@ fn main() {
   check_dense_map_without_detours()
   check_dense_outskirts()
   check_momentum_on_large_maps()
+  check_sends_on_large_maps()
 }
