@@ -1,10 +1,60 @@
 // Counts the fewest moves from each place to the nearest of some goals.
 
+// No move cuts a distance by more than one, and each place's distance is borne out by a move.
+pub spec fn are_distances(found: [Size?], leading_to: [List<Size>], is_goal: [Bool]) -> Bool {
+  are_borne_out(found, leading_to, is_goal)
+    and every place in 0..found.size { is_explored(place, found, leading_to) }
+}
+
+// The goals are at 0. Any other place with a distance has a move to one that's nearer by one.
+spec fn are_borne_out(found: [Size?], leading_to: [List<Size>], is_goal: [Bool]) -> Bool {
+  found.size == is_goal.size
+    and leading_to.size == is_goal.size
+    and (every place in 0..found.size { (found[place] == 0) == is_goal[place] })
+    and every from in 0..found.size {
+      if found[from] is some(distance) and distance > 0 {
+        distance < found.size
+          and any to in 0..found.size { leading_to[to].has(from) and found[to] == distance - 1 }
+      }
+    }
+}
+
+spec fn is_explored(place: Size, found: [Size?], leading_to: [List<Size>]) -> Bool {
+  place < found.size
+    and place < leading_to.size
+    and if found[place] is some(distance) {
+      every from in leading_to[place] { is_at_most(found, from, distance + 1) }
+    }
+}
+
+pub spec fn is_at_most(found: [Size?], place: Size, most: Int) -> Bool {
+  place < found.size and found[place] is some(distance) and distance <= most
+}
+
+// The search has found the places up to this distance, and `furthest` lists those that are at it.
+spec fn has_got_to(distance: Int, furthest: [Size], found: [Size?]) -> Bool {
+  (every place in furthest { place < found.size and found[place] == distance })
+    and every place in 0..found.size {
+      found[place] is none or is_at_most(found, place, distance - 1) or furthest.has(place)
+    }
+}
+
 // Moves go one way here, and `leading_to` lists the places that have a move to each place. The
 // distance is none if no goal can be reached.
 pub fn find(leading_to: [List<Size>], is_goal: [Bool]) -> List<Size?> {
+  proved require leading_to.size == is_goal.size and every places in leading_to {
+    every from in places { from < is_goal.size }
+  }
+
+  claim are_distances(result, leading_to, is_goal)
+
   var distances = List<Size?>.filled(is_goal.size, none), nearest = List<Size>()
   for place in 0..is_goal.size {
+    invariant has_got_to(0, nearest, distances)
+    invariant every at in 0..is_goal.size {
+      if at < place and is_goal[at] { distances[at] == 0 } else { distances[at] is none }
+    }
+
     if not is_goal[place] { continue }
     distances[place] = 0
     nearest.push(place)
@@ -12,10 +62,41 @@ pub fn find(leading_to: [List<Size>], is_goal: [Bool]) -> List<Size?> {
 
   // Each pass finds the places that are one move further than those of the pass before.
   for distance in 0..is_goal.size {
+    invariant are_borne_out(distances, leading_to, is_goal)
+    invariant has_got_to(distance, nearest, distances)
+    invariant every at in 0..is_goal.size {
+      distances[at] == distance or is_explored(at, distances, leading_to)
+    }
+
+    invariant nearest.is_empty() or distances.count(found => found is not none) > distance
+
     if nearest.is_empty() { break }
     var further = List<Size>()
-    for place in nearest {
-      for from in leading_to[place] {
+    for explored, place in nearest {
+      invariant are_borne_out(distances, leading_to, is_goal)
+      invariant has_got_to(distance + 1, further, distances)
+      invariant every at in nearest { distances[at] == distance }
+      invariant every at in 0..is_goal.size {
+        distances[at] == distance + 1
+          or nearest[explored..].has(at)
+          or is_explored(at, distances, leading_to)
+      }
+
+      invariant distances.count(found => found is not none) > distance + further.size
+
+      for done, from in leading_to[place] {
+        invariant are_borne_out(distances, leading_to, is_goal)
+        invariant has_got_to(distance + 1, further, distances)
+        invariant every at in nearest { distances[at] == distance }
+        invariant every at in 0..is_goal.size {
+          distances[at] == distance + 1
+            or nearest[explored..].has(at)
+            or is_explored(at, distances, leading_to)
+        }
+
+        invariant every at in 0..done { distances[leading_to[place][at]] is not none }
+        invariant distances.count(found => found is not none) > distance + further.size
+
         if distances[from] is not none { continue }
         distances[from] = distance + 1
         further.push(from)
