@@ -152,3 +152,42 @@ pub proof fn a_walker_with_momentum_follows_its_row(
 
   momentum.redraws_are_counted(walk.momentum.value, from, at, to)
 }
+
+// The places make a way along the moves that were given to `build`, from `start` to `end`.
+spec fn is_listed_way(moves: [(Str, Str)], start: Str, entered: [Text], end: Str) -> Bool {
+  if entered.is_empty() { return start == end }
+  is_listed(moves, start, entered[0])
+    and (every at in 1..entered.size { is_listed(moves, entered[at - 1], entered[at]) })
+    and entered[entered.size - 1] == end
+}
+
+// No move of the way leads from a place with a share to one with none.
+spec fn keeps_to_shares(places: [Place], start: Str, entered: [Text]) -> Bool {
+  every at, name in entered {
+    if has_share(places, if at == 0 { start } else { entered[at - 1] }) { has_share(places, name) }
+  }
+}
+
+// Sends a walker, to show that it gets there by listed moves, and takes no short cut through a
+// place with no share.
+fn send_is_listed(edit walker: Walker, to: Str, places: [Place], moves: [(Str, Str)]) -> List<Text>
+    fails Problem {
+  proved require walker.walk.is_on(places, moves)
+  claim if succeeds { is_listed_way(moves, (old walker).place(), result, to) }
+  claim if succeeds { keeps_to_shares(places, (old walker).place(), result) }
+
+  walker.send_to(to)
+}
+
+fn send_with_momentum_is_listed(
+  edit walker: MomentumWalker,
+  to: Str,
+  places: [Place],
+  moves: [(Str, Str)],
+) -> List<Text> fails Problem {
+  proved require Walk { chain: walker.walk.momentum.chain }.is_on(places, moves)
+  claim if succeeds { is_listed_way(moves, (old walker).place(), result, to) }
+  claim if succeeds { keeps_to_shares(places, (old walker).place(), result) }
+
+  walker.send_to(to)
+}

@@ -19,7 +19,7 @@ import ./src/rules { is_reversible, keeps_part, lingers_no_more, no_neighbors_bo
 import ./src/stays
 import ./src/tickets { Tickets }
 import ./src/travel { Times }
-import ./src/trips
+import ./src/trips { is_named_trip }
 import ./src/ways_out { leaves_within }
 
 pub type Place = layout.Place
@@ -208,10 +208,26 @@ pub fn Walker.step(edit self) -> Text {
 // the fewest moves, but leaves places with no share by a shortest way, and never goes back to them.
 // It fails with `:place_without_share` if the place has none.
 pub fn Walker.send_to(edit self, place: Str) -> List<Text> fails Problem {
+  spec known = (old @walk).chain.layout()
+  claim succeeds == has_share(known.places, place)
+  claim if fails and known.has_place(place) { fails :place_without_share(name) and name == place }
+  claim if not known.has_place(place) { fails :unknown_place(name) and name == place }
+  claim if fails or (old self).place() == place { identical(self, old self) }
+  claim if succeeds {
+    @place() == place and is_named_trip(known, old @at, @at, result)
+  }
+
+  claim identical(@walk, old @walk) and identical(@rng, old @rng)
+
   layout = @walk.chain.layout()
   trip = trips.find(layout, @at, place)
   if trip.last() is some(end) { @at = end }
   trip.map(entered => layout.places[entered].name)
+}
+
+// The place with this name has a share.
+pub spec fn has_share(places: [Place], name: Str) -> Bool {
+  any place in places { place.name == name and place.share > 0 }
 }
 
 // The expected number of steps between every two places.
@@ -373,6 +389,21 @@ pub fn MomentumWalker.step(edit self) -> Text {
 // Makes the same trip as Walker.send_to, and fails as it does. The walker then came from the place
 // that the trip's last move left.
 pub fn MomentumWalker.send_to(edit self, place: Str) -> List<Text> fails Problem {
+  spec known = (old @walk).momentum.chain.layout()
+  claim succeeds == has_share(known.places, place)
+  claim if fails and known.has_place(place) { fails :place_without_share(name) and name == place }
+  claim if not known.has_place(place) { fails :unknown_place(name) and name == place }
+  claim if fails or (old self).place() == place { identical(self, old self) }
+  claim if succeeds {
+    @place() == place and is_named_trip(known, old @at, @at, result)
+  }
+
+  claim identical(@walk, old @walk) and identical(@rng, old @rng)
+  claim if succeeds and result.size == 1 { @came_from == old @at }
+  claim if succeeds and result.size > 1 {
+    @came_from < known.places.size and known.places[@came_from].name == result[result.size - 2]
+  }
+
   layout = @walk.momentum.chain.layout()
   trip = trips.find(layout, @at, place)
   if trip.last() is some(end) {

@@ -3,28 +3,107 @@
 // Like any step, a trip leaves the places with no share by a shortest way, and never goes back to
 // them. Within that, it takes the fewest moves.
 
-import ./distances
+part proofs/trips
+
+import ./distances { are_distances, is_at_most }
 import ./layout { Layout, Problem }
+import ./ways_out { is_shortest_way, leaves_within }
+
+pub spec fn is_allowed(layout: Layout, from: Size, to: Size) -> Bool {
+  layout.has_move(from, to)
+    and if layout.has_share(from) {
+      layout.has_share(to)
+    } else {
+      is_shortest_way(layout, from, to)
+    }
+}
+
+// At most this many allowed moves lead from one place to the other.
+pub spec fn arrives_within(layout: Layout, from: Size, end: Size, moves: Int) -> Bool {
+  decreases max(moves, 0)
+
+  if moves < 0 { return false }
+  from == end
+    or (moves > 0 and any to in 0..layout.places.size {
+      is_allowed(layout, from, to) and arrives_within(layout, to, end, moves - 1)
+    })
+}
+
+// Returns where a walker is after this many moves of a trip.
+pub spec fn place_after(start: Size, trip: [Size], moves: Int) -> Size {
+  if 0 < moves <= trip.size { trip[moves - 1] } else { start }
+}
+
+// The trip gets to the end by allowed moves, and no fewer would do.
+pub spec fn is_trip(layout: Layout, start: Size, end: Size, trip: [Size]) -> Bool {
+  place_after(start, trip, trip.size) == end
+    and not arrives_within(layout, start, end, trip.size - 1)
+    and every made, to in trip {
+      is_first_choice(layout, place_after(start, trip, made), to, end, trip.size - made - 1)
+    }
+}
+
+// These are the names of the places on such a trip.
+pub spec fn is_named_trip(layout: Layout, start: Size, end: Size, names: [Text]) -> Bool {
+  any trip: List<Size> {
+    is_trip(layout, start, end, trip)
+      and names.size == trip.size
+      and every made, to in trip { names[made] == layout.places[to].name }
+  }
+}
+
+// The move is allowed, and none to an earlier place would get to the end in the moves that are
+// left.
+spec fn is_first_choice(layout: Layout, from: Size, to: Size, end: Size, left: Int) -> Bool {
+  to < layout.places.size and is_allowed(layout, from, to) and every earlier in 0..to {
+    not (is_allowed(layout, from, earlier) and arrives_within(layout, earlier, end, left))
+  }
+}
 
 // Returns the places that a walker enters on its way from `start` to the place with this name.
 pub fn find(layout: Layout, start: Size, name: Str) -> List<Size> fails Problem {
+  proved require start < layout.places.size
+  claim if not layout.has_place(name) { fails :unknown_place(unknown) and unknown == name }
+  claim every end, place in layout.places {
+    if place.name == name {
+      if place.share > 0 {
+        succeeds and is_trip(layout, start, end, result)
+      } else {
+        fails :place_without_share(refused) and refused == name
+      }
+    }
+  }
+
   end = layout.number_of(name)
   if not layout.has_share(end) { fail :place_without_share(name) }
   if start == end { return [] }
+  shortest(layout, start, end)
+}
+
+fn shortest(layout: Layout, start: Size, end: Size) -> List<Size> {
+  proved require max(start, end) < layout.places.size
+  claim is_trip(layout, start, end, result)
 
   neighbors = layout.neighbors()
-  depths = distances.find(neighbors, layout.places.map(place => place.share > 0))
-  leading_to = List.filled_by(neighbors.size, to => {
-    neighbors[to].filter(from => is_depth_allowed(depths[from], depths[to]))
-  })
-
-  moves_left = distances.find(leading_to, List.filled_by(neighbors.size, place => place == end))
+  depths = find_depths(layout, neighbors)
+  moves_left = find_moves_left(layout, neighbors, depths, end)
   length = moves_left[start] else panic("a walker can reach every place with a share")
   var trip = List<Size>(), at = start
   for left in reverse 0..length {
+    invariant at < layout.places.size and at == place_after(start, trip, trip.size)
+    invariant moves_left[at] == left and trip.size == length - left
+    invariant every made, to in trip {
+      is_first_choice(layout, place_after(start, trip, made), to, end, length - made - 1)
+    }
+
     nearer = neighbors[at].filter(
       to => is_depth_allowed(depths[at], depths[to]) and moves_left[to] == left
     )
+    prove every to in 0..layout.places.size {
+      nearer.has(to) == (is_allowed(layout, at, to) and moves_left[to] == left)
+    }
+
+    proof first_is_chosen(layout, moves_left, end, at, left, nearer)
     at = nearer.min() else panic("some move leads nearer")
     trip.push(at)
   }
@@ -32,8 +111,50 @@ pub fn find(layout: Layout, start: Size, name: Str) -> List<Size> fails Problem 
   trip
 }
 
-// A place's depth is the fewest moves from it to one that has a share. A move has to lessen that,
-// or keep it at 0.
+// A place's depth is the fewest moves from it to one that has a share.
+fn find_depths(layout: Layout, neighbors: [List<Size>]) -> List<Size?> {
+  proved require layout.has_neighbors(neighbors)
+  claim tell_allowed_moves(result, layout)
+
+  has_share = layout.places.map(place => place.share > 0)
+  depths = distances.find(neighbors, has_share)
+  proof depths_tell(layout, neighbors, has_share, depths)
+  depths
+}
+
+// A move has to lessen the depth, or keep it at 0.
 fn is_depth_allowed(from: Size?, to: Size?) -> Bool {
   from is some(depth) and to == max(depth - 1, 0)
+}
+
+// Returns the fewest allowed moves from each place to the end.
+fn find_moves_left(
+  layout: Layout,
+  neighbors: [List<Size>],
+  depths: [Size?],
+  end: Size,
+) -> List<Size?> {
+  proved require layout.has_neighbors(neighbors) and tell_allowed_moves(depths, layout)
+  proved require end < layout.places.size
+  claim are_moves_left(result, layout, end)
+
+  leading_to = List.filled_by(neighbors.size, to => places_leading_to(to, neighbors[to], depths))
+
+  is_end = List.filled_by(neighbors.size, place => place == end)
+  moves_left = distances.find(leading_to, is_end)
+  prove every from in 0..layout.places.size {
+    every moves: Size {
+      arrives_within(layout, from, end, moves) == is_at_most(moves_left, from, moves)
+    }
+  } by {
+    distance_is_fewest(layout, leading_to, is_end, moves_left, end, from, moves)
+  }
+
+  moves_left
+}
+
+fn places_leading_to(to: Size, neighbors: [Size], depths: [Size?]) -> List<Size> {
+  proved require to < depths.size and every from in neighbors { from < depths.size }
+
+  neighbors.filter(from => is_depth_allowed(depths[from], depths[to]))
 }

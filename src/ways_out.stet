@@ -29,7 +29,7 @@ pub spec fn are_shortest_ways(stops: [Size], layout: Layout) -> Bool {
   }
 }
 
-spec fn is_shortest_way(layout: Layout, from: Size, to: Size) -> Bool {
+pub spec fn is_shortest_way(layout: Layout, from: Size, to: Size) -> Bool {
   (to == from or leaves_within(layout, from, layout.places.size - 1)) and every steps: Size {
     if leaves_within(layout, from, steps) { to != from and leaves_within(layout, to, steps - 1) }
   }

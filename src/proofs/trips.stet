@@ -1,0 +1,154 @@
+// Why the two searches give the shortest trip.
+
+part of trips
+
+spec fn tell_allowed_moves(depths: [Size?], layout: Layout) -> Bool {
+  depths.size == layout.places.size and every from in 0..depths.size {
+    every to in 0..depths.size {
+      is_allowed(layout, from, to)
+        == (layout.has_move(from, to) and is_depth_allowed(depths[from], depths[to]))
+    }
+  }
+}
+
+spec fn are_moves_left(moves_left: [Size?], layout: Layout, end: Size) -> Bool {
+  moves_left.size == layout.places.size and every from in 0..moves_left.size {
+    every moves: Size {
+      arrives_within(layout, from, end, moves) == is_at_most(moves_left, from, moves)
+    }
+  }
+}
+
+spec fn are_depths(
+  depths: [Size?],
+  layout: Layout,
+  neighbors: [List<Size>],
+  has_share: [Bool],
+) -> Bool {
+  layout.has_neighbors(neighbors)
+    and are_distances(depths, neighbors, has_share)
+    and every at, place in layout.places { has_share[at] == (place.share > 0) }
+}
+
+proof fn depth_is_fewest(
+  layout: Layout,
+  neighbors: [List<Size>],
+  has_share: [Bool],
+  depths: [Size?],
+  from: Size,
+  steps: Int,
+) {
+  require are_depths(depths, layout, neighbors, has_share), from < layout.places.size
+  claim leaves_within(layout, from, steps) == is_at_most(depths, from, steps)
+  decreases max(steps, 0)
+
+  if steps > 0 {
+    prove every to in 0..layout.places.size {
+      leaves_within(layout, to, steps - 1) == is_at_most(depths, to, steps - 1)
+    } by {
+      depth_is_fewest(layout, neighbors, has_share, depths, to, steps - 1)
+    }
+  }
+}
+
+proof fn depth_tells(
+  layout: Layout,
+  neighbors: [List<Size>],
+  has_share: [Bool],
+  depths: [Size?],
+  from: Size,
+  to: Size,
+) {
+  require are_depths(depths, layout, neighbors, has_share), layout.has_move(from, to)
+  claim is_allowed(layout, from, to) == is_depth_allowed(depths[from], depths[to])
+
+  depth_is_fewest(layout, neighbors, has_share, depths, from, layout.places.size - 1)
+  prove is_at_most(depths, to, layout.places.size) == is_at_most(depths, from, layout.places.size)
+  if depths[from] is some(depth) {
+    depth_is_fewest(layout, neighbors, has_share, depths, from, depth)
+    depth_is_fewest(layout, neighbors, has_share, depths, to, depth - 1)
+  }
+
+  prove every steps: Size {
+    leaves_within(layout, from, steps) == is_at_most(depths, from, steps)
+      and leaves_within(layout, to, steps - 1) == is_at_most(depths, to, steps - 1)
+  } by {
+    depth_is_fewest(layout, neighbors, has_share, depths, from, steps)
+    depth_is_fewest(layout, neighbors, has_share, depths, to, steps - 1)
+  }
+}
+
+proof fn depths_tell(layout: Layout, neighbors: [List<Size>], has_share: [Bool], depths: [Size?]) {
+  require are_depths(depths, layout, neighbors, has_share)
+  claim tell_allowed_moves(depths, layout)
+
+  prove every from in 0..depths.size {
+    every to in 0..depths.size {
+      if layout.has_move(from, to) {
+        is_allowed(layout, from, to) == is_depth_allowed(depths[from], depths[to])
+      }
+    }
+  } by {
+    depth_tells(layout, neighbors, has_share, depths, from, to)
+  }
+}
+
+proof fn distance_is_fewest(
+  layout: Layout,
+  leading_to: [List<Size>],
+  is_end: [Bool],
+  moves_left: [Size?],
+  end: Size,
+  from: Size,
+  moves: Int,
+) {
+  spec size = layout.places.size
+
+  require are_distances(moves_left, leading_to, is_end), is_end.size == size, from < size
+  require every at in 0..size { is_end[at] == (at == end) }
+  require every a in 0..size {
+    every b in 0..size { leading_to[b].has(a) == is_allowed(layout, a, b) }
+  }
+
+  claim arrives_within(layout, from, end, moves) == is_at_most(moves_left, from, moves)
+
+  decreases max(moves, 0)
+
+  if moves > 0 {
+    prove every to in 0..size {
+      arrives_within(layout, to, end, moves - 1) == is_at_most(moves_left, to, moves - 1)
+    } by {
+      distance_is_fewest(layout, leading_to, is_end, moves_left, end, to, moves - 1)
+    }
+  }
+}
+
+// Some allowed move leads one nearer, and none leads nearer than that.
+proof fn first_is_chosen(
+  layout: Layout,
+  moves_left: [Size?],
+  end: Size,
+  at: Size,
+  left: Size,
+  nearer: [Size],
+) {
+  require are_moves_left(moves_left, layout, end),
+    at < layout.places.size,
+    moves_left[at] == left + 1
+  require every to in nearer { to < layout.places.size }
+  require every to in 0..layout.places.size {
+    nearer.has(to) == (is_allowed(layout, at, to) and moves_left[to] == left)
+  }
+
+  claim nearer.min() is some(first) and is_first_choice(layout, at, first, end, left)
+
+  prove arrives_within(layout, at, end, left + 1) and not arrives_within(layout, at, end, left)
+  prove every to in 0..layout.places.size {
+    nearer.has(to) == (is_allowed(layout, at, to) and arrives_within(layout, to, end, left))
+  } by {
+    prove arrives_within(layout, to, end, left) == is_at_most(moves_left, to, left)
+    if left > 0 {
+      prove arrives_within(layout, to, end, left - 1) == is_at_most(moves_left, to, left - 1)
+    }
+  }
+}
