@@ -19,7 +19,7 @@ import ./src/rules { is_reversible, keeps_part, lingers_no_more, no_neighbors_bo
 import ./src/stays
 import ./src/tickets { Tickets }
 import ./src/travel { Times }
-import ./src/trips { is_named_trip }
+import ./src/trips { is_in_one_piece, is_named_trip }
 import ./src/ways_out { leaves_within }
 
 pub type Place = layout.Place
@@ -39,6 +39,7 @@ pub type Tuning =
 
 // The chances of every step from every place. A Walk never changes, and is cheap to copy.
 pub type Walk { chain: Frozen<Chain> }
+  claim is_in_one_piece(@chain.layout())
 
 // One place's part of the table. Its exits' chances are positive, and add up to exactly one.
 pub data Row { place: Text, exits: List<Exit> }
@@ -66,6 +67,7 @@ pub fn build(places: [Place], moves: [(Str, Str)], tuning: Tuning = :loops) -> W
 
   var tickets = Tickets.metropolis(Layout.new(places, moves))
   tune(edit tickets, tuning)
+  proof trips.connected_is_in_one_piece(tickets.layout, moves)
   Walk { chain: Frozen.of(Chain.new(tickets)) }
 }
 
@@ -170,7 +172,7 @@ pub fn Walk.lingering(self) -> Chance {
 
 // Something that follows a Walk. A copy goes on to take the same steps as the original.
 pub type Walker { pub readonly walk: Walk, at: Size, rng: Rng }
-  claim @at < @walk.chain.layout().places.size
+  claim @at < @walk.chain.layout().places.size and not @walk.chain.is_stranded(@at)
 
 // Returns a walker that stands at `start`. The same seed gives the same steps. It fails with
 // `:stranded` if no place with a share can be reached from there.
@@ -218,9 +220,10 @@ pub fn Walker.send_to(edit self, place: Str) -> List<Text> fails Problem {
   }
 
   claim identical(@walk, old @walk) and identical(@rng, old @rng)
+  claim never panics
 
   layout = @walk.chain.layout()
-  trip = trips.find(layout, @at, place)
+  trip = trips.find(@walk.chain, @at, place)
   if trip.last() is some(end) { @at = end }
   trip.map(entered => layout.places[entered].name)
 }
@@ -262,6 +265,7 @@ pub fn TravelTimes.between(self, from: Str, to: Str) -> F64? fails Problem {
 // A walk whose chances also depend on the place that the walker's last move left. Each move has the
 // same traffic as in the walk that it was made from. It never changes, and is cheap to copy.
 pub type MomentumWalk { momentum: Frozen<Momentum> }
+  claim is_in_one_piece(@momentum.chain.layout())
 
 // Returns a walk that turns back less. At a momentum of 100 it does so as seldom as it can, and at
 // 0 as often as this one. It fails with `:bad_momentum` outside that range, and with
@@ -345,6 +349,7 @@ pub fn MomentumWalk.turning_back(self) -> F64 { @momentum.turning_back() }
 // Until it moves, `came_from` is its own place.
 pub type MomentumWalker { pub readonly walk: MomentumWalk, came_from: Size, at: Size, rng: Rng }
   claim @at < @walk.momentum.chain.layout().places.size
+    and not @walk.momentum.chain.is_stranded(@at)
 
 // Returns a walker that stands at `start` and hasn't moved yet. The same seed gives the same steps.
 // It fails with `:stranded` if no place with a share can be reached from there.
@@ -404,8 +409,10 @@ pub fn MomentumWalker.send_to(edit self, place: Str) -> List<Text> fails Problem
     @came_from < known.places.size and known.places[@came_from].name == result[result.size - 2]
   }
 
+  claim never panics
+
   layout = @walk.momentum.chain.layout()
-  trip = trips.find(layout, @at, place)
+  trip = trips.find(@walk.momentum.chain, @at, place)
   if trip.last() is some(end) {
     @came_from = if trip.size > 1 { trip[trip.size - 2] } else { @at }
     @at = end

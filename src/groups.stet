@@ -13,7 +13,7 @@ pub spec fn are_joined(places: [Place], moves: [(Str, Str)], a: Int, b: Int) -> 
     and is_listed(moves, places[a].name, places[b].name)
 }
 
-spec fn is_within(places: [Place], moves: [(Str, Str)], a: Int, b: Int, steps: Int) -> Bool {
+pub spec fn is_within(places: [Place], moves: [(Str, Str)], a: Int, b: Int, steps: Int) -> Bool {
   decreases max(steps, 0)
 
   if steps <= 0 { return a == b }
@@ -22,7 +22,7 @@ spec fn is_within(places: [Place], moves: [(Str, Str)], a: Int, b: Int, steps: I
   }
 }
 
-spec data Steps { count: Int }
+pub spec data Steps { count: Int }
 
 // Some number of listed moves lead from a to b, through places with a share.
 pub spec fn can_reach(places: [Place], moves: [(Str, Str)], a: Int, b: Int) -> Bool {

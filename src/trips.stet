@@ -5,7 +5,9 @@
 
 part proofs/trips
 
+import ./chain { Chain }
 import ./distances { are_distances, is_at_most }
+import ./groups { Steps, are_joined, is_connected, is_within }
 import ./layout { Layout, Problem }
 import ./ways_out { is_shortest_way, leaves_within }
 
@@ -27,6 +29,21 @@ pub spec fn arrives_within(layout: Layout, from: Size, end: Size, moves: Int) ->
     or (moves > 0 and any to in 0..layout.places.size {
       is_allowed(layout, from, to) and arrives_within(layout, to, end, moves - 1)
     })
+}
+
+spec fn can_arrive(layout: Layout, from: Size, end: Size) -> Bool {
+  opaque
+  any moves: Steps { arrives_within(layout, from, end, moves.count) }
+}
+
+// Allowed moves lead from each place with a share to every other.
+pub spec fn is_in_one_piece(layout: Layout) -> Bool {
+  opaque
+  every from, first in layout.places {
+    every end, last in layout.places {
+      if first.share > 0 and last.share > 0 { can_arrive(layout, from, end) }
+    }
+  }
 }
 
 // Returns where a walker is after this many moves of a trip.
@@ -61,27 +78,33 @@ spec fn is_first_choice(layout: Layout, from: Size, to: Size, end: Size, left: I
 }
 
 // Returns the places that a walker enters on its way from `start` to the place with this name.
-pub fn find(layout: Layout, start: Size, name: Str) -> List<Size> fails Problem {
-  proved require start < layout.places.size
-  claim if not layout.has_place(name) { fails :unknown_place(unknown) and unknown == name }
-  claim every end, place in layout.places {
+pub fn find(chain: Chain, start: Size, name: Str) -> List<Size> fails Problem {
+  spec known = chain.layout()
+
+  proved require is_in_one_piece(known)
+    and start < known.places.size
+    and not chain.is_stranded(start)
+  claim if not known.has_place(name) { fails :unknown_place(unknown) and unknown == name }
+  claim every end, place in known.places {
     if place.name == name {
       if place.share > 0 {
-        succeeds and is_trip(layout, start, end, result)
+        succeeds and is_trip(known, start, end, result)
       } else {
         fails :place_without_share(refused) and refused == name
       }
     }
   }
 
+  layout = chain.layout()
   end = layout.number_of(name)
   if not layout.has_share(end) { fail :place_without_share(name) }
   if start == end { return [] }
+  proof arrives_by_way_out(chain, start, end, layout.places.size - 1)
   shortest(layout, start, end)
 }
 
 fn shortest(layout: Layout, start: Size, end: Size) -> List<Size> {
-  proved require max(start, end) < layout.places.size
+  proved require max(start, end) < layout.places.size and can_arrive(layout, start, end)
   claim is_trip(layout, start, end, result)
 
   neighbors = layout.neighbors()
@@ -137,6 +160,9 @@ fn find_moves_left(
   proved require layout.has_neighbors(neighbors) and tell_allowed_moves(depths, layout)
   proved require end < layout.places.size
   claim are_moves_left(result, layout, end)
+  claim every from in 0..layout.places.size {
+    if can_arrive(layout, from, end) { result[from] is not none }
+  }
 
   leading_to = List.filled_by(neighbors.size, to => places_leading_to(to, neighbors[to], depths))
 
@@ -148,6 +174,14 @@ fn find_moves_left(
     }
   } by {
     distance_is_fewest(layout, leading_to, is_end, moves_left, end, from, moves)
+  }
+
+  prove every from in 0..layout.places.size {
+    every moves: Steps {
+      if arrives_within(layout, from, end, moves.count) { moves_left[from] is not none }
+    }
+  } by {
+    distance_is_fewest(layout, leading_to, is_end, moves_left, end, from, moves.count)
   }
 
   moves_left

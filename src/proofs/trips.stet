@@ -152,3 +152,83 @@ proof fn first_is_chosen(
     }
   }
 }
+
+proof fn arrives_in(layout: Layout, from: Size, end: Size, moves: Steps) {
+  require arrives_within(layout, from, end, moves.count)
+  claim can_arrive(layout, from, end)
+}
+
+proof fn arrives_from_further(layout: Layout, from: Size, to: Size, end: Size) {
+  require is_allowed(layout, from, to), can_arrive(layout, to, end)
+  claim can_arrive(layout, from, end)
+
+  prove every moves: Steps {
+    if arrives_within(layout, to, end, moves.count) { can_arrive(layout, from, end) }
+  } by {
+    arrives_in(layout, from, end, Steps { count: moves.count + 1 })
+  }
+}
+
+// The table's way out is made of allowed moves, and leads to a place with a share.
+proof fn arrives_by_way_out(chain: Chain, from: Size, end: Size, steps: Int) {
+  spec layout = chain.layout()
+
+  require is_in_one_piece(layout), leaves_within(layout, from, steps), steps < layout.places.size
+  require end < layout.places.size and layout.has_share(end)
+
+  claim can_arrive(layout, from, end)
+
+  decreases max(steps, 0)
+
+  if not layout.has_share(from) {
+    arrives_by_way_out(chain, chain.next_stop(from), end, steps - 1)
+    arrives_from_further(layout, from, chain.next_stop(from), end)
+  }
+}
+
+pub proof fn connected_is_in_one_piece(layout: Layout, moves: [(Str, Str)]) {
+  spec places = layout.places
+
+  require layout.has_just(moves), is_connected(places, moves)
+
+  claim is_in_one_piece(layout)
+
+  prove every from in 0..places.size {
+    every end in 0..places.size {
+      every steps: Steps {
+        if is_within(places, moves, end, from, steps.count) { can_arrive(layout, from, end) }
+      }
+    }
+  } by {
+    arrives_by_going_back(layout, moves, from, end, steps.count)
+  }
+}
+
+proof fn arrives_by_going_back(
+  layout: Layout,
+  moves: [(Str, Str)],
+  from: Size,
+  end: Size,
+  steps: Int,
+) {
+  spec places = layout.places
+
+  require layout.has_just(moves), is_within(places, moves, end, from, steps)
+
+  claim can_arrive(layout, from, end)
+
+  decreases max(steps, 0)
+
+  if steps <= 0 {
+    arrives_in(layout, from, end, Steps { count: 0 })
+  } else {
+    prove every via in 0..places.size {
+      if is_within(places, moves, end, via, steps - 1) and are_joined(places, moves, via, from) {
+        can_arrive(layout, from, end)
+      }
+    } by {
+      arrives_by_going_back(layout, moves, via, end, steps - 1)
+      if via != from { arrives_from_further(layout, from, via, end) }
+    }
+  }
+}
