@@ -50,7 +50,6 @@ pub fn find(leading_to: [List<Size>], is_goal: [Bool]) -> List<Size?> {
 
   var distances = List<Size?>.filled(is_goal.size, none), nearest = List<Size>()
   for place in 0..is_goal.size {
-    invariant has_got_to(0, nearest, distances)
     invariant every at in 0..is_goal.size {
       if at < place and is_goal[at] { distances[at] == 0 } else { distances[at] is none }
     }
@@ -62,8 +61,9 @@ pub fn find(leading_to: [List<Size>], is_goal: [Bool]) -> List<Size?> {
 
   // Each pass finds the places that are one move further than those of the pass before.
   for distance in 0..is_goal.size {
-    invariant are_borne_out(distances, leading_to, is_goal)
     invariant has_got_to(distance, nearest, distances)
+
+    // Only the moves to the last pass's places are still to be followed.
     invariant every at in 0..is_goal.size {
       distances[at] == distance or is_explored(at, distances, leading_to)
     }
@@ -73,20 +73,15 @@ pub fn find(leading_to: [List<Size>], is_goal: [Bool]) -> List<Size?> {
     if nearest.is_empty() { break }
     var further = List<Size>()
     for explored, place in nearest {
-      invariant are_borne_out(distances, leading_to, is_goal)
       invariant has_got_to(distance + 1, further, distances)
-      invariant every at in nearest { distances[at] == distance }
       invariant every at in 0..is_goal.size {
         distances[at] == distance + 1
           or nearest[explored..].has(at)
           or is_explored(at, distances, leading_to)
       }
 
-      invariant distances.count(found => found is not none) > distance + further.size
-
       for done, from in leading_to[place] {
         invariant are_borne_out(distances, leading_to, is_goal)
-        invariant has_got_to(distance + 1, further, distances)
         invariant every at in nearest { distances[at] == distance }
         invariant every at in 0..is_goal.size {
           distances[at] == distance + 1

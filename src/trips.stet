@@ -165,7 +165,6 @@ fn find_moves_left(
   }
 
   leading_to = List.filled_by(neighbors.size, to => places_leading_to(to, neighbors[to], depths))
-
   is_end = List.filled_by(neighbors.size, place => place == end)
   moves_left = distances.find(leading_to, is_end)
   prove every from in 0..layout.places.size {

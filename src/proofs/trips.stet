@@ -2,6 +2,7 @@
 
 part of trips
 
+// The depths of its two ends say whether a move is allowed.
 spec fn tell_allowed_moves(depths: [Size?], layout: Layout) -> Bool {
   depths.size == layout.places.size and every from in 0..depths.size {
     every to in 0..depths.size {
@@ -143,14 +144,6 @@ proof fn first_is_chosen(
   claim nearer.min() is some(first) and is_first_choice(layout, at, first, end, left)
 
   prove arrives_within(layout, at, end, left + 1) and not arrives_within(layout, at, end, left)
-  prove every to in 0..layout.places.size {
-    nearer.has(to) == (is_allowed(layout, at, to) and arrives_within(layout, to, end, left))
-  } by {
-    prove arrives_within(layout, to, end, left) == is_at_most(moves_left, to, left)
-    if left > 0 {
-      prove arrives_within(layout, to, end, left - 1) == is_at_most(moves_left, to, left - 1)
-    }
-  }
 }
 
 proof fn arrives_in(layout: Layout, from: Size, end: Size, moves: Steps) {
@@ -219,9 +212,7 @@ proof fn arrives_by_going_back(
 
   decreases max(steps, 0)
 
-  if steps <= 0 {
-    arrives_in(layout, from, end, Steps { count: 0 })
-  } else {
+  if steps > 0 {
     prove every via in 0..places.size {
       if is_within(places, moves, end, via, steps - 1) and are_joined(places, moves, via, from) {
         can_arrive(layout, from, end)
