@@ -90,6 +90,12 @@ fn print_momentum(walk: Walk) {
   }
 }
 
+fn print_trip(walk: Walk) {
+  var robot = walk.with_momentum().walker("store", seed: 1)
+  Console.print("\nsent from the store to the dock: {robot.send_to("dock").join(" ")}")
+  Console.print("  {List.filled_by(14, _ => robot.step()).join(" ")}")
+}
+
 fn main() {
   for tuning in Tuning.all {
     walk = plan(tuning)
@@ -104,4 +110,5 @@ fn main() {
   print_travel_times(tuned)
   print_time_spent(tuned)
   print_momentum(tuned)
+  print_trip(tuned)
 }

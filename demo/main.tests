@@ -14,4 +14,5 @@ test "the demo shows the tuning, the table, the travel times, the time spent and
   expect lines.has("momentum 0: turns back on 50.6% of steps, dock to store takes 13.2")
   expect lines.has("momentum 90: turns back on 36.5% of steps, dock to store takes 10.4")
   expect lines.has("from the dock: hall -> dock 3/160, lab 373/640, workshop 7/128, office 11/32")
+  expect lines.has("sent from the store to the dock: workshop hall dock")
 }
