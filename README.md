@@ -45,12 +45,14 @@ demo/main.stet is a longer example. Build it with `stet build demo/main.stet -o 
 | `walk.chance(from, to)` | One `Chance`, with a `numerator`, a `denominator` and `to_float()`. |
 | `walk.lingering()` | The part of all steps that stand still, as a `Chance`. |
 | `walk.walker(start, seed)` | A `Walker`, with `step()` and `place()`. Many can share one walk. |
+| `walker.send_to(place)` | The places that it entered on its way there. See "Sending a walker" below. |
 | `walk.travel_times(limit)` | `TravelTimes`, whose `between(from, to)` is the expected steps, as a float. The limit is optional. |
 | `walk.with_momentum(momentum)` | A `MomentumWalk`, which turns back less. See "Momentum" below. |
 
 If places with positive shares can't all reach each other, `build` fails with `:cut_off(groups)`,
 which lists the names in each group. The other failures are `:repeated_place`, `:negative_share`,
-`:no_shares`, `:unknown_place`, `:stranded` and `:too_many_places`. Momentum has four more.
+`:no_shares`, `:unknown_place`, `:stranded` and `:too_many_places`. Momentum has four more, and
+sending has one.
 
 A place whose share is 0 is never entered from one that has a share, so it doesn't join two groups.
 A walker that starts there leaves by a shortest way. If there's none, `walker` fails with
@@ -106,7 +108,7 @@ store hall lab store hall lab
 |-|-|
 | `steady.row(at, came_from)` | A row like the table's, with the exact chances of a walker that's at one place and came from another. |
 | `steady.turning_back()` | The part of all steps that turn back, in the long run, as a float. |
-| `steady.walker(start, seed)` | A `MomentumWalker`, with `step()` and `place()`. It fails just as `walk.walker` does. |
+| `steady.walker(start, seed)` | A `MomentumWalker`, with `step()`, `place()` and `send_to(place)`. It fails just as `walk.walker` does. |
 | `steady.travel_times(limit)` | `TravelTimes` for a walker that hasn't moved yet. The limit is optional. |
 
 A walker *came from* the place that its last move left, however long it has stood still since. To
@@ -133,10 +135,42 @@ chance is m% of its chance at 100, plus the rest of its chance in the table.
 | `:no_move(from, to)` | `row` was given the same place twice, or two that no listed move joins. |
 | `:too_many_states(count, limit)` | The map is too large for travel times with momentum. |
 
+## Sending a walker
+`send_to` takes a walker, with or without momentum, to a place at once. It returns the places that
+the walker entered, in order, ending with that one. These lines use the first example's places:
+
+```stet
+rooms = places[..] + [Place { name: "dock", share: 1 }]
+doors = [("dock", "hall"), ("hall", "lab"), ("lab", "store")]
+var cleaner = wander.build(rooms, doors).walker("store", seed: 3)
+Console.print(cleaner.send_to("dock").join(" "))
+Console.print(List.filled_by(6, _ => cleaner.step()).join(" "))
+```
+```text
+lab hall dock
+hall hall dock hall lab store
+```
+
+- It takes the fewest listed moves. Where ways are equally short, each move goes to the place that
+  you gave first. Tuning, momentum and the seed make no difference.
+- **It takes no short cut through a place with no share.** If it starts at one, it leaves by a
+  shortest way out, and of those it takes the one that makes the trip shortest.
+- Sent to where it already is, it enters no places, and nothing changes.
+- It then wanders on from there. With momentum, it came from the place that the trip's last move
+  left.
+- A trip doesn't go by the chances, may turn back, and uses up no random draws. **The shares are
+  only promised for the steps that a walker picks itself.**
+
+It fails with `:unknown_place(name)`, or with `:place_without_share(name)` if the place's share is
+0, even if the walker is there. A send that fails changes nothing.
+
 ## Large maps
 Without momentum, a share may be any Int from 0 up. A grid of a million places took 9 s and 1.1 GB
 to build, and 0.3 s more to add momentum. That takes time and memory roughly in proportion to the
 moves, even at a hub or on a dense map.
+
+A send searches the whole map, however short the trip, in time and memory roughly in proportion to
+the places and moves. On a grid of a million places, one took 0.15 s.
 
 ### Dense maps
 Building takes time roughly in proportion to the moves. A display of 1,000 slides and 375,000 moves
@@ -226,6 +260,17 @@ gives both numbers, and comes before any time is worked out.
 - Travel times are refused just when their count is over the limit. The failure gives both numbers,
   and comes before any time is worked out.
 
+**Sending,** with or without momentum
+- `send_to` never panics, and succeeds just when the name is that of a place with a share. Otherwise
+  it fails as described above, with that name, and the walker is unchanged.
+- The places that it returns make a way along listed moves, from where the walker was to the place
+  that you named, and the walker is then there.
+- That way never leads from a place with a share to one with none, and it leaves places with no
+  share by a shortest way. Within that, no way has fewer moves, and each move goes to the first
+  place that keeps the way shortest.
+- The walker's random draws are untouched. Sent to where it is, it's unchanged. Otherwise, with
+  momentum, it came from the place that the last move left.
+
 **The whole package:** every loop ends, no index is out of range, and no integer overflows,
 apart from the one sum below.
 
@@ -256,6 +301,8 @@ checks, such as that tuning takes no more chance than a move has, are proved nev
   the way out from a place with no share is. test/speed.stet times both.
 - How long dense maps take to build, that they linger about as little as with even detours, and that
   detours stay even up to 30 neighbors.
+- That a send across a grid of 500 by 500 takes under a second, and that one takes at most twice as
+  long as building on a corridor, a long way out, a hub and a dense map.
 - That the default limit on travel times is 10,000, and that a refusal takes under a second.
 - Which failure an invalid map, momentum or share gets, and the name in it.
 - The order of groups, of their names and of exits, and that a group names no place twice.
