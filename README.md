@@ -221,7 +221,7 @@ These hold for every input and at every tuning. The claims are in wander.stet an
 **The chances**
 - Those that `walk.chance` gives from a place are never negative, and add up to exactly one.
 - A step by those chances preserves the requested shares exactly.
-- `table()` lists each step that has a chance once, with that chance, and no other step.
+- `table()` lists each possible step once, with its chance, and no other step.
 - `lingering()` is the chance of standing still, weighted by the shares.
 - The untuned chances are those of the Metropolis rule, as NOTES.md words it.
 
@@ -229,14 +229,14 @@ These hold for every input and at every tuning. The claims are in wander.stet an
 - No place stands still more than it does untuned, and each listed move between two places with
   shares can still be made both ways.
 - From `:moves` on, no two neighbors with shares both stand still.
-- `:moves` makes no move less likely, and `:detours` leaves each at least an eighth of its untuned
-  chance. Up to there, each move has the same traffic both ways.
-- `:loops` leans no move by more than 7 to 1, and leaves each direction at least 1/32 of its untuned
-  chance.
+- Each direction of a move keeps at least its untuned chance at `:moves`, an eighth of it at
+  `:detours`, and 1/32 of it at `:loops`.
+- At `:loops`, a move has at most seven times as much traffic one way as the other. At the other
+  tunings, it has the same both ways.
 
 **The walker**
 - A step either stands still or makes a listed move, and never panics.
-- It takes each step with just the table's chance, if `random`'s draws are uniform and independent.
+- It takes each step with exactly the table's chance.
 - From a place with no share, it follows a shortest way to one that has a share. `walker` refuses a
   known place just when there's no such way.
 
@@ -244,21 +244,20 @@ These hold for every input and at every tuning. The claims are in wander.stet an
 gives both numbers, and comes before any time is worked out.
 
 **Momentum**
-- `with_momentum` never panics, and is refused just when the momentum is out of range or a share is
-  over the limit.
-- `row` answers just for two different places that a listed move joins. It lists each step that has
-  a chance once, and those chances add up to exactly one.
+- `with_momentum` never panics, and is refused just when the momentum isn't from 0 to 100 or a share
+  is too large. That "too large" means over 5 × 10^15 divided by D is only tested.
+- `row` answers just for two different places that a listed move joins. It lists each possible step
+  once, and their chances add up to exactly one.
 - If walkers arrive at a place with the table's traffic, they leave it with exactly the table's
   traffic, and stand still with the table's chance. So the shares are exactly preserved.
 - No step back is more likely than in the table, and no other step is less likely. How much less a
   walker turns back is only tested.
 - A walker stands still or makes a listed move, never panics, and remembers the place that its last
-  move left. It takes each step with just its row's chance, if `random`'s draws are uniform and
-  independent.
+  move left. It takes each step with exactly its row's chance.
 - It has the table's chances until it moves, and when it's at or came from a place with no share.
   `walker` refuses the same starts as without momentum.
-- Travel times are refused just when their count is over the limit. The failure gives both numbers,
-  and comes before any time is worked out.
+- Travel times are refused just when the places with a share, plus twice the moves between them, are
+  more than the limit. The failure gives both numbers, and comes before any time is worked out.
 
 **Sending,** with or without momentum
 - `send_to` never panics, and succeeds just when the name is that of a place with a share. Otherwise
@@ -266,20 +265,22 @@ gives both numbers, and comes before any time is worked out.
 - The places that it returns make a way along listed moves, from where the walker was to the place
   that you named, and the walker is then there.
 - That way never leads from a place with a share to one with none, and it leaves places with no
-  share by a shortest way. Within that, no way has fewer moves, and each move goes to the first
-  place that keeps the way shortest.
+  share by a shortest way. No other way that keeps those two rules has fewer moves. Where ways are
+  equally short, each move goes to the place that you gave first.
 - The walker's random draws are untouched. Sent to where it is, it's unchanged. Otherwise, with
   momentum, it came from the place that the last move left.
 
-**The whole package:** every loop ends, no index is out of range, and no integer overflows,
-apart from the one sum below.
+**The whole package:** every loop ends, no index is out of range, and no integer overflows, apart
+from the total in `lingering()` that the next section describes.
 
-The proofs assume that memory and the stack don't run out, and that std and `random` keep their own
-claims. Nothing is proved about how long a call takes.
+The proofs assume that memory and the stack don't run out, that std and `random` keep their own
+claims, and that `random`'s draws are uniform and independent. Nothing is proved about how long a
+call takes.
 
-`stet add` reports three unproved guards. One is a sum of tickets, which `build`'s proof covers. The
-others are the stack in Euclid's algorithm and in working out travel times, which each go under 200
-calls deep.
+`stet add` reports three unproved guards, which are checks made as the code runs. One is on a sum,
+and the proof that `build` never panics covers it. The other two are on the stack, in reducing a
+fraction and in working out travel times. Each should go under 200 calls deep, but that isn't
+proved.
 
 ## What's checked as it runs
 `lingering()` panics if its total doesn't fit in 127 bits, which takes over 2^28 places. The other
