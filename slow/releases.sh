@@ -1,7 +1,18 @@
 #!/bin/sh
-# Releases programs that import the package, and runs them. Each takes up to a minute.
+# Releases programs that import the package, and runs them. Each takes about a minute.
 set -eu
 . test/importer.sh
+
+# Releases a program as on a new machine. The search for a proof differs from one program to the
+# next, so one that's long here could fail in a program that we haven't tried.
+release_afresh() {
+  echo "Releasing $1"
+  release --fresh
+  if [ -d "$app/proofs/found" ]; then
+    echo "These proofs took a long search, and need more steps:" $(ls "$app/proofs/found")
+    exit 1
+  fi
+}
 
 # Prints one of README.md's blocks, given its language and its number among those.
 readme() {
@@ -14,10 +25,10 @@ prints() {
   diff - "$scratch/printed"
 }
 
-readme stet 1 | release "README.md's first example"
+readme stet 1 | release_afresh "README.md's first example"
 readme text 1 | prints
 
-release "a map of one place" <<'END'
+release_afresh "a map of one place" <<'END'
 import local/wander { Place }
 
 fn main() {
@@ -35,13 +46,13 @@ Console.print(rover.send_to("store").join(" "))
 Console.print(rover.place())
 END
   echo "}"
-} | release "all of README.md's examples"
+} | release_afresh "all of README.md's examples"
 { readme text 1; readme text 2; readme text 3; printf '%s\n' 0 5/8 store store; } | prints
 
-sed 's|^import wander|import local/wander|' demo/main.stet | release "the demo"
+sed 's|^import wander|import local/wander|' demo/main.stet | release_afresh "the demo"
 stet run demo/main.stet | prints
 
-release "a map that's cut in two" <<'END'
+release_afresh "a map that's cut in two" <<'END'
 import local/wander { Place }
 
 fn main() {
@@ -52,3 +63,11 @@ status=0
 "$app/out/main" 2> "$scratch/printed" || status=$?
 test $status = 1
 grep 'cut off from each other: (a), (b)' "$scratch/printed"
+
+calls | program | release_afresh "a program that makes every call"
+
+# A release only proves the claims that its own calls need.
+calls | while read -r call; do
+  echo "$call" | program | release_afresh "a program that calls ${call%% *}"
+  "$app/out/main"
+done
