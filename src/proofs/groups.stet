@@ -24,6 +24,7 @@ proof fn reaches_further(places: [Place], moves: [(Str, Str)], a: Int, via: Int,
 
 // If no move leads out of some places, no number of moves does.
 proof fn stays_inside(members: [Size], places: [Place], moves: [(Str, Str)], a: Size, b: Size) {
+  require places.size <= Size.max_items()
   require is_closed(members, places, moves), members.has(a), can_reach(places, moves, a, b)
   claim members.has(b)
 
@@ -46,10 +47,11 @@ proof fn steps_stay_inside(
   members: [Size],
   places: [Place],
   moves: [(Str, Str)],
-  a: Int,
-  b: Int,
+  a: Size,
+  b: Size,
   steps: Int,
 ) {
+  require places.size <= Size.max_items()
   require is_closed(members, places, moves), members.has(a), is_within(places, moves, a, b, steps)
   claim members.has(b)
   decreases max(steps, 0)

@@ -85,7 +85,7 @@ proof fn row_adds_up(tickets: Tickets, from: Size) {
 }
 
 proof fn turns_one_more(places: [Size], layout: Layout, at: Size, amount: Count) {
-  require is_loop(places, layout), at < places.size
+  require at < places.size <= Size.max_items(), is_loop(places, layout)
   claim turned(places, at, amount, places[at], place_before(places, at)) >= 0
   claim every a in 0..layout.places.size {
     every b in 0..layout.places.size {

@@ -105,7 +105,8 @@ proof fn distance_is_fewest(
 ) {
   spec size = layout.places.size
 
-  require are_distances(moves_left, leading_to, is_end), is_end.size == size, from < size
+  require moves_left.size == size, leading_to.size == size, is_end.size == size, from < size
+  require are_distances(moves_left, leading_to, is_end)
   require every at in 0..size { is_end[at] == (at == end) }
   require every a in 0..size {
     every b in 0..size { leading_to[b].has(a) == is_allowed(layout, a, b) }
@@ -136,7 +137,7 @@ proof fn first_is_chosen(
   require are_moves_left(moves_left, layout, end),
     at < layout.places.size,
     moves_left[at] == left + 1
-  require every to in nearer { to < layout.places.size }
+  require nearer.size <= Size.max_items(), every to in nearer { to < layout.places.size }
   require every to in 0..layout.places.size {
     nearer.has(to) == (is_allowed(layout, at, to) and moves_left[to] == left)
   }
