@@ -171,7 +171,14 @@ pub fn Momentum.destinations(self, from: Size, at: Size) -> List<Size> {
   by_table = @chain.destinations(at)
   var kept = List<Size>()
   for done, to in by_table {
-    invariant kept == by_table[..done].filter(earlier => @ways(from, at, earlier) > 0)
+    invariant kept.all_distinct(earlier => earlier)
+    invariant every earlier in kept {
+      by_table[..done].has(earlier) and @ways(from, at, earlier) > 0
+    }
+
+    invariant every earlier in by_table[..done] {
+      @ways(from, at, earlier) == 0 or kept.has(earlier)
+    }
 
     if @count(from, at, to) > 0 { kept.push(to) }
   }
@@ -197,6 +204,8 @@ pub fn Momentum.count(self, from: Size, at: Size, to: Size) -> Count {
   proof ways_fit(self, from, at, to)
   by_table = @chain.tickets.count(at, to) * @parts(from, at)
   redrawn = junction.slot_of(to).map(other => junction.wheel.overlap(slot, other)) else 0
+  prove redrawn == @redrawn(from, at, to)
+  prove by_table == @chain.ways(at, to) * @exact_parts(from, at)
   at_full = if to == from { redrawn } else { by_table + redrawn }
   prove max(at_full, by_table) <= most_tickets * most_tickets
   mix(at_full, by_table, @percent)

@@ -143,6 +143,9 @@ proof fn widths_fit(tickets: Tickets, at: Size, neighbors: [Size], widths: [Coun
   traffic_fits(tickets, at, neighbors)
   prove every slot in slots {
     widths[slot] <= most_tickets * arriving_at(tickets, at, neighbors, slot)
+  } by {
+    spec other = neighbors[slot]
+    mul_monotonic(tickets.exact_count(at, other), most_tickets, tickets.exact_count(other, at))
   }
 
   prove every done in 0..=widths.size {
@@ -190,6 +193,11 @@ proof fn ways_fit(momentum: Momentum, from: Int, at: Size, to: Int) {
   redrawn_fits(momentum, from, at, to)
   momentum.chain.tickets.count_fits(at, to)
   if to != from { momentum.chain.tickets.two_counts_fit(at, from, to) }
+
+  spec kept = if to == from { 0 } else { momentum.chain.ways(at, to) }
+  mul_monotonic(momentum.chain.ways(at, to), momentum.chain.all_ways(at), parts)
+  mul_monotonic(momentum.chain.ways(at, from) + kept, momentum.chain.all_ways(at), parts)
+  product_grows(momentum.chain.all_ways(at), parts, most_tickets, most_tickets)
 }
 
 proof fn opens_no_way(momentum: Momentum, from: Int, at: Size, to: Int) {
