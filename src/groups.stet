@@ -161,6 +161,7 @@ fn reached_from(
       }
 
       if layout.has_share(neighbor) and found.add(neighbor) {
+        proof move_joins(layout, moves, place, neighbor)
         proof reaches_further(places, moves, start, place, neighbor)
         pending.push(neighbor)
       }
@@ -174,7 +175,7 @@ fn reached_from(
       if are_joined(places, moves, a, b) { found.has(b) }
     }
   } by {
-    prove a == b or layout.has_move(a, b)
+    move_joins(layout, moves, a, b)
   }
 
   members = found.keys()

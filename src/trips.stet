@@ -124,6 +124,10 @@ fn shortest(layout: Layout, start: Size, end: Size) -> List<Size> {
     )
     prove every to in 0..layout.places.size {
       nearer.has(to) == (is_allowed(layout, at, to) and moves_left[to] == left)
+    } by {
+      prove neighbors[at].has(to) == layout.has_move(at, to)
+      prove is_allowed(layout, at, to)
+        == (neighbors[at].has(to) and is_depth_allowed(depths[at], depths[to]))
     }
 
     proof first_is_chosen(layout, moves_left, end, at, left, nearer)
@@ -165,29 +169,19 @@ fn find_moves_left(
   }
 
   leading_to = List.filled_by(neighbors.size, to => places_leading_to(to, neighbors[to], depths))
+  prove lead_by_allowed_moves(leading_to, layout)
   is_end = List.filled_by(neighbors.size, place => place == end)
   moves_left = distances.find(leading_to, is_end)
-  prove every from in 0..layout.places.size {
-    every moves: Size {
-      arrives_within(layout, from, end, moves) == is_at_most(moves_left, from, moves)
-    }
-  } by {
-    distance_is_fewest(layout, leading_to, is_end, moves_left, end, from, moves)
-  }
-
-  prove every from in 0..layout.places.size {
-    every moves: Steps {
-      if arrives_within(layout, from, end, moves.count) { moves_left[from] is not none }
-    }
-  } by {
-    distance_is_fewest(layout, leading_to, is_end, moves_left, end, from, moves.count)
-  }
-
+  proof distances_are_moves_left(layout, leading_to, is_end, moves_left, end)
   moves_left
 }
 
 fn places_leading_to(to: Size, neighbors: [Size], depths: [Size?]) -> List<Size> {
   proved require to < depths.size and every from in neighbors { from < depths.size }
+  claim every from in result { from < depths.size }
+  claim every from in 0..depths.size {
+    result.has(from) == (neighbors.has(from) and is_depth_allowed(depths[from], depths[to]))
+  }
 
   neighbors.filter(from => is_depth_allowed(depths[from], depths[to]))
 }

@@ -22,6 +22,12 @@ proof fn reaches_further(places: [Place], moves: [(Str, Str)], a: Int, via: Int,
   }
 }
 
+// The caller's moves between places with a share are the layout's open ones.
+proof fn move_joins(layout: Layout, moves: [(Str, Str)], a: Size, b: Size) {
+  require layout.has_just(moves), max(a, b) < layout.places.size
+  claim a == b or are_joined(layout.places, moves, a, b) == layout.is_open(a, b)
+}
+
 // If no move leads out of some places, no number of moves does.
 proof fn stays_inside(members: [Size], places: [Place], moves: [(Str, Str)], a: Size, b: Size) {
   require places.size <= Size.max_items()

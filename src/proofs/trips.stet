@@ -94,6 +94,13 @@ proof fn depths_tell(layout: Layout, neighbors: [List<Size>], has_share: [Bool],
   }
 }
 
+// Each place's list has just the places with an allowed move to it.
+spec fn lead_by_allowed_moves(leading_to: [List<Size>], layout: Layout) -> Bool {
+  leading_to.size == layout.places.size and every from in 0..leading_to.size {
+    every to in 0..leading_to.size { leading_to[to].has(from) == is_allowed(layout, from, to) }
+  }
+}
+
 proof fn distance_is_fewest(
   layout: Layout,
   leading_to: [List<Size>],
@@ -108,9 +115,7 @@ proof fn distance_is_fewest(
   require moves_left.size == size, leading_to.size == size, is_end.size == size, from < size
   require are_distances(moves_left, leading_to, is_end)
   require every at in 0..size { is_end[at] == (at == end) }
-  require every a in 0..size {
-    every b in 0..size { leading_to[b].has(a) == is_allowed(layout, a, b) }
-  }
+  require lead_by_allowed_moves(leading_to, layout)
 
   claim arrives_within(layout, from, end, moves) == is_at_most(moves_left, from, moves)
 
@@ -122,6 +127,42 @@ proof fn distance_is_fewest(
     } by {
       distance_is_fewest(layout, leading_to, is_end, moves_left, end, to, moves - 1)
     }
+  }
+}
+
+proof fn distances_are_moves_left(
+  layout: Layout,
+  leading_to: [List<Size>],
+  is_end: [Bool],
+  moves_left: [Size?],
+  end: Size,
+) {
+  spec size = layout.places.size
+
+  require moves_left.size == size, leading_to.size == size, is_end.size == size
+  require are_distances(moves_left, leading_to, is_end)
+  require every at in 0..size { is_end[at] == (at == end) }
+  require lead_by_allowed_moves(leading_to, layout)
+
+  claim are_moves_left(moves_left, layout, end)
+  claim every from in 0..size {
+    if can_arrive(layout, from, end) { moves_left[from] is not none }
+  }
+
+  prove every from in 0..size {
+    every moves: Size {
+      arrives_within(layout, from, end, moves) == is_at_most(moves_left, from, moves)
+    }
+  } by {
+    distance_is_fewest(layout, leading_to, is_end, moves_left, end, from, moves)
+  }
+
+  prove every from in 0..size {
+    every moves: Steps {
+      if arrives_within(layout, from, end, moves.count) { moves_left[from] is not none }
+    }
+  } by {
+    distance_is_fewest(layout, leading_to, is_end, moves_left, end, from, moves.count)
   }
 }
 
