@@ -89,17 +89,7 @@ pub fn Tickets.metropolis(take layout: Layout) -> Tickets {
   var rows = standing_still(layout, per_share)
   for done, (a, b) in moves {
     invariant is_balanced(rows, layout, per_share) and uses_only_moves(rows, layout)
-    invariant every from in 0..rows.size {
-      every to in 0..rows.size {
-        from == to
-          or count_in(rows, from, to)
-            == if moves[..done].has((min(from, to), max(from, to))) {
-              untuned_count(layout, from, to)
-            } else {
-              0
-            }
-      }
-    }
+    invariant rows.size == layout.places.size and has_untuned(rows, layout, moves[..done])
 
     // Each move that's still to come can have a whole proposal's tickets.
     invariant every number, place in layout.places {
@@ -113,7 +103,9 @@ pub fn Tickets.metropolis(take layout: Layout) -> Tickets {
     }
 
     prove not moves[..done].has((a, b))
+    spec was = rows
     trade_stays(edit rows, layout, per_share, a, b, metropolis_count(layout, a, b))
+    proof one_more_is_untuned(was, rows, layout, moves[..done], a, b)
   }
 
   prove every place in 0..rows.size {
@@ -123,15 +115,10 @@ pub fn Tickets.metropolis(take layout: Layout) -> Tickets {
   }
 
   prove layout.has_most_neighbors(most_neighbors)
-  prove every a in 0..rows.size {
-    every b in 0..rows.size {
-      a == b
-        or count_in(rows, a, b)
-          == if layout.is_open(a, b) { untuned_count(layout, a, b) } else { 0 }
-    }
-  }
-
-  Tickets { layout, per_share, rows }
+  proof untuned_are_kept(rows, layout, moves)
+  tickets = Tickets { layout, per_share, rows }
+  proof follows_the_rule(tickets, moves, most_neighbors)
+  tickets
 }
 
 // Returns the tickets that the Metropolis rule gives to each direction of an open move.
@@ -333,6 +320,12 @@ pub fn Tickets.neighbors(self, place: Size) -> List<Size> {
     if @layout.is_open(place, other) { result.has(other) }
   }
 
+  prove every other in 0..@layout.places.size {
+    if @layout.is_open(place, other) { other != place and @rows[place].keys().has(other) }
+  } by {
+    @open_move_is_kept(place, other)
+  }
+
   @rows[place].keys().filter(to => to != place)
 }
 
@@ -489,8 +482,24 @@ pub fn Tickets.divert(edit self, a: Size, beside_a: Size, b: Size, beside_b: Siz
   }
 
   @stay_apart(a, b, amount)
+  spec apart = self
   @visit_each_other(a, beside_a, amount)
+  spec halfway = self
   @visit_each_other(b, beside_b, amount)
+  prove every place in 0..@layout.places.size {
+    @exact_count(place, place)
+      == (old self).exact_count(place, place)
+        - (if place == beside_a { amount } else { 0 })
+        - (if place == beside_b { amount } else { 0 })
+  } by {
+    prove apart.exact_count(place, place)
+      == (old self).exact_count(place, place) - traded(a, b, amount, place, place)
+    prove halfway.exact_count(place, place)
+      == apart.exact_count(place, place) + traded(a, beside_a, amount, place, place)
+    prove @exact_count(place, place)
+      == halfway.exact_count(place, place) + traded(b, beside_b, amount, place, place)
+    stays_are_diverted(a, beside_a, b, beside_b, amount, place)
+  }
 }
 
 // The reverse of `visit_each_other`.
@@ -507,7 +516,19 @@ fn Tickets.stay_apart(edit self, a: Size, b: Size, amount: Count) {
 
   proof counts_fit(@rows, @layout, @per_share)
   redirect(edit @rows, a, b, a, amount)
+  prove uses_only_moves(@rows, @layout)
+  spec halfway = @rows
   redirect(edit @rows, b, a, b, amount)
+  prove uses_only_moves(@rows, @layout)
+  prove every place in 0..@rows.size {
+    held_by(@rows, place) == held_by(old @rows, place)
+      and naming(@rows, place) == naming(old @rows, place)
+  }
+
+  prove is_balanced(@rows, @layout, @per_share)
+  proof redirects_are_a_trade(old @rows, halfway, @rows, a, b, amount)
+  proof trade_keeps_moves(old @rows, @rows, @layout, a, b, -amount)
+  proof trade_is_reversible(old self, self, a, b, -amount)
 }
 
 // Returns the place that leads to this position on a loop. The last place leads to the first.
@@ -569,9 +590,16 @@ pub fn Tickets.turn(edit self, places: [Size], amount: Count) {
     invariant is_shifted(old @rows, @rows, last, from, amount)
 
     proof turns_one_more(places, @layout, at, amount)
+    prove from == place_before(places, at) and @layout.is_open(from, to)
+    prove turned(places, at, amount, from, to) <= amount < count_in(old @rows, to, from) < 1 << 126
+    prove count_in(@rows, to, from)
+      == count_in(old @rows, to, from) + turned(places, at, amount, to, from)
+    prove amount < count_in(@rows, to, from)
     lean(edit @rows, @layout, from, to, amount)
     from = to
   }
+
+  proof whole_loop_is_balanced(old @rows, @rows, @layout, @per_share, last, amount)
 }
 
 // Part of a loop is turned, so the sums are off at just its two ends, and by opposite amounts.
