@@ -42,9 +42,13 @@ MomentumWalk.travel_times _ = walk.with_momentum().travel_times()
 END
 }
 
-# Prints a program that makes the calls that are on standard input.
+# Prints a program that makes the calls that are on standard input. It asks for what the package
+# promises of itself, as a careful author's would.
 program() {
   cat <<'END'
+must only panic explicitly
+must terminate
+
 import local/wander { Place }
 
 fn main() {
