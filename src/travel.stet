@@ -171,7 +171,8 @@ fn all_times(traffic: Traffic, targets: [Size]) -> Matrix {
 
 // Returns where to split the targets, so that each side has about half of the states.
 fn middle_target(targets: [Size], states: Size) -> Size {
-  proved require targets.size > 1
+  // With a `proved require`, an importer's `must terminate` can't see that `all_times` ends.
+  require targets.size > 1
   claim 0 < result < targets.size
 
   var room = states / 2 - targets[0]
