@@ -39,7 +39,7 @@
   chance min(1, its share / this place's share). Only places with a share are counted.
 - Groups that are cut off are a failure, and no walk is returned. Each group can be built by itself.
 - Lingering needn't be shifted around loops of more than three places. Those only get a direction.
-- Tuning may lengthen a trip.
+- Tuning may lengthen a trip, and so may momentum.
 - A walk may be periodic, since shares are of time in the long run.
 - A move that's listed twice, in either order, counts once. A move from a place to itself changes
   nothing, since standing still is always allowed.

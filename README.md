@@ -84,6 +84,10 @@ each move keeps exactly the same traffic, and so each place keeps its share. It'
 from 0 to 100, and 90 by default. In a corridor of 20 equal places, that cuts an average trip from
 133 steps to 19.
 
+**Momentum can also lengthen a trip,** since a walker that sets off the wrong way keeps going. On a
+ring of 20 equal places, the trip to the next place takes 1.33 steps without momentum, 2.96 at the
+default and 3.25 at 100.
+
 These lines carry on from the first example:
 
 ```stet

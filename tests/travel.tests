@@ -254,6 +254,18 @@ test "momentum shortens the trips along a corridor" {
   expect is_close(corridor.with_momentum(0).travel_times().between("a", "e"), 20.0)
 }
 
+test "momentum lengthens the trip to the next place on a ring of 20" {
+  var ring = lettered(List.filled(20, 1), "")
+  for at, place in ring.places {
+    ring.moves.push((place.name, ring.places[(at + 1) % 20].name))
+  }
+
+  walk = ring.build()
+  expect walk.travel_times().between("a", "b")?.to_fixed(2) == "1.33"
+  expect walk.with_momentum().travel_times().between("a", "b")?.to_fixed(2) == "2.96"
+  expect walk.with_momentum(100).travel_times().between("a", "b")?.to_fixed(2) == "3.25"
+}
+
 test "trips with momentum where some walkers have to turn back" {
   uneven = lettered([1, 3, 2], "ab bc").build(:untuned).with_momentum(100).travel_times()
   expect is_close(uneven.between("b", "a"), 22.0 / 3.0) and is_close(uneven.between("c", "a"), 8.0)
