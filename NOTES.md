@@ -1,13 +1,5 @@
 # Notes
 
-## Open questions
-- **May a walker that's sent take a short cut through places with no share?** I asked for the fewest
-  listed moves, but didn't lift rule 7 or rule 10, so both still hold where they clash with that.
-  - Rule 10: in a corridor a, b, c, d, e, with z joined to a and e, a walker that's sent from a to e
-    enters b, c, d, e, and not z, e. Here z has no share.
-  - Rule 7: if z is joined only to a and y, and y to e, a walker that's sent from z to e enters
-    a, b, c, d, e, and not y, e. Here y has no share either, so the shortest way out is to a.
-
 ## Rules that must always hold
 1. Each place's outgoing chances add up to exactly one, and none is negative.
 2. A step preserves the shares that I asked for, exactly.
@@ -20,7 +12,7 @@
 8. Building a walk never panics or runs forever, and a valid map is never refused.
 9. Taking a step or looking up a travel time stays quick, however large the map is.
 10. The walker never passes through a place with no share on its way between places that have one,
-    even when it's sent.
+    even when it's sent, however many moves that would save. A share of 0 means "keep out".
 11. Tuning never closes a move, even where that would leave less lingering.
 12. Travel times are refused just when more places have a share than the limit allows. With
     momentum, each move between two of them counts as two more.

@@ -152,6 +152,16 @@ test "a trip takes no short cut through a place with no share" {
   expect trip(corridor().beside("y z", "ya za ze"), "y", "e") == "a b c d e"
 }
 
+test "it takes none even where that would save 998 moves" {
+  names = List.filled_by(1001, at => "{at}")
+  long = Sample {
+    places: names.map(name => Place { name, share: 1 }) + [Place { name: "z", share: 0 }],
+    moves: List.filled_by(1000, at => ("{at}", "{at + 1}")) + [("z", "0"), ("z", "1000")],
+  }
+
+  expect trip(long, "0", "1000") == names[1..].join(" ")
+}
+
 test "a trip leaves places with no share by the shortest way out that suits it best" {
   expect trip(corridor().beside("y z", "za zy ye"), "z", "e") == "a b c d e"
 
