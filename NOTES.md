@@ -24,6 +24,8 @@
     travel times are theirs.
 17. A walker that's sent makes only listed moves, and ends at the place that I named.
 18. A send that fails changes nothing.
+19. A program that imports the package can be released at the first try, whichever calls it uses,
+    with no step beyond adding the package.
 
 ## Other rules
 - The Metropolis rule is the original one, whose proposals are symmetric. Each neighbor is proposed

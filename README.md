@@ -5,7 +5,9 @@ it builds a walk that spends exactly those shares of its time in each place, in 
 starts from the Metropolis rule, and then tunes the walk to linger less. With momentum, it also
 turns back less. It suits a roaming character, a rotating display or a maintenance robot.
 
-Add it to a Stet project with `stet add PATH_TO_THIS_FOLDER local/wander`.
+Add it to a Stet project with `stet add PATH_TO_THIS_FOLDER local/wander`. That's all that
+`stet release` needs. The first release takes up to about a minute, since it proves the package's
+claims again for the calls that you use.
 
 ```stet
 import local/wander { Place }
@@ -314,3 +316,6 @@ checks, such as that tuning takes no more chance than a move has, are proved nev
 - That a `Chance` is in lowest terms, how it's printed, and `to_float()`.
 - That the seed decides the steps, that a copy takes the same ones, and that a long walk spends the
   shares.
+- That a program that imports the package can be released. test/release.sh releases one that makes
+  every call. slow/releases.sh does that with no cache, and for each call by itself and the examples
+  too. It takes about 20 minutes, so run it by hand after changing a claim or a proof.
