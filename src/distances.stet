@@ -50,6 +50,7 @@ pub fn find(leading_to: [List<Size>], is_goal: [Bool]) -> List<Size?> {
 
   var distances = List<Size?>.filled(is_goal.size, none), nearest = List<Size>()
   for place in 0..is_goal.size {
+    // So far, just the goals before this place have a distance.
     invariant every at in 0..is_goal.size {
       if at < place and is_goal[at] { distances[at] == 0 } else { distances[at] is none }
     }
@@ -73,6 +74,7 @@ pub fn find(leading_to: [List<Size>], is_goal: [Bool]) -> List<Size?> {
     if nearest.is_empty() { break }
     var further = List<Size>()
     for explored, place in nearest {
+      // `further` has all that this pass has found.
       invariant has_got_to(distance + 1, further, distances)
       invariant every at in 0..is_goal.size {
         distances[at] == distance + 1

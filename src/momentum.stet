@@ -171,6 +171,7 @@ pub fn Momentum.destinations(self, from: Size, at: Size) -> List<Size> {
   by_table = @chain.destinations(at)
   var kept = List<Size>()
   for done, to in by_table {
+    // Of the places so far, each that a step may lead to is kept once.
     invariant kept.all_distinct(earlier => earlier)
     invariant every earlier in kept {
       by_table[..done].has(earlier) and @ways(from, at, earlier) > 0
@@ -207,7 +208,6 @@ pub fn Momentum.count(self, from: Size, at: Size, to: Size) -> Count {
   prove redrawn == @redrawn(from, at, to)
   prove by_table == @chain.ways(at, to) * @exact_parts(from, at)
   at_full = if to == from { redrawn } else { by_table + redrawn }
-  prove max(at_full, by_table) <= most_tickets * most_tickets
   mix(at_full, by_table, @percent)
 }
 

@@ -89,6 +89,8 @@ pub fn Tickets.metropolis(take layout: Layout) -> Tickets {
   var rows = standing_still(layout, per_share)
   for done, (a, b) in moves {
     invariant is_balanced(rows, layout, per_share) and uses_only_moves(rows, layout)
+
+    // Just the moves so far have tickets.
     invariant rows.size == layout.places.size and has_untuned(rows, layout, moves[..done])
 
     // Each move that's still to come can have a whole proposal's tickets.
@@ -579,6 +581,8 @@ pub fn Tickets.turn(edit self, places: [Size], amount: Count) {
   for at, to in places {
     invariant from == if at == 0 { last } else { places[at - 1] }
     invariant @rows.size == @layout.places.size and uses_only_moves(@rows, @layout)
+
+    // Turning never closes a move.
     invariant every move in @layout.moves { is_kept(@rows, @layout, move.0, move.1) }
     invariant every a in 0..@rows.size {
       every b in 0..@rows.size {

@@ -194,9 +194,15 @@ proof fn ways_fit(momentum: Momentum, from: Int, at: Size, to: Int) {
   momentum.chain.tickets.count_fits(at, to)
   if to != from { momentum.chain.tickets.two_counts_fit(at, from, to) }
 
+  // Each bound holds of whole tickets, and so of their parts. Without these steps, an importer's
+  // search is long.
   spec kept = if to == from { 0 } else { momentum.chain.ways(at, to) }
   mul_monotonic(momentum.chain.ways(at, to), momentum.chain.all_ways(at), parts)
+
+  // The way back and any one other step share the place's tickets.
   mul_monotonic(momentum.chain.ways(at, from) + kept, momentum.chain.all_ways(at), parts)
+
+  // Neither factor is over the limit on tickets.
   product_grows(momentum.chain.all_ways(at), parts, most_tickets, most_tickets)
 }
 
