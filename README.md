@@ -283,10 +283,10 @@ The proofs assume that memory and the stack don't run out, that std and `random`
 claims, and that `random`'s draws are uniform and independent. Nothing is proved about how long a
 call takes.
 
-`stet add` reports three unproved guards, which are checks made as the code runs. One is on a sum,
-and the proof that `build` never panics covers it. The other two are on the stack, in reducing a
-fraction and in working out travel times. Each should go under 200 calls deep, but that isn't
-proved.
+`stet add` reports four unproved guards, which are checks made as the code runs. Two are on
+arithmetic, and the proofs that `build` and `with_momentum` never panic cover them. The other two
+are on the stack, in reducing a fraction and in working out travel times. Each should go under 200
+calls deep, but that isn't proved. So a program that says `must not panic` may be refused a release.
 
 ## What's checked as it runs
 `lingering()` panics if its total doesn't fit in 127 bits, which takes over 2^28 places. The other
