@@ -11,7 +11,11 @@ calls | cut -d ' ' -f 1 | sort | diff "$scratch/public" -
 # Here the prover supposes that a lemma's lists and numbers fit the code that it passes them to. An
 # importer's proof may not, so the lemma has to say so, in a `require` or a parameter's type.
 echo "Checking that each lemma states its limits"
-nice -n 19 stet prove wander.stet -v > "$scratch/verdicts" 2>&1 || { cat "$scratch/verdicts"; exit 1; }
+if ! nice -n 19 stet prove wander.stet -v > "$scratch/verdicts" 2>&1; then
+  cat "$scratch/verdicts"
+  exit 1
+fi
+
 if grep 'for values that code can hold' "$scratch/verdicts"; then exit 1; fi
 
 calls | program | release
