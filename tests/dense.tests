@@ -12,10 +12,31 @@ fn fingerprint(walk: Walk) -> Text {
   codec.hex(sha256.sha256(lines.join("\n"))[..8])
 }
 
+// Every fourth slide has a share of 5, and the rest have 1.
+fn display(size: Size) -> Walk {
+  slides(List.filled_by(size, at => at % 4), [5, 1, 1, 1]).build()
+}
+
 test "slides with 30 neighbors each keep their table and steps" {
-  walk = slides(List.filled_by(40, at => at % 4), [5, 1, 1, 1]).build()
+  walk = display(40)
   expect "{walk.lingering()}" == "9/32"
   expect fingerprint(walk) == "486fd9737bb129a6"
+}
+
+// Returns the chance that each slide with a share of 5 stands still.
+fn stays_of_large_shares(walk: Walk) -> Text {
+  rows = walk.table()
+  List.filled_by(rows.size / 4, at => "{walk.chance("{4 * at}", "{4 * at}")}").join(" ")
+}
+
+test "slides that look alike can be left lingering very differently, on a small map too" {
+  walk = display(44)
+  expect "{walk.lingering()}" == "9/32"
+  expect stays_of_large_shares(walk) == "0 0 0 0 3/20 4/5 4/5 4/5 4/5 4/5 4/5"
+  var walker = walk.walker("0", seed: 1)
+  expect List.filled_by(8, _ => walker.step()).join(" ") == "33 12 29 8 39 32 27 28"
+
+  expect stays_of_large_shares(display(8)) == "1/10 4/5"
 }
 
 test "neighbors with no share don't count toward the 30" {

@@ -13,6 +13,13 @@ pub fn lettered(shares: [Int], moves: Str) -> Sample {
   }
 }
 
+// Gives the places in the order of these names, with a share for each.
+pub fn named(names: Str, shares: [Int], moves: Str) -> Sample {
+  var sample = lettered(shares, moves)
+  for at, name in names.words().list() { sample.places[at].name = name }
+  sample
+}
+
 fn letter(number: Size) -> Text { "abcdefghijklmnopqrstuvwxyz"[number..number + 1] }
 
 pub fn Sample.build(self, tuning: Tuning = :loops) -> Walk {

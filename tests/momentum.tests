@@ -1,6 +1,6 @@
 import big { Integer }
 import wander { Chance, MomentumWalk, Row, Tuning, Walk }
-import ./maps { Sample, Sketch, lettered, scattered }
+import ./maps { Sample, Sketch, lettered, named, scattered }
 
 fn shown(walk: MomentumWalk, at: Str, came_from: Str) -> Text { "{walk.row(at, came_from)}" }
 
@@ -34,6 +34,12 @@ test "a hub's ways on are equally likely if they have the same traffic" {
   uneven = lettered([2, 1, 1, 4], "da db dc").build().with_momentum(100)
   expect shown(uneven, "d", "a") == "d -> a 1/4, b 3/8, c 3/8"
   expect shown(uneven, "d", "b") == "d -> a 3/4, c 1/4"
+}
+
+test "where their traffic differs, the order of the places decides which way on gains" {
+  (names, row) = each(("h a b c", "h -> b 3/5, c 2/5"), ("h a c b", "h -> c 3/5, b 2/5"))
+  walk = named(names, [5, 1, 2, 2], "ha hb hc").build().with_momentum(100)
+  expect shown(walk, "h", "a") == row
 }
 
 test "a walker that's at or came from a place with no share follows the table" {

@@ -1,5 +1,5 @@
 import wander { MomentumWalker, Place, Problem, Tuning, Walk, Walker }
-import ./maps { Sample, Sketch, lettered, scattered }
+import ./maps { Sample, Sketch, lettered, named, scattered }
 
 fn corridor() -> Sample { lettered([1, 1, 1, 1, 1], "ab bc cd de") }
 
@@ -91,6 +91,13 @@ test "of equally short ways, each move goes to the place that was given first" {
   expect trip(ring, "d", "a") == "c b a"
 }
 
+test "the table breaks a tie by the order of the moves, and a send by that of the places" {
+  (moves, way_out) = each(("ay ax zx zy", "y"), ("ax ay zx zy", "x"))
+  sample = named("a x y z", [1, 0, 0, 0], moves)
+  expect "{sample.build().table()[3]}" == "z -> {way_out} 1"
+  expect trip(sample, "z", "a") == "x a"
+}
+
 test "a send uses up no draws, and leaves a copy where it was" {
   walk = corridor().build()
   var walker = robot(walk, none, "a", 7), fresh = robot(walk, none, "d", 7)
@@ -122,6 +129,15 @@ test "with momentum, a send leaves a walker just as steps along the same way wou
   var sent = robot(walk, 90, "y", seed), walked = copy sent
   expect sent.send_to("c") == "z c" and walked.wander(2) == "zc"
   expect sent.wander(100) == walked.wander(100)
+}
+
+test "a seed gives the same steps before and after a send as it always has" {
+  walk = lettered([1, 2, 7, 3, 2], "ab bc cd da ac de").build()
+  var plain = robot(walk, none, "a", 7), steady = robot(walk, 90, "a", 7)
+  expect plain.wander(10) == "cdeeedeeee" and plain.send_to("b") == "d a b"
+  expect plain.wander(10) == "cdeeeedeed"
+  expect steady.wander(10) == "cdeeedcbcd" and steady.send_to("b") == "a b"
+  expect steady.wander(10) == "cccdeedccb"
 }
 
 test "a walker is sent from a place with no share" {

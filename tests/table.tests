@@ -1,6 +1,6 @@
 import big { Integer }
 import wander { Chance, Tuning, Walk }
-import ./maps { Sample, Sketch, crowded, lettered, scattered }
+import ./maps { Sample, Sketch, crowded, lettered, named, scattered }
 
 fn shown(walk: Walk) -> List<Text> { walk.table().map(row => "{row}") }
 
@@ -133,4 +133,15 @@ test "each step from a place with no share is one nearer to a share" (sketch: Sk
 test "groups that are cut off are reported, and so is an unknown name" {
   expect lettered([1, 2, 3, 4], "ac db").build() fails :cut_off([["a", "c"], ["b", "d"]])
   expect lettered([1], "").build().chance("a", "z") fails :unknown_place("z")
+}
+
+test "a map with several faults fails with the first that's found" {
+  (sample, message) = each(
+    (named("a b a", [1, -1, 1], ""), "the place b has a negative share"),
+    (named("a a", [1, -1], ""), "the place a is listed twice"),
+    (lettered([0], "ax"), "no place has a positive share"),
+    (lettered([1, 1], "xy"), "there's no place named x"),
+  )
+
+  expect sample.build() fails problem and "{problem}" == message
 }

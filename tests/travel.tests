@@ -1,6 +1,6 @@
 import big { Integer }
 import wander { Chance, Row, TravelTimes, Tuning, Walk }
-import ./maps { Sample, Sketch, lettered, scattered }
+import ./maps { Sample, Sketch, lettered, named, scattered }
 
 fn is_close(found: F64?, expected: F64) -> Bool {
   found is some(steps) and (steps - expected).abs() <= expected * 1e-12
@@ -143,6 +143,17 @@ test "a place with no share is only reached on the way out" {
   expect times.between("e", "c") is none and times.between("c", "e") is none
   expect times.between("e", "e") == 0.0
   expect times.between("a", "z") fails :unknown_place("z")
+}
+
+test "of equally short ways out, the table's leads to the place that was given first" {
+  (names, taken, other) =
+    each(("a b x y z", ["y", "a", "b"], "x"), ("b a x y z", ["x", "b", "a"], "y"))
+  walk = named(names, [1, 1, 0, 0, 0], "ab bx ay zx zy").build()
+  expect "{walk.table()[4]}" == "z -> {taken[0]} 1"
+
+  times = walk.travel_times()
+  for at, to in taken { expect times.between("z", to) == F64(at + 1) }
+  expect times.between("z", other) is none
 }
 
 test "the limit only counts places with a share" {
