@@ -3,28 +3,33 @@
 
 import random { Rng }
 import ./chance { Chance }
+import ./distances { Ways }
 import ./layout { Layout }
 import ./tickets { Count, Run, Tickets }
-import ./ways_out { are_allowed_stops, are_shortest_ways, leaves_within }
+import ./ways_out { are_allowed_stops, are_distances_out, are_shortest_ways, leaves_within }
 
 pub type Chain {
   pub readonly tickets: Tickets,
   // Where the walk goes from each place with no share. It's the place itself if there's no way out.
   next_stops: List<Size>,
+  // The fewest moves from each place to one that has a share.
+  pub readonly distances_out: List<Size?>,
   // Each place's tickets, ready to draw from.
   runs: List<List<Run>>,
 }
   claim are_allowed_stops(@next_stops, @tickets.layout)
   claim are_shortest_ways(@next_stops, @tickets.layout)
+  claim @distances_out.size == @next_stops.size
+    and are_distances_out(@distances_out, @tickets.layout)
   claim @runs.size == @next_stops.size
     and every from, runs in @runs { @tickets.has_runs(from, runs) }
 
 pub fn Chain.new(take tickets: Tickets) -> Chain {
   claim identical(result.tickets, old tickets)
 
-  next_stops = ways_out.find(tickets.layout)
+  Ways { distances, next_stops } = ways_out.find(tickets.layout)
   runs = List.filled_by(next_stops.size, from => tickets.runs(from))
-  Chain { tickets, next_stops, runs }
+  Chain { tickets, next_stops, distances_out: distances, runs }
 }
 
 pub fn Chain.layout(self) -> read Layout { @tickets.layout }
@@ -70,7 +75,13 @@ pub fn Chain.destinations(self, from: Size) -> List<Size> {
   claim result.all_distinct(to => to)
 
   if not @layout().has_share(from) { return [@next_stops[from]] }
-  (@tickets.neighbors(from) + [from]).filter(to => @tickets.count(from, to) > 0).sorted()
+  nearby = @tickets.neighbors(from) + [from]
+  possible = nearby.filter(to => @tickets.count(from, to) > 0)
+
+  // No place is its own neighbor. Without these steps, an importer's search is long.
+  prove nearby.all_distinct(to => to)
+  prove possible.all_distinct(to => to)
+  possible.sorted()
 }
 
 // A step takes one of the `all_ways` from a place, which are numbered from 0. This is where it

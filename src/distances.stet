@@ -1,20 +1,31 @@
-// Counts the fewest moves from each place to the nearest of some goals.
+// Finds a shortest way from each place to the nearest of some goals.
+
+// A place's distance is the fewest moves from it to a goal, or none if it can't reach one. Its next
+// stop is a move nearer, or else the place itself, if it's a goal or has no distance.
+pub data Ways { distances: List<Size?>, next_stops: List<Size> }
 
 // No move cuts a distance by more than one, and each place's distance is borne out by a move.
-pub spec fn are_distances(found: [Size?], leading_to: [List<Size>], is_goal: [Bool]) -> Bool {
-  are_borne_out(found, leading_to, is_goal)
-    and every place in 0..found.size { is_explored(place, found, leading_to) }
+pub spec fn are_ways(ways: Ways, leading_to: [List<Size>], is_goal: [Bool]) -> Bool {
+  are_borne_out(ways.distances, ways.next_stops, leading_to, is_goal)
+    and every place in 0..is_goal.size { is_explored(place, ways.distances, leading_to) }
 }
 
-// The goals are at 0. Any other place with a distance has a move to one that's nearer by one.
-spec fn are_borne_out(found: [Size?], leading_to: [List<Size>], is_goal: [Bool]) -> Bool {
+// The goals are at 0. Any other place with a distance has a move to its stop, which is one nearer.
+spec fn are_borne_out(
+  found: [Size?],
+  stops: [Size],
+  leading_to: [List<Size>],
+  is_goal: [Bool],
+) -> Bool {
   found.size == is_goal.size
+    and stops.size == is_goal.size
     and leading_to.size == is_goal.size
     and (every place in 0..found.size { (found[place] == 0) == is_goal[place] })
-    and every from in 0..found.size {
+    and every from, to in stops {
       if found[from] is some(distance) and distance > 0 {
-        distance < found.size
-          and any to in 0..found.size { leading_to[to].has(from) and found[to] == distance - 1 }
+        max(distance, to) < found.size and leading_to[to].has(from) and found[to] == distance - 1
+      } else {
+        to == from
       }
     }
 }
@@ -39,14 +50,15 @@ spec fn has_got_to(distance: Int, furthest: [Size], found: [Size?]) -> Bool {
     }
 }
 
-// Moves go one way here, and `leading_to` lists the places that have a move to each place. The
-// distance is none if no goal can be reached.
-pub fn find(leading_to: [List<Size>], is_goal: [Bool]) -> List<Size?> {
+// Moves go one way here, and `leading_to` lists the places that have a move to each place. Where
+// ways are equally short, a place's next stop is the one that the search came to first. It starts
+// from the goals in order, and goes through each list in order.
+pub fn find(leading_to: [List<Size>], is_goal: [Bool]) -> Ways {
   proved require leading_to.size == is_goal.size and every places in leading_to {
     every from in places { from < is_goal.size }
   }
 
-  claim are_distances(result, leading_to, is_goal)
+  claim are_ways(result, leading_to, is_goal)
 
   var distances = List<Size?>.filled(is_goal.size, none), nearest = List<Size>()
   for place in 0..is_goal.size {
@@ -61,6 +73,7 @@ pub fn find(leading_to: [List<Size>], is_goal: [Bool]) -> List<Size?> {
   }
 
   // Each pass finds the places that are one move further than those of the pass before.
+  var next_stops: List<Size> = List.filled_by(is_goal.size, place => place), further = List<Size>()
   for distance in 0..is_goal.size {
     invariant has_got_to(distance, nearest, distances)
 
@@ -72,7 +85,7 @@ pub fn find(leading_to: [List<Size>], is_goal: [Bool]) -> List<Size?> {
     invariant nearest.is_empty() or distances.count(found => found is not none) > distance
 
     if nearest.is_empty() { break }
-    var further = List<Size>()
+    further.clear()
     for explored, place in nearest {
       // `further` has all that this pass has found.
       invariant has_got_to(distance + 1, further, distances)
@@ -83,7 +96,7 @@ pub fn find(leading_to: [List<Size>], is_goal: [Bool]) -> List<Size?> {
       }
 
       for done, from in leading_to[place] {
-        invariant are_borne_out(distances, leading_to, is_goal)
+        invariant are_borne_out(distances, next_stops, leading_to, is_goal)
         invariant every at in nearest { distances[at] == distance }
         invariant every at in 0..is_goal.size {
           distances[at] == distance + 1
@@ -96,12 +109,13 @@ pub fn find(leading_to: [List<Size>], is_goal: [Bool]) -> List<Size?> {
 
         if distances[from] is not none { continue }
         distances[from] = distance + 1
+        next_stops[from] = place
         further.push(from)
       }
     }
 
-    nearest = further
+    swap(edit nearest, edit further)
   }
 
-  distances
+  Ways { distances, next_stops }
 }

@@ -1,15 +1,16 @@
 // Finds the way for a walker that's sent to a place.
 //
 // Like any step, a trip leaves the places with no share by a shortest way, and never goes back to
-// them. Within that, it takes the fewest moves.
+// them. Within that, it takes the fewest moves. Where ways are equally short, each move goes to the
+// place that was given first. The table breaks ties differently, so a trip never follows its stops.
 
 part proofs/trips
 
 import ./chain { Chain }
-import ./distances { are_distances, is_at_most }
+import ./distances { Ways, are_ways, is_at_most }
 import ./groups { Steps, are_joined, is_connected, is_within }
 import ./layout { Layout, Problem }
-import ./ways_out { is_shortest_way, leaves_within }
+import ./ways_out { are_distances_out, is_shortest_way, leaves_within }
 
 pub spec fn is_allowed(layout: Layout, from: Size, to: Size) -> Bool {
   layout.has_move(from, to)
@@ -100,16 +101,17 @@ pub fn find(chain: Chain, start: Size, name: Str) -> List<Size> fails Problem {
   if not layout.has_share(end) { fail :place_without_share(name) }
   if start == end { return [] }
   proof arrives_by_way_out(chain, start, end, layout.places.size - 1)
-  shortest(layout, start, end)
+  proof distances_tell(layout, chain.distances_out)
+  shortest(layout, chain.distances_out, start, end)
 }
 
-fn shortest(layout: Layout, start: Size, end: Size) -> List<Size> {
+fn shortest(layout: Layout, distances_out: [Size?], start: Size, end: Size) -> List<Size> {
   proved require max(start, end) < layout.places.size and can_arrive(layout, start, end)
+  proved require tell_allowed_moves(distances_out, layout)
   claim is_trip(layout, start, end, result)
 
   neighbors = layout.neighbors()
-  depths = find_depths(layout, neighbors)
-  moves_left = find_moves_left(layout, neighbors, depths, end)
+  moves_left = find_moves_left(layout, neighbors, distances_out, end)
   length = moves_left[start] else panic("a walker can reach every place with a share")
   var trip = List<Size>(), at = start
   for left in reverse 0..length {
@@ -120,14 +122,14 @@ fn shortest(layout: Layout, start: Size, end: Size) -> List<Size> {
     }
 
     nearer = neighbors[at].filter(
-      to => is_depth_allowed(depths[at], depths[to]) and moves_left[to] == left
+      to => is_allowed_by_distance(distances_out[at], distances_out[to]) and moves_left[to] == left
     )
     prove every to in 0..layout.places.size {
       nearer.has(to) == (is_allowed(layout, at, to) and moves_left[to] == left)
     } by {
       prove neighbors[at].has(to) == layout.has_move(at, to)
       prove is_allowed(layout, at, to)
-        == (neighbors[at].has(to) and is_depth_allowed(depths[at], depths[to]))
+        == (neighbors[at].has(to) and is_allowed_by_distance(distances_out[at], distances_out[to]))
     }
 
     proof first_is_chosen(layout, moves_left, end, at, left, nearer)
@@ -138,50 +140,41 @@ fn shortest(layout: Layout, start: Size, end: Size) -> List<Size> {
   trip
 }
 
-// A place's depth is the fewest moves from it to one that has a share.
-fn find_depths(layout: Layout, neighbors: [List<Size>]) -> List<Size?> {
-  proved require layout.has_neighbors(neighbors)
-  claim tell_allowed_moves(result, layout)
-
-  has_share = layout.places.map(place => place.share > 0)
-  depths = distances.find(neighbors, has_share)
-  proof depths_tell(layout, neighbors, has_share, depths)
-  depths
-}
-
-// A move has to lessen the depth, or keep it at 0.
-fn is_depth_allowed(from: Size?, to: Size?) -> Bool {
-  from is some(depth) and to == max(depth - 1, 0)
+// A move has to lessen the distance out, or keep it at 0.
+fn is_allowed_by_distance(from: Size?, to: Size?) -> Bool {
+  from is some(distance) and to == max(distance - 1, 0)
 }
 
 // Returns the fewest allowed moves from each place to the end.
 fn find_moves_left(
   layout: Layout,
   neighbors: [List<Size>],
-  depths: [Size?],
+  distances_out: [Size?],
   end: Size,
 ) -> List<Size?> {
-  proved require layout.has_neighbors(neighbors) and tell_allowed_moves(depths, layout)
+  proved require layout.has_neighbors(neighbors) and tell_allowed_moves(distances_out, layout)
   proved require end < layout.places.size
   claim are_moves_left(result, layout, end)
   claim every from in 0..layout.places.size {
     if can_arrive(layout, from, end) { result[from] is not none }
   }
 
-  leading_to = List.filled_by(neighbors.size, to => places_leading_to(to, neighbors[to], depths))
+  leading_to =
+    List.filled_by(neighbors.size, to => places_leading_to(to, neighbors[to], distances_out))
   prove lead_by_allowed_moves(leading_to, layout)
-  is_end = List.filled_by(neighbors.size, place => place == end)
-  moves_left = distances.find(leading_to, is_end)
-  proof distances_are_moves_left(layout, leading_to, is_end, moves_left, end)
-  moves_left
+  is_goal = List.filled_by(neighbors.size, place => place == end)
+  ways = distances.find(leading_to, is_goal)
+  proof distances_are_moves_left(layout, leading_to, is_goal, ways, end)
+  ways.distances
 }
 
-fn places_leading_to(to: Size, neighbors: [Size], depths: [Size?]) -> List<Size> {
-  proved require to < depths.size and every from in neighbors { from < depths.size }
-  claim every from in result { from < depths.size }
-  claim every from in 0..depths.size {
-    result.has(from) == (neighbors.has(from) and is_depth_allowed(depths[from], depths[to]))
+fn places_leading_to(to: Size, neighbors: [Size], distances_out: [Size?]) -> List<Size> {
+  proved require to < distances_out.size and every from in neighbors { from < distances_out.size }
+  claim every from in result { from < distances_out.size }
+  claim every from in 0..distances_out.size {
+    result.has(from)
+      == (neighbors.has(from) and is_allowed_by_distance(distances_out[from], distances_out[to]))
   }
 
-  neighbors.filter(from => is_depth_allowed(depths[from], depths[to]))
+  neighbors.filter(from => is_allowed_by_distance(distances_out[from], distances_out[to]))
 }

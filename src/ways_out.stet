@@ -2,6 +2,7 @@
 
 part proofs/ways_out
 
+import ./distances { Ways, are_ways, is_at_most }
 import ./layout { Layout }
 
 // At most this many moves lead from a place to one that has a share.
@@ -35,68 +36,29 @@ pub spec fn is_shortest_way(layout: Layout, from: Size, to: Size) -> Bool {
   }
 }
 
-// Returns the next stop from each place.
-pub fn find(layout: Layout) -> List<Size> {
-  claim are_allowed_stops(result, layout) and are_shortest_ways(result, layout)
+// Each place's distance is the fewest moves from it to one that has a share.
+pub spec fn are_distances_out(distances: [Size?], layout: Layout) -> Bool {
+  opaque
+  distances.size == layout.places.size and every from in 0..distances.size {
+    (distances[from] is none or is_at_most(distances, from, distances.size - 1))
+      and every steps: Size {
+        leaves_within(layout, from, steps) == is_at_most(distances, from, steps)
+      }
+  }
+}
+
+// The next stops are the table's. Of equally short ways, it takes one to the place with a share
+// that was given first, and after that the order of the moves decides. A send shares the distances
+// but not the stops, since it breaks ties by the order of the places alone. Callers rely on both.
+pub fn find(layout: Layout) -> Ways {
+  claim are_allowed_stops(result.next_stops, layout)
+    and are_shortest_ways(result.next_stops, layout)
+  claim result.distances.size == layout.places.size and are_distances_out(result.distances, layout)
 
   neighbors = layout.neighbors()
-  var stops: List<Size> = List.filled_by(layout.places.size, place => place)
-  var is_reached = layout.places.map(place => place.share > 0), queue = Deque<Size>()
-  for place in 0..layout.places.size {
-    invariant queue.size == is_reached[..place].count(reached => reached)
-    invariant every queued in queue { queued < place and is_reached[queued] }
-    invariant every earlier in 0..place { not is_reached[earlier] or queue.items().has(earlier) }
-
-    if is_reached[place] { queue.push_back(place) }
-  }
-
-  // This searches outward from all the places with a share at once, nearest first. Each place is
-  // queued at most once.
-  spec var distances = layout.places.map(_ => 0)
-  for explored in 0..layout.places.size {
-    invariant are_allowed_stops(stops, layout) and is_tree(layout, stops, is_reached, distances)
-    invariant is_in_order(queue.items(), is_reached, distances)
-    invariant every at in 0..stops.size {
-      not is_reached[at] or queue.items().has(at) or is_explored(layout, at, is_reached, distances)
-    }
-
-    invariant is_reached.count(reached => reached) == explored + queue.size
-
-    place = queue.pop_front() else break
-    for done, neighbor in neighbors[place] {
-      invariant are_allowed_stops(stops, layout) and is_tree(layout, stops, is_reached, distances)
-      invariant is_reached[place]
-      invariant is_in_order(queue.items(), is_reached, distances)
-      invariant every queued in queue.items() { distances[place] <= distances[queued] }
-      invariant every at in 0..stops.size {
-        not is_reached[at] or distances[at] <= distances[place] + 1
-      }
-
-      invariant every at in 0..stops.size {
-        at == place
-          or not is_reached[at]
-          or queue.items().has(at)
-          or is_explored(layout, at, is_reached, distances)
-      }
-
-      invariant every at in 0..done { is_reached[neighbors[place][at]] }
-      invariant is_reached.count(reached => reached) == explored + 1 + queue.size
-
-      if is_reached[neighbor] { continue }
-      is_reached[neighbor] = true
-      stops[neighbor] = place
-      spec distances = distances.with_item_at(neighbor, distances[place] + 1)
-      queue.push_back(neighbor)
-    }
-  }
-
-  prove every from, to in stops {
-    layout.places[from].share > 0 or is_shortest_way(layout, from, to)
-  } by {
-    if layout.places[from].share == 0 {
-      stop_is_shortest(layout, stops, is_reached, distances, from)
-    }
-  }
-
-  stops
+  has_share = layout.places.map(place => place.share > 0)
+  ways = distances.find(neighbors, has_share)
+  proof distances_are_least(layout, neighbors, has_share, ways)
+  proof stops_are_shortest(layout, neighbors, has_share, ways)
+  ways
 }

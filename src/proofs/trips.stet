@@ -1,13 +1,14 @@
-// Why the two searches give the shortest trip.
+// Why the search gives the shortest trip.
 
 part of trips
 
-// The depths of its two ends say whether a move is allowed.
-spec fn tell_allowed_moves(depths: [Size?], layout: Layout) -> Bool {
-  depths.size == layout.places.size and every from in 0..depths.size {
-    every to in 0..depths.size {
+// The distances out of its two ends say whether a move is allowed.
+spec fn tell_allowed_moves(distances_out: [Size?], layout: Layout) -> Bool {
+  distances_out.size == layout.places.size and every from in 0..distances_out.size {
+    every to in 0..distances_out.size {
       is_allowed(layout, from, to)
-        == (layout.has_move(from, to) and is_depth_allowed(depths[from], depths[to]))
+        == (layout.has_move(from, to)
+          and is_allowed_by_distance(distances_out[from], distances_out[to]))
     }
   }
 }
@@ -20,77 +21,24 @@ spec fn are_moves_left(moves_left: [Size?], layout: Layout, end: Size) -> Bool {
   }
 }
 
-spec fn are_depths(
-  depths: [Size?],
-  layout: Layout,
-  neighbors: [List<Size>],
-  has_share: [Bool],
-) -> Bool {
-  layout.has_neighbors(neighbors)
-    and are_distances(depths, neighbors, has_share)
-    and every at, place in layout.places { has_share[at] == (place.share > 0) }
-}
+proof fn distances_tell(layout: Layout, distances_out: [Size?]) {
+  require distances_out.size == layout.places.size, are_distances_out(distances_out, layout)
+  claim tell_allowed_moves(distances_out, layout)
 
-proof fn depth_is_fewest(
-  layout: Layout,
-  neighbors: [List<Size>],
-  has_share: [Bool],
-  depths: [Size?],
-  from: Size,
-  steps: Int,
-) {
-  require are_depths(depths, layout, neighbors, has_share), from < layout.places.size
-  claim leaves_within(layout, from, steps) == is_at_most(depths, from, steps)
-  decreases max(steps, 0)
-
-  if steps > 0 {
-    prove every to in 0..layout.places.size {
-      leaves_within(layout, to, steps - 1) == is_at_most(depths, to, steps - 1)
-    } by {
-      depth_is_fewest(layout, neighbors, has_share, depths, to, steps - 1)
-    }
-  }
-}
-
-proof fn depth_tells(
-  layout: Layout,
-  neighbors: [List<Size>],
-  has_share: [Bool],
-  depths: [Size?],
-  from: Size,
-  to: Size,
-) {
-  require are_depths(depths, layout, neighbors, has_share), layout.has_move(from, to)
-  claim is_allowed(layout, from, to) == is_depth_allowed(depths[from], depths[to])
-
-  depth_is_fewest(layout, neighbors, has_share, depths, from, layout.places.size - 1)
-  prove is_at_most(depths, to, layout.places.size) == is_at_most(depths, from, layout.places.size)
-  if depths[from] is some(depth) {
-    depth_is_fewest(layout, neighbors, has_share, depths, from, depth)
-    depth_is_fewest(layout, neighbors, has_share, depths, to, depth - 1)
-  }
-
-  prove every steps: Size {
-    leaves_within(layout, from, steps) == is_at_most(depths, from, steps)
-      and leaves_within(layout, to, steps - 1) == is_at_most(depths, to, steps - 1)
-  } by {
-    depth_is_fewest(layout, neighbors, has_share, depths, from, steps)
-    depth_is_fewest(layout, neighbors, has_share, depths, to, steps - 1)
-  }
-}
-
-proof fn depths_tell(layout: Layout, neighbors: [List<Size>], has_share: [Bool], depths: [Size?]) {
-  require are_depths(depths, layout, neighbors, has_share)
-  claim tell_allowed_moves(depths, layout)
-
-  prove every from in 0..depths.size {
-    every to in 0..depths.size {
+  prove every from in 0..distances_out.size {
+    every to in 0..distances_out.size {
       if layout.has_move(from, to) {
-        is_allowed(layout, from, to) == is_depth_allowed(depths[from], depths[to])
+        is_allowed(layout, from, to)
+          == is_allowed_by_distance(distances_out[from], distances_out[to])
       }
     }
   } by {
-    depth_tells(layout, neighbors, has_share, depths, from, to)
+    // Just the places with a share are at 0.
+    ways_out.leaves_within_its_distance(layout, distances_out, from, 0)
+    ways_out.leaves_within_its_distance(layout, distances_out, to, 0)
+    if not layout.has_share(from) {
+      ways_out.shortest_ways_lead_nearer(layout, distances_out, from, to)
+    }
   }
 }
 
@@ -104,17 +52,18 @@ spec fn lead_by_allowed_moves(leading_to: [List<Size>], layout: Layout) -> Bool 
 proof fn distance_is_fewest(
   layout: Layout,
   leading_to: [List<Size>],
-  is_end: [Bool],
-  moves_left: [Size?],
+  is_goal: [Bool],
+  ways: Ways,
   end: Size,
   from: Size,
   moves: Int,
 ) {
   spec size = layout.places.size
+  spec moves_left = ways.distances
 
-  require moves_left.size == size, leading_to.size == size, is_end.size == size, from < size
-  require are_distances(moves_left, leading_to, is_end)
-  require every at in 0..size { is_end[at] == (at == end) }
+  require moves_left.size == size, leading_to.size == size, is_goal.size == size, from < size
+  require are_ways(ways, leading_to, is_goal)
+  require every at in 0..size { is_goal[at] == (at == end) }
   require lead_by_allowed_moves(leading_to, layout)
 
   claim arrives_within(layout, from, end, moves) == is_at_most(moves_left, from, moves)
@@ -125,7 +74,7 @@ proof fn distance_is_fewest(
     prove every to in 0..size {
       arrives_within(layout, to, end, moves - 1) == is_at_most(moves_left, to, moves - 1)
     } by {
-      distance_is_fewest(layout, leading_to, is_end, moves_left, end, to, moves - 1)
+      distance_is_fewest(layout, leading_to, is_goal, ways, end, to, moves - 1)
     }
   }
 }
@@ -133,15 +82,16 @@ proof fn distance_is_fewest(
 proof fn distances_are_moves_left(
   layout: Layout,
   leading_to: [List<Size>],
-  is_end: [Bool],
-  moves_left: [Size?],
+  is_goal: [Bool],
+  ways: Ways,
   end: Size,
 ) {
   spec size = layout.places.size
+  spec moves_left = ways.distances
 
-  require moves_left.size == size, leading_to.size == size, is_end.size == size
-  require are_distances(moves_left, leading_to, is_end)
-  require every at in 0..size { is_end[at] == (at == end) }
+  require moves_left.size == size, leading_to.size == size, is_goal.size == size
+  require are_ways(ways, leading_to, is_goal)
+  require every at in 0..size { is_goal[at] == (at == end) }
   require lead_by_allowed_moves(leading_to, layout)
 
   claim are_moves_left(moves_left, layout, end)
@@ -154,7 +104,7 @@ proof fn distances_are_moves_left(
       arrives_within(layout, from, end, moves) == is_at_most(moves_left, from, moves)
     }
   } by {
-    distance_is_fewest(layout, leading_to, is_end, moves_left, end, from, moves)
+    distance_is_fewest(layout, leading_to, is_goal, ways, end, from, moves)
   }
 
   prove every from in 0..size {
@@ -162,7 +112,7 @@ proof fn distances_are_moves_left(
       if arrives_within(layout, from, end, moves.count) { moves_left[from] is not none }
     }
   } by {
-    distance_is_fewest(layout, leading_to, is_end, moves_left, end, from, moves.count)
+    distance_is_fewest(layout, leading_to, is_goal, ways, end, from, moves.count)
   }
 }
 

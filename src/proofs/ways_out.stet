@@ -2,96 +2,110 @@
 
 part of ways_out
 
-// The stops lead from each place that was reached to one with a share, in `distances` moves.
-spec fn is_tree(layout: Layout, stops: [Size], is_reached: [Bool], distances: [Int]) -> Bool {
-  spec size = layout.places.size
-  stops.size == size
-    and is_reached.size == size
-    and distances.size == size
-    and (every at in 0..size {
-      not is_reached[at] or 0 <= distances[at] < is_reached.count(reached => reached)
-    })
-    and every from, to in stops {
-      if layout.places[from].share > 0 {
-        is_reached[from] and distances[from] == 0
-      } else if is_reached[from] {
-        to < size and is_reached[to] and distances[from] == distances[to] + 1
-      } else {
-        to == from
-      }
-    }
-}
-
-// The queue is nearest first, and no place that was reached is over a move further than its first.
-spec fn is_in_order(queue: [Size], is_reached: [Bool], distances: [Int]) -> Bool {
-  is_reached.size == distances.size
-    and (every place in queue { place < is_reached.size and is_reached[place] })
-    and (every j in 0..queue.size {
-      every i in 0..j { distances[queue[i]] <= distances[queue[j]] }
-    })
-    and every place in queue {
-      every at in 0..distances.size { not is_reached[at] or distances[at] <= distances[place] + 1 }
-    }
-}
-
-spec fn is_explored(layout: Layout, place: Size, is_reached: [Bool], distances: [Int]) -> Bool {
-  place < distances.size
-    and is_reached.size == distances.size
-    and every neighbor in 0..distances.size {
-      if layout.has_move(place, neighbor) {
-        is_reached[neighbor] and distances[neighbor] <= distances[place] + 1
-      }
-    }
-}
-
-spec fn is_finished(layout: Layout, stops: [Size], is_reached: [Bool], distances: [Int]) -> Bool {
-  are_allowed_stops(stops, layout)
-    and is_tree(layout, stops, is_reached, distances)
-    and every at in 0..layout.places.size {
-      not is_reached[at] or is_explored(layout, at, is_reached, distances)
-    }
+// The search followed every move, and its goals were the places with a share.
+spec fn are_ways_out(
+  ways: Ways,
+  layout: Layout,
+  neighbors: [List<Size>],
+  has_share: [Bool],
+) -> Bool {
+  layout.has_neighbors(neighbors)
+    and are_ways(ways, neighbors, has_share)
+    and every at, place in layout.places { has_share[at] == (place.share > 0) }
 }
 
 proof fn distance_is_least(
   layout: Layout,
-  stops: [Size],
-  is_reached: [Bool],
-  distances: [Int],
+  neighbors: [List<Size>],
+  has_share: [Bool],
+  ways: Ways,
   from: Size,
   steps: Int,
 ) {
-  require is_finished(layout, stops, is_reached, distances), from < layout.places.size
-  claim leaves_within(layout, from, steps) == (is_reached[from] and distances[from] <= steps)
+  require are_ways_out(ways, layout, neighbors, has_share), from < layout.places.size
+  claim leaves_within(layout, from, steps) == is_at_most(ways.distances, from, steps)
   decreases max(steps, 0)
 
   if steps > 0 {
     prove every to in 0..layout.places.size {
-      leaves_within(layout, to, steps - 1) == (is_reached[to] and distances[to] <= steps - 1)
+      leaves_within(layout, to, steps - 1) == is_at_most(ways.distances, to, steps - 1)
     } by {
-      distance_is_least(layout, stops, is_reached, distances, to, steps - 1)
+      distance_is_least(layout, neighbors, has_share, ways, to, steps - 1)
     }
   }
 }
 
-proof fn stop_is_shortest(
+proof fn distances_are_least(
   layout: Layout,
-  stops: [Size],
-  is_reached: [Bool],
-  distances: [Int],
-  from: Size,
+  neighbors: [List<Size>],
+  has_share: [Bool],
+  ways: Ways,
 ) {
-  require is_finished(layout, stops, is_reached, distances),
-    from < layout.places.size,
-    layout.places[from].share == 0
-  claim is_shortest_way(layout, from, stops[from])
+  require are_ways_out(ways, layout, neighbors, has_share)
+  claim are_distances_out(ways.distances, layout)
 
-  distance_is_least(layout, stops, is_reached, distances, from, layout.places.size - 1)
-  prove every steps: Size {
-    if leaves_within(layout, from, steps) {
-      stops[from] != from and leaves_within(layout, stops[from], steps - 1)
+  prove every from in 0..layout.places.size {
+    every steps: Size {
+      leaves_within(layout, from, steps) == is_at_most(ways.distances, from, steps)
     }
   } by {
-    distance_is_least(layout, stops, is_reached, distances, from, steps)
-    distance_is_least(layout, stops, is_reached, distances, stops[from], steps - 1)
+    distance_is_least(layout, neighbors, has_share, ways, from, steps)
+  }
+}
+
+// The same as `are_distances_out`, for one place and number of steps.
+pub proof fn leaves_within_its_distance(
+  layout: Layout,
+  distances: [Size?],
+  from: Size,
+  steps: Size,
+) {
+  require are_distances_out(distances, layout), from < layout.places.size
+  claim distances.size == layout.places.size
+  claim distances[from] is none or is_at_most(distances, from, distances.size - 1)
+  claim leaves_within(layout, from, steps) == is_at_most(distances, from, steps)
+}
+
+// From a place with no share, the moves that start a shortest way out are those that lead one
+// nearer.
+pub proof fn shortest_ways_lead_nearer(layout: Layout, distances: [Size?], from: Size, to: Size) {
+  require are_distances_out(distances, layout),
+    layout.has_move(from, to),
+    not layout.has_share(from)
+  claim is_shortest_way(layout, from, to)
+    == (distances[from] is some(distance) and distances[to] == distance - 1)
+
+  leaves_within_its_distance(layout, distances, from, 0)
+  leaves_within_its_distance(layout, distances, from, layout.places.size - 1)
+  if distances[from] is some(distance) {
+    leaves_within_its_distance(layout, distances, from, distance)
+    leaves_within_its_distance(layout, distances, to, distance - 1)
+  }
+
+  prove every steps: Size {
+    leaves_within(layout, from, steps) == is_at_most(distances, from, steps)
+      and leaves_within(layout, to, steps - 1) == is_at_most(distances, to, steps - 1)
+  } by {
+    leaves_within_its_distance(layout, distances, from, steps)
+    if steps > 0 { leaves_within_its_distance(layout, distances, to, steps - 1) }
+  }
+}
+
+proof fn stops_are_shortest(
+  layout: Layout,
+  neighbors: [List<Size>],
+  has_share: [Bool],
+  ways: Ways,
+) {
+  require are_ways_out(ways, layout, neighbors, has_share),
+    are_distances_out(ways.distances, layout)
+  claim are_allowed_stops(ways.next_stops, layout) and are_shortest_ways(ways.next_stops, layout)
+
+  prove every from, to in ways.next_stops {
+    layout.places[from].share > 0 or is_shortest_way(layout, from, to)
+  } by {
+    if not layout.has_share(from) and to != from {
+      shortest_ways_lead_nearer(layout, ways.distances, from, to)
+    }
   }
 }
