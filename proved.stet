@@ -2,6 +2,16 @@
 
 part of wander
 
+// The walk has just these places and shares, and just these moves.
+pub spec fn Walk.is_on(self, places: [Place], moves: [(Str, Str)]) -> Bool {
+  @chain.layout().places == places and @chain.layout().has_just(moves)
+}
+
+// The place with this name has a share.
+pub spec fn has_share(places: [Place], name: Str) -> Bool {
+  any place in places { place.name == name and place.share > 0 }
+}
+
 // The chance of a step is `chain.ways(from, to) / chain.all_ways(from)`, as Walk.chance claims. So
 // this says that a place's chances add up to one.
 pub proof fn chances_add_up_to_one(walk: Walk, from: Size) {

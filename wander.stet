@@ -5,10 +5,11 @@ pub module
 must only panic explicitly
 must terminate
 
-part proved
+// This file has the public types and calls. What they lean on is in these parts.
+part proved, src/rows, src/tuning
 
 import random { Rng }
-import ./src/chain { Chain }
+import ./src/chain { Chain, Step, is_positive_chance }
 import ./src/chance
 import ./src/detours
 import ./src/groups { are_the_groups, is_connected }
@@ -71,40 +72,6 @@ pub fn build(places: [Place], moves: [(Str, Str)], tuning: Tuning = :loops) -> W
   Walk { chain: Frozen.of(Chain.new(tickets)) }
 }
 
-fn tune(edit tickets: Tickets, tuning: Tuning) {
-  proved require is_reversible(tickets) and keeps_part(tickets, 1)
-  claim is_tuned_from(tickets, old tickets, tuning)
-
-  if Int(tuning) >= Int(Tuning.moves) {
-    stays.fill_moves(edit tickets)
-    stays.share_with_lingerers(edit tickets)
-  }
-
-  if Int(tuning) >= Int(Tuning.detours) { detours.add_detours(edit tickets) }
-  if Int(tuning) >= Int(Tuning.loops) { loops.turn_loops(edit tickets) }
-}
-
-// The walk keeps this level's promises, beside the one that the Metropolis rule gives.
-pub spec fn Walk.is_tuned(self, tuning: Tuning) -> Bool {
-  is_tuned_from(@chain.tickets, Tickets.metropolis(@chain.layout()), tuning)
-}
-
-spec fn is_tuned_from(tuned: Tickets, untuned: Tickets, tuning: Tuning) -> Bool {
-  lingers_no_more(tuned, untuned) and match tuning {
-    :untuned => identical(tuned, untuned)
-    :moves => no_neighbors_both_linger(tuned) and is_reversible(tuned) and keeps_part(tuned, 1)
-    :detours => no_neighbors_both_linger(tuned) and is_reversible(tuned) and keeps_part(tuned, 8)
-    :loops => no_neighbors_both_linger(tuned)
-      and loops.is_within_seven_to_one(tuned)
-      and keeps_part(tuned, 32)
-  }
-}
-
-// The walk has just these places and shares, and just these moves.
-pub spec fn Walk.is_on(self, places: [Place], moves: [(Str, Str)]) -> Bool {
-  @chain.layout().places == places and @chain.layout().has_just(moves)
-}
-
 // Returns the chance that a step from one place ends in the other.
 pub fn Walk.chance(self, from: Str, to: Str) -> Chance fails Problem {
   spec known = @chain.layout()
@@ -126,41 +93,6 @@ pub fn Walk.table(self) -> List<Row> {
   claim every from, row in result { @has_row(from, row) }
 
   List.filled_by(@chain.layout().places.size, from => @row(from))
-}
-
-// The row has one exit for each place that a step may lead to, with that step's chance.
-pub spec fn Walk.has_row(self, from: Size, row: Row) -> Bool {
-  spec places = @chain.layout().places
-  from < places.size
-    and row.place == places[from].name
-    and row.exits.all_distinct(exit => exit.to)
-    and (every exit in row.exits {
-      any to, place in places { place.name == exit.to and @has_exit(from, to, exit.chance) }
-    })
-    and every to, place in places {
-      @chain.ways(from, to) == 0 or any exit in row.exits { exit.to == place.name }
-    }
-}
-
-spec fn Walk.has_exit(self, from: Size, to: Size, chance: Chance) -> Bool {
-  require from < @chain.layout().places.size
-
-  @chain.ways(from, to) > 0
-    and chance.numerator * @chain.all_ways(from) == @chain.ways(from, to) * chance.denominator
-}
-
-fn Walk.row(self, from: Size) -> Row {
-  require from < @chain.layout().places.size
-  claim @has_row(from, result)
-
-  places = @chain.layout().places
-  destinations = @chain.destinations(from)
-  exits = destinations.map(to => Exit { to: places[to].name, chance: @chain.chance(from, to) })
-  prove every at, to in destinations {
-    exits[at].to == places[to].name and @has_exit(from, to, exits[at].chance)
-  }
-
-  Row { place: places[from].name, exits }
 }
 
 // Returns the part of all steps that are spent standing still, in the long run.
@@ -226,11 +158,6 @@ pub fn Walker.send_to(edit self, place: Str) -> List<Text> fails Problem {
   trip = trips.find(@walk.chain, @at, place)
   if trip.last() is some(end) { @at = end }
   trip.map(entered => layout.places[entered].name)
-}
-
-// The place with this name has a share.
-pub spec fn has_share(places: [Place], name: Str) -> Bool {
-  any place in places { place.name == name and place.share > 0 }
 }
 
 // The expected number of steps between every two places.
@@ -302,44 +229,6 @@ pub fn MomentumWalk.row(self, at: Str, came_from: Str) -> Row fails Problem {
   (here, from) = (layout.number_of(at), layout.number_of(came_from))
   if not layout.has_move(from, here) { fail :no_move(came_from, at) }
   @numbered_row(from, here)
-}
-
-// The row has one exit for each place that a step may lead to, with that step's chance.
-pub spec fn MomentumWalk.has_row(self, from: Size, at: Size, row: Row) -> Bool {
-  spec places = @momentum.chain.layout().places
-  at < places.size
-    and row.place == places[at].name
-    and row.exits.all_distinct(exit => exit.to)
-    and (every exit in row.exits {
-      any to, place in places {
-        place.name == exit.to and @has_exit(from, at, to, exit.chance)
-      }
-    })
-    and every to, place in places {
-      @momentum.ways(from, at, to) == 0 or any exit in row.exits { exit.to == place.name }
-    }
-}
-
-spec fn MomentumWalk.has_exit(self, from: Size, at: Size, to: Size, chance: Chance) -> Bool {
-  require at < @momentum.chain.layout().places.size
-
-  spec ways = @momentum.ways(from, at, to)
-  ways > 0 and chance.numerator * @momentum.all_ways(from, at) == ways * chance.denominator
-}
-
-fn MomentumWalk.numbered_row(self, from: Size, at: Size) -> Row {
-  proved require at < @momentum.chain.layout().places.size
-  claim @has_row(from, at, result)
-
-  places = @momentum.chain.layout().places
-  destinations = @momentum.destinations(from, at)
-  exits =
-    destinations.map(to => Exit { to: places[to].name, chance: @momentum.chance(from, at, to) })
-  prove every number, to in destinations {
-    exits[number].to == places[to].name and @has_exit(from, at, to, exits[number].chance)
-  }
-
-  Row { place: places[at].name, exits }
 }
 
 // Returns the part of all steps that go back to where the walker came from, in the long run.

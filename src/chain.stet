@@ -67,21 +67,57 @@ pub fn Chain.chance(self, from: Size, to: Size) -> Chance {
   }
 }
 
-// Returns the places that a step from this one may lead to, in order.
-pub fn Chain.destinations(self, from: Size) -> List<Size> {
+// A place that a step may lead to, and the chance that it does.
+pub data Step { to: Size, chance: Chance }
+
+// Each place that a step may lead to is here once. That step's chance is `ways(to) / all_ways`.
+pub spec fn are_steps(
+  steps: [Step],
+  place_count: Int,
+  ways: fn(Int) -> Int,
+  all_ways: Int,
+) -> Bool {
+  steps.all_distinct(step => step.to)
+    and (every step in steps {
+      step.to < place_count and is_positive_chance(step.chance, ways(step.to), all_ways)
+    })
+    and every to in 0..place_count {
+      ways(to) == 0 or any step in steps { step.to == to }
+    }
+}
+
+pub spec fn is_positive_chance(chance: Chance, ways: Int, all_ways: Int) -> Bool {
+  ways > 0 and chance.numerator * all_ways == ways * chance.denominator
+}
+
+// Returns the steps that may be taken from a place, in order.
+pub fn Chain.steps(self, from: Size) -> List<Step> {
   proved require from < @layout().places.size
+  claim are_steps(result, @layout().places.size, to => @ways(from, to), @all_ways(from))
+
+  if not @layout().has_share(from) {
+    return [Step { to: @next_stops[from], chance: Chance.of(1, 1) }]
+  }
+
+  @destinations(from).map(to => Step { to, chance: @chance(from, to) })
+}
+
+// Returns the places that a step may lead to from one that has a share, in order.
+pub fn Chain.destinations(self, from: Size) -> List<Size> {
+  proved require from < @layout().places.size and @layout().has_share(from)
   claim every to in result { to < @layout().places.size and @ways(from, to) > 0 }
   claim every to in 0..@layout().places.size { @ways(from, to) == 0 or result.has(to) }
   claim result.all_distinct(to => to)
 
-  if not @layout().has_share(from) { return [@next_stops[from]] }
-  nearby = @tickets.neighbors(from) + [from]
-  possible = nearby.filter(to => @tickets.count(from, to) > 0)
+  // No open move is ever closed, so only standing still may be impossible.
+  var possible = @tickets.neighbors(from)
+  prove every to in possible { to != from and @ways(from, to) > 0 } by {
+    @tickets.open_move_is_kept(from, to)
+  }
 
-  // No place is its own neighbor. Without these steps, an importer's search is long.
-  prove nearby.all_distinct(to => to)
-  prove possible.all_distinct(to => to)
-  possible.sorted()
+  if @tickets.stays(from) > 0 { possible.push(from) }
+  possible.sort()
+  possible
 }
 
 // A step takes one of the `all_ways` from a place, which are numbered from 0. This is where it

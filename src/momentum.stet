@@ -6,7 +6,7 @@
 part proofs/momentum
 
 import random { Rng }
-import ./chain { Chain, ways_add_up }
+import ./chain { Chain, Step, are_steps, is_positive_chance, ways_add_up }
 import ./chance { Chance }
 import ./layout { Layout, Problem }
 import ./tickets { Count, Tickets, counts_add_up }
@@ -154,14 +154,17 @@ pub spec fn Momentum.exact_parts(self, from: Int, at: Size) -> Int {
   @chain.tickets.exact_count(from, at) * @junctions[at].wheel.spread
 }
 
-// Returns the places that a step may lead to, in order.
-pub fn Momentum.destinations(self, from: Size, at: Size) -> List<Size> {
+// Returns the steps that may be taken from `at` by a walker that came from `from`, in order.
+pub fn Momentum.steps(self, from: Size, at: Size) -> List<Step> {
   proved require at < @chain.layout().places.size
-  claim every to in result { to < @chain.layout().places.size and @ways(from, at, to) > 0 }
-  claim every to in 0..@chain.layout().places.size { @ways(from, at, to) == 0 or result.has(to) }
-  claim result.all_distinct(to => to)
+  claim are_steps(
+    result,
+    @chain.layout().places.size,
+    to => @ways(from, at, to),
+    @all_ways(from, at),
+  )
 
-  if not @chain.layout().has_share(at) { return @chain.destinations(at) }
+  if not @chain.layout().has_share(at) { return @chain.steps(at) }
   prove every to in 0..@chain.layout().places.size {
     @ways(from, at, to) >= 0 and (@chain.ways(at, to) > 0 or @ways(from, at, to) == 0)
   } by {
@@ -169,29 +172,29 @@ pub fn Momentum.destinations(self, from: Size, at: Size) -> List<Size> {
   }
 
   by_table = @chain.destinations(at)
-  var kept = List<Size>()
+  var steps = List<Step>()
   for done, to in by_table {
     // Of the places so far, each that a step may lead to is kept once.
-    invariant kept.all_distinct(earlier => earlier)
-    invariant every earlier in kept {
-      by_table[..done].has(earlier) and @ways(from, at, earlier) > 0
+    invariant steps.all_distinct(step => step.to)
+    invariant every step in steps {
+      by_table[..done].has(step.to)
+        and is_positive_chance(step.chance, @ways(from, at, step.to), @all_ways(from, at))
     }
 
     invariant every earlier in by_table[..done] {
-      @ways(from, at, earlier) == 0 or kept.has(earlier)
+      @ways(from, at, earlier) == 0 or any step in steps { step.to == earlier }
     }
 
-    if @count(from, at, to) > 0 { kept.push(to) }
+    if @count(from, at, to) > 0 { steps.push(Step { to, chance: @chance(from, at, to) }) }
   }
 
-  kept
+  steps
 }
 
-pub fn Momentum.chance(self, from: Size, at: Size, to: Size) -> Chance {
-  proved require max(at, to) < @chain.layout().places.size
+fn Momentum.chance(self, from: Size, at: Size, to: Size) -> Chance {
+  proved require at < @chain.layout().places.size and @chain.layout().has_share(at)
   claim result.numerator * @all_ways(from, at) == @ways(from, at, to) * result.denominator
 
-  if not @chain.layout().has_share(at) { return @chain.chance(at, to) }
   Chance.of(@count(from, at, to), @total(from, at))
 }
 
