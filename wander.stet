@@ -21,7 +21,7 @@ import ./src/stays
 import ./src/tickets { Tickets }
 import ./src/travel { Times }
 import ./src/trips { is_in_one_piece, is_named_trip }
-import ./src/ways_out { leaves_within }
+import ./src/ways_out { has_way_out, leaves_within }
 
 pub type Place = layout.Place
 pub type Problem = layout.Problem
@@ -109,19 +109,11 @@ pub type Walker { pub readonly walk: Walk, at: Size, rng: Rng }
 // Returns a walker that stands at `start`. The same seed gives the same steps. It fails with
 // `:stranded` if no place with a share can be reached from there.
 pub fn Walk.walker(self, start: Str, seed: Int) -> Walker fails Problem {
-  spec known = @chain.layout()
+  claim succeeds == has_way_out(@chain.layout(), start)
   claim if succeeds { result.place() == start and identical(result.walk, self) }
-  claim every number, place in known.places {
-    if place.name == start {
-      succeeds == any steps: Size { leaves_within(known, number, steps) }
-    }
-  }
-
   claim never panics
 
-  at = @chain.layout().number_of(start)
-  if @chain.is_stranded(at) { fail :stranded(start) }
-  Walker { walk: self, at, rng: random.new(seed) }
+  Walker { walk: self, at: @chain.starting_place(start), rng: random.new(seed) }
 }
 
 // Returns the name of the place where the walker is.
@@ -243,21 +235,15 @@ pub type MomentumWalker { pub readonly walk: MomentumWalk, came_from: Size, at: 
 // Returns a walker that stands at `start` and hasn't moved yet. The same seed gives the same steps.
 // It fails with `:stranded` if no place with a share can be reached from there.
 pub fn MomentumWalk.walker(self, start: Str, seed: Int) -> MomentumWalker fails Problem {
-  spec known = @momentum.chain.layout()
+  claim succeeds == has_way_out(@momentum.chain.layout(), start)
   claim if succeeds {
     result.place() == start and result.came_from == result.at and identical(result.walk, self)
   }
 
-  claim every number, place in known.places {
-    if place.name == start {
-      succeeds == any steps: Size { leaves_within(known, number, steps) }
-    }
-  }
-
   claim never panics
 
-  plain = Walk { chain: @momentum.chain }.walker(start, seed)
-  MomentumWalker { walk: self, came_from: plain.at, at: plain.at, rng: plain.rng }
+  at = @momentum.chain.starting_place(start)
+  MomentumWalker { walk: self, came_from: at, at, rng: random.new(seed) }
 }
 
 // Returns the name of the place where the walker is.

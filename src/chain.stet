@@ -4,9 +4,11 @@
 import random { Rng }
 import ./chance { Chance }
 import ./distances { Ways }
-import ./layout { Layout }
+import ./layout { Layout, Problem }
 import ./tickets { Count, Run, Tickets }
-import ./ways_out { are_allowed_stops, are_distances_out, are_shortest_ways, leaves_within }
+import ./ways_out {
+  are_allowed_stops, are_distances_out, are_shortest_ways, has_way_out, leaves_within,
+}
 
 pub type Chain {
   pub readonly tickets: Tickets,
@@ -165,6 +167,20 @@ pub fn Chain.is_stranded(self, place: Size) -> Bool {
   claim result == not any steps: Size { leaves_within(@layout(), place, steps) }
 
   not @layout().has_share(place) and @next_stops[place] == place
+}
+
+// Returns the number of the place with this name, if a walker may start there.
+pub fn Chain.starting_place(self, name: Str) -> Size fails Problem {
+  claim succeeds == has_way_out(@layout(), name)
+  claim if succeeds {
+    result < @layout().places.size
+      and @layout().places[result].name == name
+      and not @is_stranded(result)
+  }
+
+  place = @layout().number_of(name)
+  if @is_stranded(place) { fail :stranded(name) }
+  place
 }
 
 // The chance is each place's chance of standing still, weighted by its share.

@@ -16,6 +16,13 @@ pub spec fn leaves_within(layout: Layout, from: Size, steps: Int) -> Bool {
     })
 }
 
+// Some moves lead from the place with this name to one that has a share, or it has one itself.
+pub spec fn has_way_out(layout: Layout, name: Str) -> Bool {
+  any from, place in layout.places {
+    place.name == name and any steps: Size { leaves_within(layout, from, steps) }
+  }
+}
+
 pub spec fn are_allowed_stops(stops: [Size], layout: Layout) -> Bool {
   stops.size == layout.places.size and every from, to in stops {
     to < stops.size and (to == from or layout.has_move(from, to))
