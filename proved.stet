@@ -178,26 +178,37 @@ spec fn keeps_to_shares(places: [Place], start: Str, entered: [Text]) -> Bool {
   }
 }
 
-// Sends a walker, to show that it gets there by listed moves, and takes no short cut through a
-// place with no share.
-fn send_is_listed(edit walker: Walker, to: Str, places: [Place], moves: [(Str, Str)]) -> List<Text>
-    fails Problem {
-  proved require walker.walk.is_on(places, moves)
-  claim if succeeds { is_listed_way(moves, (old walker).place(), result, to) }
-  claim if succeeds { keeps_to_shares(places, (old walker).place(), result) }
+// A walker of either kind, so that one proof covers both.
+type EitherWalker = plain(Walker) | with_momentum(MomentumWalker)
 
-  walker.send_to(to)
+spec fn EitherWalker.walk(self) -> Walk {
+  match self {
+    :plain(walker) => walker.walk
+    :with_momentum(walker) => Walk { chain: walker.walk.momentum.chain }
+  }
 }
 
-fn send_with_momentum_is_listed(
-  edit walker: MomentumWalker,
+fn EitherWalker.place(self) -> Str {
+  match self {
+    :plain(walker) => walker.place()
+    :with_momentum(walker) => walker.place()
+  }
+}
+
+// Sends a walker, to show that it gets there by listed moves, and takes no short cut through a
+// place with no share.
+fn send_is_listed(
+  edit walker: EitherWalker,
   to: Str,
   places: [Place],
   moves: [(Str, Str)],
 ) -> List<Text> fails Problem {
-  proved require Walk { chain: walker.walk.momentum.chain }.is_on(places, moves)
+  proved require walker.walk().is_on(places, moves)
   claim if succeeds { is_listed_way(moves, (old walker).place(), result, to) }
   claim if succeeds { keeps_to_shares(places, (old walker).place(), result) }
 
-  walker.send_to(to)
+  match edit walker {
+    :plain(plain) => plain.send_to(to)
+    :with_momentum(steady) => steady.send_to(to)
+  }
 }

@@ -20,7 +20,7 @@ import ./src/rules { is_reversible, keeps_part, lingers_no_more, no_neighbors_bo
 import ./src/stays
 import ./src/tickets { Tickets }
 import ./src/travel { Times }
-import ./src/trips { is_in_one_piece, is_named_trip }
+import ./src/trips { is_in_one_piece, is_last_left, is_named_trip, is_refusal }
 import ./src/ways_out { has_way_out, leaves_within }
 
 pub type Place = layout.Place
@@ -136,20 +136,18 @@ pub fn Walker.step(edit self) -> Text {
 pub fn Walker.send_to(edit self, place: Str) -> List<Text> fails Problem {
   spec known = (old @walk).chain.layout()
   claim succeeds == has_share(known.places, place)
-  claim if fails and known.has_place(place) { fails :place_without_share(name) and name == place }
-  claim if not known.has_place(place) { fails :unknown_place(name) and name == place }
-  claim if fails or (old self).place() == place { identical(self, old self) }
   claim if succeeds {
     @place() == place and is_named_trip(known, old @at, @at, result)
   }
 
+  claim if fails problem { is_refusal(problem, known, place) }
+  claim if fails or (old self).place() == place { identical(self, old self) }
   claim identical(@walk, old @walk) and identical(@rng, old @rng)
   claim never panics
 
-  layout = @walk.chain.layout()
   trip = trips.find(@walk.chain, @at, place)
-  if trip.last() is some(end) { @at = end }
-  trip.map(entered => layout.places[entered].name)
+  @at = trip.end
+  trip.entered
 }
 
 // The expected number of steps between every two places.
@@ -271,29 +269,20 @@ pub fn MomentumWalker.step(edit self) -> Text {
 pub fn MomentumWalker.send_to(edit self, place: Str) -> List<Text> fails Problem {
   spec known = (old @walk).momentum.chain.layout()
   claim succeeds == has_share(known.places, place)
-  claim if fails and known.has_place(place) { fails :place_without_share(name) and name == place }
-  claim if not known.has_place(place) { fails :unknown_place(name) and name == place }
-  claim if fails or (old self).place() == place { identical(self, old self) }
   claim if succeeds {
     @place() == place and is_named_trip(known, old @at, @at, result)
   }
 
+  claim if fails problem { is_refusal(problem, known, place) }
+  claim if fails or (old self).place() == place { identical(self, old self) }
   claim identical(@walk, old @walk) and identical(@rng, old @rng)
-  claim if succeeds and result.size == 1 { @came_from == old @at }
-  claim if succeeds and result.size > 1 {
-    @came_from < known.places.size and known.places[@came_from].name == result[result.size - 2]
-  }
-
+  claim if succeeds and result.size > 0 { is_last_left(@came_from, known, old @at, result) }
   claim never panics
 
-  layout = @walk.momentum.chain.layout()
   trip = trips.find(@walk.momentum.chain, @at, place)
-  if trip.last() is some(end) {
-    @came_from = if trip.size > 1 { trip[trip.size - 2] } else { @at }
-    @at = end
-  }
-
-  trip.map(entered => layout.places[entered].name)
+  @came_from = trip.last_left else @came_from
+  @at = trip.end
+  trip.entered
 }
 
 // Works out all the travel times for a walker that hasn't moved yet, so keep the result. It costs

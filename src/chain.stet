@@ -170,7 +170,7 @@ pub fn Chain.is_stranded(self, place: Size) -> Bool {
 }
 
 // Returns the number of the place with this name, if a walker may start there.
-pub fn Chain.starting_place(self, name: Str) -> Size fails Problem {
+pub inline fn Chain.starting_place(self, name: Str) -> Size fails Problem {
   claim succeeds == has_way_out(@layout(), name)
   claim if succeeds {
     result < @layout().places.size

@@ -78,31 +78,60 @@ spec fn is_first_choice(layout: Layout, from: Size, to: Size, end: Size, left: I
   }
 }
 
-// Returns the places that a walker enters on its way from `start` to the place with this name.
-pub fn find(chain: Chain, start: Size, name: Str) -> List<Size> fails Problem {
+// The last move of a trip with these names left this place.
+pub spec fn is_last_left(place: Size, layout: Layout, start: Size, names: [Text]) -> Bool {
+  if names.size <= 1 { return place == start }
+  place < layout.places.size and layout.places[place].name == names[names.size - 2]
+}
+
+// This is the failure for a send to a name that's not that of a place with a share.
+pub spec fn is_refusal(problem: Problem, layout: Layout, name: Str) -> Bool {
+  if layout.has_place(name) {
+    problem is :place_without_share(refused) and refused == name
+  } else {
+    problem is :unknown_place(unknown) and unknown == name
+  }
+}
+
+// `last_left` is the place that the trip's last move left, or none if it has no moves.
+pub data Trip { entered: List<Text>, last_left: Size?, end: Size }
+
+// Returns the trip of a walker that's sent from `start` to the place with this name.
+pub fn find(chain: Chain, start: Size, name: Str) -> Trip fails Problem {
   spec known = chain.layout()
 
   proved require is_in_one_piece(known)
     and start < known.places.size
     and not chain.is_stranded(start)
-  claim if not known.has_place(name) { fails :unknown_place(unknown) and unknown == name }
-  claim every end, place in known.places {
-    if place.name == name {
-      if place.share > 0 {
-        succeeds and is_trip(known, start, end, result)
-      } else {
-        fails :place_without_share(refused) and refused == name
-      }
+  claim succeeds == any place in known.places { place.name == name and place.share > 0 }
+  claim if fails problem { is_refusal(problem, known, name) }
+  claim if succeeds {
+    result.end < known.places.size
+      and known.places[result.end].name == name
+      and is_named_trip(known, start, result.end, result.entered)
+  }
+
+  claim if succeeds {
+    if result.last_left is some(place) {
+      result.end != start and is_last_left(place, known, start, result.entered)
+    } else {
+      result.end == start and result.entered.is_empty()
     }
   }
 
   layout = chain.layout()
   end = layout.number_of(name)
   if not layout.has_share(end) { fail :place_without_share(name) }
-  if start == end { return [] }
+  if start == end {
+    prove is_trip(layout, start, end, [])
+    return Trip { entered: [], last_left: none, end }
+  }
+
   proof arrives_by_way_out(chain, start, end, layout.places.size - 1)
   proof distances_tell(layout, chain.distances_out)
-  shortest(layout, chain.distances_out, start, end)
+  way = shortest(layout, chain.distances_out, start, end)
+  last_left = if way.size > 1 { way[way.size - 2] } else { start }
+  Trip { entered: way.map(place => layout.places[place].name), last_left, end }
 }
 
 fn shortest(layout: Layout, distances_out: [Size?], start: Size, end: Size) -> List<Size> {
