@@ -1,0 +1,120 @@
+// Deals out the tickets by the Metropolis rule, which gives the untuned walk.
+
+part of tickets
+
+// Tuning moves whole tickets, so each proposal is split into this many. The number has many small
+// factors, which keeps the fractions short.
+const tickets_per_proposal = 240
+
+// The chance of a move is 1 / `most_neighbors`, times the ratio of the shares if that's below one.
+pub spec fn Tickets.is_metropolis(self) -> Bool {
+  spec places = @layout.places
+  any most_neighbors: Size {
+    @layout.has_most_neighbors(most_neighbors) and every a, from in places {
+      every b, to in places {
+        a == b
+          or @exact_count(a, b) * max(most_neighbors, 1)
+            == if @layout.is_open(a, b) { min(from.share, to.share) * @per_share } else { 0 }
+      }
+    }
+  }
+}
+
+// Builds the walk that the Metropolis rule gives. It proposes each neighbor with the same chance
+// everywhere, and accepts with the ratio of the two shares if that's below one. So each direction
+// of a move gets tickets in proportion to the smaller share, and the rest stand still.
+pub fn Tickets.metropolis(take layout: Layout) -> Tickets {
+  claim identical(result.layout, old layout) and result.is_metropolis() and is_reversible(result)
+  claim every a in 0..result.layout.places.size {
+    every b in 0..result.layout.places.size {
+      a == b
+        or result.exact_count(a, b)
+          == if result.layout.is_open(a, b) { untuned_count(result.layout, a, b) } else { 0 }
+    }
+  }
+
+  moves = layout.open_moves()
+  most_neighbors = layout.moves_at_each_place(moves).max() else never
+  per_share = max(most_neighbors, 1) * tickets_per_proposal
+  var rows = standing_still(layout, per_share)
+  for done, (a, b) in moves {
+    invariant is_balanced(rows, layout, per_share) and uses_only_moves(rows, layout)
+
+    // Just the moves so far have tickets.
+    invariant rows.size == layout.places.size and has_untuned(rows, layout, moves[..done])
+
+    // Each move that's still to come can have a whole proposal's tickets.
+    invariant every number, place in layout.places {
+      count_in(rows, number, number)
+        >= place.share * tickets_per_proposal * moves[done..].count(move => is_end(move, number))
+    }
+
+    prove every place in 0..rows.size {
+      moves[done..].count(move => is_end(move, place))
+        == moves[done + 1..].count(move => is_end(move, place)) + Int(place == a or place == b)
+    }
+
+    prove not moves[..done].has((a, b))
+    spec was = rows
+    trade_stays(edit rows, layout, per_share, a, b, metropolis_count(layout, a, b))
+    proof one_more_is_untuned(was, rows, layout, moves[..done], a, b)
+  }
+
+  prove every place in 0..rows.size {
+    layout.neighbor_count(place) == moves.count(move => is_end(move, place))
+  } by {
+    layout.counts_neighbors(moves, place)
+  }
+
+  prove layout.has_most_neighbors(most_neighbors)
+  proof untuned_are_kept(rows, layout, moves)
+  tickets = Tickets { layout, per_share, rows }
+  proof follows_the_rule(tickets, moves, most_neighbors)
+  tickets
+}
+
+// Returns the tickets that the Metropolis rule gives to each direction of an open move.
+pub fn metropolis_count(layout: Layout, a: Size, b: Size) -> Count {
+  proved require max(a, b) < layout.places.size
+  claim never panics
+  claim result == untuned_count(layout, a, b)
+
+  i128(min(layout.places[a].share, layout.places[b].share)) * tickets_per_proposal
+}
+
+// The same, for claims.
+pub spec fn untuned_count(layout: Layout, a: Size, b: Size) -> Int {
+  if a >= layout.places.size or b >= layout.places.size { return 0 }
+  min(layout.places[a].share, layout.places[b].share) * tickets_per_proposal
+}
+
+fn standing_still(layout: Layout, per_share: Int) -> List<Row> {
+  require per_share > 0
+  claim result.size == layout.places.size
+  claim is_balanced(result, layout, per_share) and uses_only_moves(result, layout)
+  claim every from, place in layout.places {
+    every to in 0..result.size {
+      count_in(result, from, to) == if from == to { place.share * per_share } else { 0 }
+    }
+  }
+
+  var rows = List.filled(layout.places.size, Row())
+  for number, place in layout.places {
+    invariant rows.size == layout.places.size and uses_only_moves(rows, layout)
+    invariant every other in 0..rows.size {
+      spec total = if other < number { layout.places[other].share * per_share } else { 0 }
+      held_by(rows, other) == total and naming(rows, other) == total
+    }
+
+    invariant every from in 0..rows.size {
+      every to in 0..rows.size {
+        count_in(rows, from, to)
+          == if from == to and from < number { layout.places[from].share * per_share } else { 0 }
+      }
+    }
+
+    add(edit rows, number, number, i128(place.share) * per_share)
+  }
+
+  rows
+}

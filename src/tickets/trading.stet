@@ -1,0 +1,165 @@
+// Trades tickets between standing still and moves. Each trade is the same in both directions.
+
+part of tickets
+
+// Has two neighbors each give `amount` of the tickets that stand still to the move between them.
+pub fn Tickets.visit_each_other(edit self, a: Size, b: Size, amount: Count) {
+  proved require @layout.is_open(a, b), amount <= min(@exact_count(a, a), @exact_count(b, b))
+  claim if is_reversible(old self) { is_reversible(self) }
+  claim identical(@layout, old @layout) and @per_share == old @per_share
+  claim every from in 0..@layout.places.size {
+    every to in 0..@layout.places.size {
+      @exact_count(from, to) == (old self).exact_count(from, to) + traded(a, b, amount, from, to)
+    }
+  }
+
+  trade_stays(edit @rows, @layout, @per_share, a, b, amount)
+}
+
+// Takes `amount` from each direction of the move between a and b. Each end trades visits with
+// another neighbor instead, which stands still that much less. Those two may be the same place.
+pub fn Tickets.divert(edit self, a: Size, beside_a: Size, b: Size, beside_b: Size, amount: Count) {
+  proved require @layout.is_open(a, b), amount < min(@exact_count(a, b), @exact_count(b, a))
+  proved require @layout.is_open(a, beside_a),
+    @layout.is_open(b, beside_b),
+    beside_a != b,
+    beside_b != a
+  proved require amount <= min(@exact_count(beside_a, beside_a), @exact_count(beside_b, beside_b))
+  proved require beside_a != beside_b or 2 * amount <= @exact_count(beside_a, beside_a)
+  claim identical(@layout, old @layout) and @per_share == old @per_share
+  claim if is_reversible(old self) { is_reversible(self) }
+  claim @exact_count(a, b) == (old self).exact_count(a, b) - amount
+  claim @exact_count(b, a) == (old self).exact_count(b, a) - amount
+  claim every from in 0..@layout.places.size {
+    every to in 0..@layout.places.size {
+      from == to
+        or (from == a and to == b)
+        or (from == b and to == a)
+        or @exact_count(from, to) >= (old self).exact_count(from, to)
+    }
+  }
+
+  claim every place in 0..@layout.places.size {
+    @exact_count(place, place)
+      == (old self).exact_count(place, place)
+        - (if place == beside_a { amount } else { 0 })
+        - (if place == beside_b { amount } else { 0 })
+  }
+
+  @stay_apart(a, b, amount)
+  spec apart = self
+  @visit_each_other(a, beside_a, amount)
+  spec halfway = self
+  @visit_each_other(b, beside_b, amount)
+  prove every place in 0..@layout.places.size {
+    @exact_count(place, place)
+      == (old self).exact_count(place, place)
+        - (if place == beside_a { amount } else { 0 })
+        - (if place == beside_b { amount } else { 0 })
+  } by {
+    prove apart.exact_count(place, place)
+      == (old self).exact_count(place, place) - traded(a, b, amount, place, place)
+    prove halfway.exact_count(place, place)
+      == apart.exact_count(place, place) + traded(a, beside_a, amount, place, place)
+    prove @exact_count(place, place)
+      == halfway.exact_count(place, place) + traded(b, beside_b, amount, place, place)
+    stays_are_diverted(a, beside_a, b, beside_b, amount, place)
+  }
+}
+
+// The reverse of `visit_each_other`.
+fn Tickets.stay_apart(edit self, a: Size, b: Size, amount: Count) {
+  require max(a, b) < @layout.places.size, @layout.is_open(a, b)
+  require amount < @count(a, b), amount < @count(b, a)
+  claim if is_reversible(old self) { is_reversible(self) }
+  claim identical(@layout, old @layout) and @per_share == old @per_share
+  claim every from in 0..@layout.places.size {
+    every to in 0..@layout.places.size {
+      @exact_count(from, to) == (old self).exact_count(from, to) - traded(a, b, amount, from, to)
+    }
+  }
+
+  proof counts_fit(@rows, @layout, @per_share)
+  redirect(edit @rows, a, b, a, amount)
+  prove uses_only_moves(@rows, @layout)
+  spec halfway = @rows
+  redirect(edit @rows, b, a, b, amount)
+  prove uses_only_moves(@rows, @layout)
+  prove every place in 0..@rows.size {
+    held_by(@rows, place) == held_by(old @rows, place)
+      and naming(@rows, place) == naming(old @rows, place)
+  }
+
+  prove is_balanced(@rows, @layout, @per_share)
+  proof redirects_are_a_trade(old @rows, halfway, @rows, a, b, amount)
+  proof trade_keeps_moves(old @rows, @rows, @layout, a, b, -amount)
+  proof trade_is_reversible(old self, self, a, b, -amount)
+}
+
+// What the count from one place to another gains when a and b trade `amount` of their stays.
+pub spec fn traded(a: Int, b: Int, amount: Int, from: Int, to: Int) -> Int {
+  if (from != a and from != b) or (to != a and to != b) {
+    0
+  } else if from == to {
+    -amount
+  } else {
+    amount
+  }
+}
+
+// Has two neighbors send each other the same number of the tickets that stood still.
+fn trade_stays(
+  edit rows: List<Row>,
+  layout: Layout,
+  per_share: Int,
+  a: Size,
+  b: Size,
+  amount: Count,
+) {
+  require layout.is_open(a, b)
+  proved require rows.size == layout.places.size
+  proved require is_balanced(rows, layout, per_share) and uses_only_moves(rows, layout)
+  proved require amount <= min(count_in(rows, a, a), count_in(rows, b, b))
+  claim never panics
+  claim rows.size == layout.places.size
+  claim is_balanced(rows, layout, per_share) and uses_only_moves(rows, layout)
+  claim if amount > 0 { is_kept(rows, layout, a, b) }
+  claim every from in 0..rows.size {
+    every to in 0..rows.size {
+      count_in(rows, from, to) == count_in(old rows, from, to) + traded(a, b, amount, from, to)
+    }
+  }
+
+  proof counts_fit(rows, layout, per_share)
+  redirect(edit rows, a, a, b, amount)
+  redirect(edit rows, b, b, a, amount)
+}
+
+// Has some of a place's tickets name another destination.
+fn redirect(edit rows: List<Row>, from: Size, old_to: Size, new_to: Size, amount: Count) {
+  proved require from < rows.size, old_to < rows.size, new_to < rows.size, old_to != new_to
+  proved require amount <= count_in(rows, from, old_to),
+    count_in(rows, from, new_to) + amount < 1 << 127
+  claim never panics
+  claim rows.size == (old rows).size
+  claim every a in 0..rows.size {
+    every b in 0..rows.size {
+      count_in(rows, a, b)
+        == count_in(old rows, a, b) + if a == from { gain(b, new_to, old_to, amount) } else { 0 }
+    }
+  }
+
+  claim every place in 0..rows.size {
+    held_by(rows, place) == held_by(old rows, place)
+      and naming(rows, place) == naming(old rows, place) + gain(place, new_to, old_to, amount)
+  }
+
+  claim every a in 0..rows.size {
+    every b: Size {
+      rows[a].has(b) == ((old rows)[a].has(b) or (a == from and (b == old_to or b == new_to)))
+    }
+  }
+
+  add(edit rows, from, old_to, -amount)
+  add(edit rows, from, new_to, amount)
+}
