@@ -2,61 +2,40 @@
 
 part of tickets
 
-// The only change is that a and b traded `amount` of their stays.
-spec fn is_traded(was: [Row], now: [Row], a: Size, b: Size, amount: Int) -> Bool {
-  now.size == was.size and every from in 0..was.size {
-    every to in 0..was.size {
-      count_in(now, from, to) == count_in(was, from, to) + traded(a, b, amount, from, to)
-    }
-  }
-}
-
-// The only change is the one that `redirect` makes.
-spec fn is_redirected(
-  was: [Row],
-  now: [Row],
-  from: Size,
-  old_to: Size,
-  new_to: Size,
-  amount: Int,
-) -> Bool {
-  now.size == was.size and every a in 0..now.size {
-    every b in 0..now.size {
-      count_in(now, a, b)
-        == count_in(was, a, b) + if a == from { gain(b, new_to, old_to, amount) } else { 0 }
-    }
-  }
-}
-
+// What the first redirect takes from the tickets that name a place, the second gives back.
 proof fn redirects_are_a_trade(
   was: [Row],
   halfway: [Row],
   now: [Row],
+  layout: Layout,
+  per_share: Int,
   a: Size,
   b: Size,
   amount: Int,
 ) {
-  require a != b,
-    is_redirected(was, halfway, a, b, a, amount),
-    is_redirected(halfway, now, b, a, b, amount)
-  claim is_traded(was, now, a, b, -amount)
+  require was.size == layout.places.size, layout.is_open(a, b)
+  require is_balanced(was, layout, per_share), uses_only_moves(was, layout)
+  require is_redirected(was, halfway, a, a, b, amount), is_redirected(halfway, now, b, b, a, amount)
+  claim is_traded(was, now, a, b, amount)
+  claim is_balanced(now, layout, per_share) and uses_only_moves(now, layout)
 }
 
-// The ends of a diverted move spend just the stays that it gave them, so only their neighbors'
-// change.
 proof fn stays_are_diverted(
+  was: Tickets,
+  apart: [Row],
+  halfway: [Row],
+  now: Tickets,
   a: Size,
   beside_a: Size,
   b: Size,
   beside_b: Size,
   amount: Int,
-  place: Int,
 ) {
   require a != b, a != beside_a, b != beside_b
-  claim traded(a, b, amount, place, place)
-      - traded(a, beside_a, amount, place, place)
-      - traded(b, beside_b, amount, place, place)
-    == (if place == beside_a { amount } else { 0 }) + (if place == beside_b { amount } else { 0 })
+  require is_traded(was.rows, apart, a, b, -amount)
+  require is_traded(apart, halfway, a, beside_a, amount)
+  require is_traded(halfway, now.rows, b, beside_b, amount)
+  claim now.has_spent_stays(was, beside_a, beside_b, amount)
 }
 
 proof fn trade_keeps_moves(was: [Row], now: [Row], layout: Layout, a: Size, b: Size, amount: Int) {

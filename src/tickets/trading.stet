@@ -7,11 +7,10 @@ pub fn Tickets.visit_each_other(edit self, a: Size, b: Size, amount: Count) {
   proved require @layout.is_open(a, b), amount <= min(@exact_count(a, a), @exact_count(b, b))
   claim if is_reversible(old self) { is_reversible(self) }
   claim identical(@layout, old @layout) and @per_share == old @per_share
-  claim every from in 0..@layout.places.size {
-    every to in 0..@layout.places.size {
-      @exact_count(from, to) == (old self).exact_count(from, to) + traded(a, b, amount, from, to)
-    }
-  }
+  claim is_traded(old @rows, @rows, a, b, amount)
+
+  // This follows from the trade, but without it an importer's search in stays.stet is long.
+  claim @has_spent_stays(old self, a, b, amount)
 
   trade_stays(edit @rows, @layout, @per_share, a, b, amount)
 }
@@ -39,31 +38,25 @@ pub fn Tickets.divert(edit self, a: Size, beside_a: Size, b: Size, beside_b: Siz
     }
   }
 
-  claim every place in 0..@layout.places.size {
-    @exact_count(place, place)
-      == (old self).exact_count(place, place)
-        - (if place == beside_a { amount } else { 0 })
-        - (if place == beside_b { amount } else { 0 })
-  }
+  claim @has_spent_stays(old self, beside_a, beside_b, amount)
 
   @stay_apart(a, b, amount)
-  spec apart = self
+  spec apart = @rows
   @visit_each_other(a, beside_a, amount)
-  spec halfway = self
+  spec halfway = @rows
   @visit_each_other(b, beside_b, amount)
-  prove every place in 0..@layout.places.size {
+
+  // The move's ends spend just the stays that it gave them.
+  proof stays_are_diverted(old self, apart, halfway, self, a, beside_a, b, beside_b, amount)
+}
+
+// Each of two places stands still `amount` less than before, and the others just as much.
+pub spec fn Tickets.has_spent_stays(self, before: Tickets, a: Size, b: Size, amount: Int) -> Bool {
+  every place in 0..@layout.places.size {
     @exact_count(place, place)
-      == (old self).exact_count(place, place)
-        - (if place == beside_a { amount } else { 0 })
-        - (if place == beside_b { amount } else { 0 })
-  } by {
-    prove apart.exact_count(place, place)
-      == (old self).exact_count(place, place) - traded(a, b, amount, place, place)
-    prove halfway.exact_count(place, place)
-      == apart.exact_count(place, place) + traded(a, beside_a, amount, place, place)
-    prove @exact_count(place, place)
-      == halfway.exact_count(place, place) + traded(b, beside_b, amount, place, place)
-    stays_are_diverted(a, beside_a, b, beside_b, amount, place)
+      == before.exact_count(place, place)
+        - (if place == a { amount } else { 0 })
+        - (if place == b { amount } else { 0 })
   }
 }
 
@@ -73,31 +66,30 @@ fn Tickets.stay_apart(edit self, a: Size, b: Size, amount: Count) {
   require amount < @count(a, b), amount < @count(b, a)
   claim if is_reversible(old self) { is_reversible(self) }
   claim identical(@layout, old @layout) and @per_share == old @per_share
-  claim every from in 0..@layout.places.size {
-    every to in 0..@layout.places.size {
-      @exact_count(from, to) == (old self).exact_count(from, to) - traded(a, b, amount, from, to)
-    }
-  }
+  claim is_traded(old @rows, @rows, a, b, -amount)
 
-  proof counts_fit(@rows, @layout, @per_share)
+  proof counts_fit(@rows, @layout, @per_share)  // So neither redirect overflows.
   redirect(edit @rows, a, b, a, amount)
-  prove uses_only_moves(@rows, @layout)
   spec halfway = @rows
   redirect(edit @rows, b, a, b, amount)
-  prove uses_only_moves(@rows, @layout)
-  prove every place in 0..@rows.size {
-    held_by(@rows, place) == held_by(old @rows, place)
-      and naming(@rows, place) == naming(old @rows, place)
-  }
 
-  prove is_balanced(@rows, @layout, @per_share)
-  proof redirects_are_a_trade(old @rows, halfway, @rows, a, b, amount)
+  // Together they're a trade in reverse, which leaves the move some tickets, the same each way.
+  proof redirects_are_a_trade(old @rows, halfway, @rows, @layout, @per_share, a, b, -amount)
   proof trade_keeps_moves(old @rows, @rows, @layout, a, b, -amount)
   proof trade_is_reversible(old self, self, a, b, -amount)
 }
 
+// The only change is that a and b traded `amount` of their stays.
+spec fn is_traded(was: [Row], now: [Row], a: Size, b: Size, amount: Int) -> Bool {
+  now.size == was.size and every from in 0..was.size {
+    every to in 0..was.size {
+      count_in(now, from, to) == count_in(was, from, to) + traded(a, b, amount, from, to)
+    }
+  }
+}
+
 // What the count from one place to another gains when a and b trade `amount` of their stays.
-pub spec fn traded(a: Int, b: Int, amount: Int, from: Int, to: Int) -> Int {
+spec fn traded(a: Int, b: Int, amount: Int, from: Int, to: Int) -> Int {
   if (from != a and from != b) or (to != a and to != b) {
     0
   } else if from == to {
@@ -121,18 +113,17 @@ fn trade_stays(
   proved require is_balanced(rows, layout, per_share) and uses_only_moves(rows, layout)
   proved require amount <= min(count_in(rows, a, a), count_in(rows, b, b))
   claim never panics
-  claim rows.size == layout.places.size
+  claim is_traded(old rows, rows, a, b, amount)
   claim is_balanced(rows, layout, per_share) and uses_only_moves(rows, layout)
   claim if amount > 0 { is_kept(rows, layout, a, b) }
-  claim every from in 0..rows.size {
-    every to in 0..rows.size {
-      count_in(rows, from, to) == count_in(old rows, from, to) + traded(a, b, amount, from, to)
-    }
-  }
 
-  proof counts_fit(rows, layout, per_share)
+  proof counts_fit(rows, layout, per_share)  // So neither redirect overflows.
   redirect(edit rows, a, a, b, amount)
+  spec halfway = rows
   redirect(edit rows, b, b, a, amount)
+
+  // Together they're a trade, which keeps the shares.
+  proof redirects_are_a_trade(old rows, halfway, rows, layout, per_share, a, b, amount)
 }
 
 // Has some of a place's tickets name another destination.
@@ -141,25 +132,36 @@ fn redirect(edit rows: List<Row>, from: Size, old_to: Size, new_to: Size, amount
   proved require amount <= count_in(rows, from, old_to),
     count_in(rows, from, new_to) + amount < 1 << 127
   claim never panics
-  claim rows.size == (old rows).size
-  claim every a in 0..rows.size {
-    every b in 0..rows.size {
-      count_in(rows, a, b)
-        == count_in(old rows, a, b) + if a == from { gain(b, new_to, old_to, amount) } else { 0 }
-    }
-  }
-
-  claim every place in 0..rows.size {
-    held_by(rows, place) == held_by(old rows, place)
-      and naming(rows, place) == naming(old rows, place) + gain(place, new_to, old_to, amount)
-  }
-
-  claim every a in 0..rows.size {
-    every b: Size {
-      rows[a].has(b) == ((old rows)[a].has(b) or (a == from and (b == old_to or b == new_to)))
-    }
-  }
+  claim is_redirected(old rows, rows, from, old_to, new_to, amount)
 
   add(edit rows, from, old_to, -amount)
   add(edit rows, from, new_to, amount)
+}
+
+// The only change is that `amount` of a place's tickets name `new_to` in place of `old_to`. The
+// sums follow, and no other destination gains an entry.
+spec fn is_redirected(
+  was: [Row],
+  now: [Row],
+  from: Size,
+  old_to: Size,
+  new_to: Size,
+  amount: Int,
+) -> Bool {
+  now.size == was.size
+    and (every a in 0..now.size {
+      every b in 0..now.size {
+        count_in(now, a, b)
+          == count_in(was, a, b) + if a == from { gain(b, new_to, old_to, amount) } else { 0 }
+      }
+    })
+    and (every place in 0..now.size {
+      held_by(now, place) == held_by(was, place)
+        and naming(now, place) == naming(was, place) + gain(place, new_to, old_to, amount)
+    })
+    and every a in 0..now.size {
+      every b: Size {
+        now[a].has(b) == (was[a].has(b) or (a == from and (b == old_to or b == new_to)))
+      }
+    }
 }
