@@ -2,6 +2,37 @@
 
 part of tickets
 
+proof fn next_move_can_lean(was: Tickets, now: [Row], places: [Size], at: Size, amount: Count) {
+  require at < places.size <= Size.max_items(), is_loop(places, was.layout)
+  require amount < was.exact_count(places[at], place_before(places, at))
+  require is_turned_up_to(was.rows, now, places, at, amount)
+  claim was.layout.is_open(place_before(places, at), places[at])
+  claim amount < count_in(now, places[at], place_before(places, at))
+  claim count_in(now, place_before(places, at), places[at]) + amount < 1 << 127
+
+  counts_fit(was.rows, was.layout, was.per_share)
+  turns_one_more(places, was.layout, at, amount)
+}
+
+proof fn one_more_is_turned(
+  was: [Row],
+  before: [Row],
+  now: [Row],
+  layout: Layout,
+  places: [Size],
+  at: Size,
+  amount: Count,
+) {
+  require at < places.size <= Size.max_items(),
+    is_loop(places, layout),
+    was.size == layout.places.size
+  require is_turned_up_to(was, before, places, at, amount)
+  require is_leaned(before, now, place_before(places, at), places[at], amount)
+  claim is_turned_up_to(was, now, places, at + 1, amount)
+
+  turns_one_more(places, layout, at, amount)
+}
+
 proof fn turns_one_more(places: [Size], layout: Layout, at: Size, amount: Count) {
   require at < places.size <= Size.max_items(), is_loop(places, layout)
   claim turned(places, at, amount, places[at], place_before(places, at)) >= 0

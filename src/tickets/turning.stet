@@ -44,35 +44,42 @@ pub fn Tickets.turn(edit self, places: [Size], amount: Count) {
     }
   }
 
-  proof counts_fit(@rows, @layout, @per_share)
   last = places[places.size - 1]
   var from = last
   for at, to in places {
+    // The moves so far are turned, and none is opened or closed.
     invariant from == if at == 0 { last } else { places[at - 1] }
-    invariant @rows.size == @layout.places.size and uses_only_moves(@rows, @layout)
-
-    // Turning never closes a move.
-    invariant every move in @layout.moves { is_kept(@rows, @layout, move.0, move.1) }
-    invariant every a in 0..@rows.size {
-      every b in 0..@rows.size {
-        count_in(@rows, a, b) == count_in(old @rows, a, b) + turned(places, at, amount, a, b)
-      }
-    }
+    invariant is_turned_up_to(old @rows, @rows, places, at, amount)
+    invariant has_just_open_moves(@rows, @layout)
 
     // This is why a whole loop keeps the shares: at the end, `from` is `last` again.
     invariant is_shifted(old @rows, @rows, last, from, amount)
 
-    proof turns_one_more(places, @layout, at, amount)
-    prove from == place_before(places, at) and @layout.is_open(from, to)
-    prove turned(places, at, amount, from, to) <= amount < count_in(old @rows, to, from) < 1 << 126
-    prove count_in(@rows, to, from)
-      == count_in(old @rows, to, from) + turned(places, at, amount, to, from)
-    prove amount < count_in(@rows, to, from)
+    // No earlier move took this one's tickets back, so it still has them to give.
+    proof next_move_can_lean(old self, @rows, places, at, amount)
+    spec before = @rows
     lean(edit @rows, @layout, from, to, amount)
+    proof one_more_is_turned(old @rows, before, @rows, @layout, places, at, amount)
     from = to
   }
 
   proof whole_loop_is_balanced(old @rows, @rows, @layout, @per_share, last, amount)
+}
+
+// The only change is that a loop's first `count` moves are turned.
+spec fn is_turned_up_to(was: [Row], now: [Row], places: [Size], count: Int, amount: Int) -> Bool {
+  now.size == was.size and every a in 0..now.size {
+    every b in 0..now.size {
+      count_in(now, a, b) == count_in(was, a, b) + turned(places, count, amount, a, b)
+    }
+  }
+}
+
+// Tickets take each open move in both directions, and take no other move.
+spec fn has_just_open_moves(rows: [Row], layout: Layout) -> Bool {
+  rows.size == layout.places.size
+    and uses_only_moves(rows, layout)
+    and every move in layout.moves { is_kept(rows, layout, move.0, move.1) }
 }
 
 // Part of a loop is turned, so the sums are off at just its two ends, and by opposite amounts.
@@ -88,21 +95,23 @@ spec fn leaned(from: Int, to: Int, amount: Int, a: Int, b: Int) -> Int {
   if a == from and b == to { amount } else if a == to and b == from { -amount } else { 0 }
 }
 
+spec fn is_leaned(was: [Row], now: [Row], from: Size, to: Size, amount: Int) -> Bool {
+  now.size == was.size and every a in 0..now.size {
+    every b in 0..now.size {
+      count_in(now, a, b) == count_in(was, a, b) + leaned(from, to, amount, a, b)
+    }
+  }
+}
+
 // Shifts some of one move's traffic to this direction from the other.
 fn lean(edit rows: List<Row>, layout: Layout, from: Size, to: Size, amount: Count) {
   require layout.is_open(from, to), amount < (rows[to].get(from) else 0)
-  proved require rows.size == layout.places.size and uses_only_moves(rows, layout)
-  proved require every move in layout.moves { is_kept(rows, layout, move.0, move.1) }
+  proved require has_just_open_moves(rows, layout)
   proved require count_in(rows, from, to) + amount < 1 << 127
   claim never panics
-  claim rows.size == layout.places.size and uses_only_moves(rows, layout)
-  claim every move in layout.moves { is_kept(rows, layout, move.0, move.1) }
+  claim has_just_open_moves(rows, layout)
   claim is_shifted(old rows, rows, from, to, amount)
-  claim every a in 0..rows.size {
-    every b in 0..rows.size {
-      count_in(rows, a, b) == count_in(old rows, a, b) + leaned(from, to, amount, a, b)
-    }
-  }
+  claim is_leaned(old rows, rows, from, to, amount)
 
   add(edit rows, from, to, amount)
   add(edit rows, to, from, -amount)
