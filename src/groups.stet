@@ -22,12 +22,15 @@ pub spec fn is_within(places: [Place], moves: [(Str, Str)], a: Int, b: Int, step
   }
 }
 
-pub spec data Steps { count: Int }
+// A number of steps with no upper limit. `any steps: Int` would only cover 64 bits, so a proof
+// couldn't always take one more step, as `reaches_further` does. A `spec data`'s Int has no limit.
+// The package's own proofs need this just as an importer's do.
+pub spec data StepCount { count: Int }
 
 // Some number of listed moves lead from a to b, through places with a share.
 pub spec fn can_reach(places: [Place], moves: [(Str, Str)], a: Int, b: Int) -> Bool {
   opaque
-  any steps: Steps { is_within(places, moves, a, b, steps.count) }
+  any steps: StepCount { is_within(places, moves, a, b, steps.count) }
 }
 
 pub spec fn is_connected(places: [Place], moves: [(Str, Str)]) -> Bool {

@@ -8,7 +8,7 @@ part proofs/trips
 
 import ./chain { Chain }
 import ./distances { Ways, are_ways, is_at_most }
-import ./groups { Steps, are_joined, is_connected, is_within }
+import ./groups { StepCount, are_joined, is_connected, is_within }
 import ./layout { Layout, Problem }
 import ./ways_out { are_distances_out, is_shortest_way, leaves_within }
 
@@ -34,7 +34,7 @@ pub spec fn arrives_within(layout: Layout, from: Size, end: Size, moves: Int) ->
 
 spec fn can_arrive(layout: Layout, from: Size, end: Size) -> Bool {
   opaque
-  any moves: Steps { arrives_within(layout, from, end, moves.count) }
+  any moves: StepCount { arrives_within(layout, from, end, moves.count) }
 }
 
 // Allowed moves lead from each place with a share to every other.

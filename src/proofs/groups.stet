@@ -1,8 +1,13 @@
 // Why the search finds the groups.
+//
+// A lemma's lists have no size limit, but a place's number has to fit in a Size to be looked for
+// among the members. The prover assumes that limit in this package's folder, and not in an
+// importer's. So an importer's release depends on each `Size.max_items()` here, though our own
+// proof would pass without it. test/release.sh finds one that's missing.
 
 part of groups
 
-proof fn reaches_in(places: [Place], moves: [(Str, Str)], a: Int, b: Int, steps: Steps) {
+proof fn reaches_in(places: [Place], moves: [(Str, Str)], a: Int, b: Int, steps: StepCount) {
   require is_within(places, moves, a, b, steps.count)
   claim can_reach(places, moves, a, b)
 }
@@ -15,10 +20,10 @@ proof fn reaches_further(places: [Place], moves: [(Str, Str)], a: Int, via: Int,
   require can_reach(places, moves, a, via), are_joined(places, moves, via, b)
   claim can_reach(places, moves, a, b)
 
-  prove every steps: Steps {
+  prove every steps: StepCount {
     if is_within(places, moves, a, via, steps.count) { can_reach(places, moves, a, b) }
   } by {
-    reaches_in(places, moves, a, b, Steps { count: max(steps.count, 0) + 1 })
+    reaches_in(places, moves, a, b, StepCount { count: max(steps.count, 0) + 1 })
   }
 }
 
@@ -30,11 +35,11 @@ proof fn move_joins(layout: Layout, moves: [(Str, Str)], a: Size, b: Size) {
 
 // If no move leads out of some places, no number of moves does.
 proof fn stays_inside(members: [Size], places: [Place], moves: [(Str, Str)], a: Size, b: Size) {
-  require places.size <= Size.max_items()
+  require places.size <= Size.max_items()  // For importers, as the top of this file says.
   require is_closed(members, places, moves), members.has(a), can_reach(places, moves, a, b)
   claim members.has(b)
 
-  prove every steps: Steps {
+  prove every steps: StepCount {
     if is_within(places, moves, a, b, steps.count) { members.has(b) }
   } by {
     steps_stay_inside(members, places, moves, a, b, steps.count)
@@ -57,7 +62,7 @@ proof fn steps_stay_inside(
   b: Size,
   steps: Int,
 ) {
-  require places.size <= Size.max_items()
+  require places.size <= Size.max_items()  // For importers, as the top of this file says.
   require is_closed(members, places, moves), members.has(a), is_within(places, moves, a, b, steps)
   claim members.has(b)
   decreases max(steps, 0)
@@ -76,7 +81,7 @@ proof fn reach_the_same(places: [Place], moves: [(Str, Str)], a: Int, b: Int, c:
   require can_reach(places, moves, a, b)
   claim can_reach(places, moves, c, a) == can_reach(places, moves, c, b)
 
-  prove every steps: Steps {
+  prove every steps: StepCount {
     if is_within(places, moves, a, b, steps.count) {
       can_reach(places, moves, c, a) == can_reach(places, moves, c, b)
     }

@@ -1,4 +1,9 @@
 // Why the search gives the shortest trip.
+//
+// A lemma's lists have no size limit, but `min` is ordinary code, whose lists do. The prover
+// assumes that limit in this package's folder, and not in an importer's. So an importer's release
+// depends on each `Size.max_items()` here, though our own proof would pass without it.
+// test/release.sh finds one that's missing.
 
 part of trips
 
@@ -108,7 +113,7 @@ proof fn distances_are_moves_left(
   }
 
   prove every from in 0..size {
-    every moves: Steps {
+    every moves: StepCount {
       if arrives_within(layout, from, end, moves.count) { moves_left[from] is not none }
     }
   } by {
@@ -128,7 +133,8 @@ proof fn first_is_chosen(
   require are_moves_left(moves_left, layout, end),
     at < layout.places.size,
     moves_left[at] == left + 1
-  require nearer.size <= Size.max_items(), every to in nearer { to < layout.places.size }
+  require nearer.size <= Size.max_items()  // For importers, as the top of this file says.
+  require every to in nearer { to < layout.places.size }
   require every to in 0..layout.places.size {
     nearer.has(to) == (is_allowed(layout, at, to) and moves_left[to] == left)
   }
@@ -138,7 +144,7 @@ proof fn first_is_chosen(
   prove arrives_within(layout, at, end, left + 1) and not arrives_within(layout, at, end, left)
 }
 
-proof fn arrives_in(layout: Layout, from: Size, end: Size, moves: Steps) {
+proof fn arrives_in(layout: Layout, from: Size, end: Size, moves: StepCount) {
   require arrives_within(layout, from, end, moves.count)
   claim can_arrive(layout, from, end)
 }
@@ -147,10 +153,10 @@ proof fn arrives_from_further(layout: Layout, from: Size, to: Size, end: Size) {
   require is_allowed(layout, from, to), can_arrive(layout, to, end)
   claim can_arrive(layout, from, end)
 
-  prove every moves: Steps {
+  prove every moves: StepCount {
     if arrives_within(layout, to, end, moves.count) { can_arrive(layout, from, end) }
   } by {
-    arrives_in(layout, from, end, Steps { count: moves.count + 1 })
+    arrives_in(layout, from, end, StepCount { count: moves.count + 1 })
   }
 }
 
@@ -180,7 +186,7 @@ pub proof fn connected_is_in_one_piece(layout: Layout, moves: [(Str, Str)]) {
 
   prove every from in 0..places.size {
     every end in 0..places.size {
-      every steps: Steps {
+      every steps: StepCount {
         if is_within(places, moves, end, from, steps.count) { can_arrive(layout, from, end) }
       }
     }

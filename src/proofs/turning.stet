@@ -1,9 +1,15 @@
 // Why turning a loop keeps the shares.
+//
+// A lemma's lists have no size limit, but `place_before` is ordinary code, whose lists do. The
+// prover assumes that limit in this package's folder, and not in an importer's. So an importer's
+// release depends on each `Size.max_items()` here, though our own proof would pass without it.
+// test/release.sh finds one that's missing.
 
 part of tickets
 
 proof fn next_move_can_lean(was: Tickets, now: [Row], places: [Size], at: Size, amount: Count) {
-  require at < places.size <= Size.max_items(), is_loop(places, was.layout)
+  require places.size <= Size.max_items()  // For importers, as the top of this file says.
+  require at < places.size, is_loop(places, was.layout)
   require amount < was.exact_count(places[at], place_before(places, at))
   require is_turned_up_to(was.rows, now, places, at, amount)
   claim was.layout.is_open(place_before(places, at), places[at])
@@ -23,9 +29,8 @@ proof fn one_more_is_turned(
   at: Size,
   amount: Count,
 ) {
-  require at < places.size <= Size.max_items(),
-    is_loop(places, layout),
-    was.size == layout.places.size
+  require places.size <= Size.max_items()  // For importers, as the top of this file says.
+  require at < places.size, is_loop(places, layout), was.size == layout.places.size
   require is_turned_up_to(was, before, places, at, amount)
   require is_leaned(before, now, place_before(places, at), places[at], amount)
   claim is_turned_up_to(was, now, places, at + 1, amount)
@@ -34,7 +39,8 @@ proof fn one_more_is_turned(
 }
 
 proof fn turns_one_more(places: [Size], layout: Layout, at: Size, amount: Count) {
-  require at < places.size <= Size.max_items(), is_loop(places, layout)
+  require places.size <= Size.max_items()  // For importers, as the top of this file says.
+  require at < places.size, is_loop(places, layout)
   claim turned(places, at, amount, places[at], place_before(places, at)) >= 0
   claim every a in 0..layout.places.size {
     every b in 0..layout.places.size {
