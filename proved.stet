@@ -107,7 +107,7 @@ pub proof fn momentum_keeps_the_traffic(walk: MomentumWalk, at: Size, to: Size) 
 
   claim scale > 0
   claim every from in places {
-    if table.layout().are_neighbors(at, from) {
+    if table.layout().are_open_neighbors(at, from) {
       walk.momentum.all_ways(from, at) == table.ways(from, at) * scale * table.all_ways(at)
     }
   }
@@ -153,7 +153,7 @@ pub proof fn a_walker_with_momentum_follows_its_row(
   spec table = walk.momentum.chain.value
   spec parts = walk.momentum.exact_parts(from, at)
 
-  require table.layout().are_neighbors(at, from)
+  require table.layout().are_open_neighbors(at, from)
 
   claim walk.momentum.all_ways(from, at) == table.all_ways(at) * parts * 100
   claim walk.momentum.ways(from, at, to)

@@ -112,7 +112,7 @@ pub fn Chain.destinations(self, from: Size) -> List<Size> {
   claim result.all_distinct(to => to)
 
   // No open move is ever closed, so only standing still may be impossible.
-  var possible = @tickets.neighbors(from)
+  var possible = @tickets.open_neighbors(from)
   prove every to in possible { to != from and @ways(from, to) > 0 } by {
     @tickets.open_move_is_kept(from, to)
   }

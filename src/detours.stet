@@ -18,7 +18,7 @@ const few_neighbors = 30
 // A move between two of a place's neighbors, and the tickets that it can give up in each direction.
 data Bypass { a: Size, b: Size, spare: Count }
 
-data Crowded { via: Size, neighbor_count: Int }
+data Crowded { via: Size, open_neighbor_count: Int }
 
 pub fn add_detours(edit tickets: Tickets) {
   proved require is_reversible(tickets) and keeps_part(tickets, 8)
@@ -28,9 +28,9 @@ pub fn add_detours(edit tickets: Tickets) {
   var crowded = List<Crowded>()
   for via in 0..neighbors.size {
     if tickets.stays(via) == 0 { continue }
-    neighbor_count = neighbors[via].count(other => tickets.layout.has_share(other))
-    if neighbor_count > few_neighbors {
-      crowded.push(Crowded { via, neighbor_count })
+    open_neighbor_count = neighbors[via].count(other => tickets.layout.has_share(other))
+    if open_neighbor_count > few_neighbors {
+      crowded.push(Crowded { via, open_neighbor_count })
     } else {
       draw_evenly(edit tickets, via, bypasses(tickets, neighbors, via))
     }
@@ -47,7 +47,7 @@ fn add_crowded_detours(edit tickets: Tickets, crowded: [Crowded]) {
   var search = Search.new(tickets.layout, least_wanted_first(tickets))
 
   // Places with fewer neighbors have fewer moves to choose from, so they go first.
-  for place in crowded.sorted_by(place => place.neighbor_count) {
+  for place in crowded.sorted_by(place => place.open_neighbor_count) {
     draw_in_rounds(edit tickets, edit search, place.via)
   }
 }
@@ -61,7 +61,7 @@ fn least_wanted_first(tickets: Tickets) -> List<(Size, Size)> {
   claim every move in result { tickets.layout.is_open(move.0, move.1) }
 
   stays_beside = List.filled_by(tickets.layout.places.size, place => {
-    tickets.neighbors(place).sum(neighbor => F64(tickets.stays(neighbor)))
+    tickets.open_neighbors(place).sum(neighbor => F64(tickets.stays(neighbor)))
   })
 
   var rng = random.new(0), ranked = List<Ranked>()
@@ -84,7 +84,7 @@ fn draw_in_rounds(edit tickets: Tickets, edit search: Search, via: Size) {
   proved require identical(search.layout, tickets.layout), via < tickets.layout.places.size
   claim is_detoured_from(tickets, old tickets) and identical(search.layout, tickets.layout)
 
-  neighbors = tickets.neighbors(via)
+  neighbors = tickets.open_neighbors(via)
   search.start_at(via, neighbors)
 
   // This is enough rounds to find every move between two neighbors.

@@ -10,7 +10,7 @@ fn expect_no_detour_is_left(sample: Sample) {
   for (a, b) in tickets.layout.open_moves() {
     eighth = metropolis_count(tickets.layout, a, b) / 8
     expect tickets.count(a, b) == tickets.count(b, a) >= eighth
-    for via in tickets.neighbors(a).filter(via => tickets.neighbors(b).has(via)) {
+    for via in tickets.open_neighbors(a).filter(via => tickets.open_neighbors(b).has(via)) {
       expect tickets.stays(via) == 0 or tickets.count(a, b) == eighth
     }
   }

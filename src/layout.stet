@@ -205,7 +205,8 @@ pub spec fn Layout.has_neighbors(self, lists: [List<Size>]) -> Bool {
     and every move in @moves { lists[move.0].has(move.1) and lists[move.1].has(move.0) }
 }
 
-// Returns each place's neighbors, whether or not they have a share.
+// Returns each place's neighbors, whether or not they have a share. Its *open* neighbors are just
+// those that an open move joins to it.
 pub fn Layout.neighbors(self) -> List<List<Size>> {
   claim @has_neighbors(result)
 
@@ -239,18 +240,17 @@ pub fn Layout.open_moves(self) -> List<(Size, Size)> {
 }
 
 // The same as `is_open`, for any numbers.
-pub spec fn Layout.are_neighbors(self, a: Int, b: Int) -> Bool {
+pub spec fn Layout.are_open_neighbors(self, a: Int, b: Int) -> Bool {
   0 <= a < @places.size and 0 <= b < @places.size and @is_open(a, b)
 }
 
-// The number of places with a share that a move joins to this one, if it has a share too.
-pub spec fn Layout.neighbor_count(self, place: Size) -> Int {
-  range_list(0, @places.size).count(other => @are_neighbors(place, other))
+pub spec fn Layout.open_neighbor_count(self, place: Size) -> Int {
+  range_list(0, @places.size).count(other => @are_open_neighbors(place, other))
 }
 
-pub spec fn Layout.has_most_neighbors(self, count: Int) -> Bool {
-  (every place in 0..@places.size { @neighbor_count(place) <= count })
-    and any place in 0..@places.size { @neighbor_count(place) == count }
+pub spec fn Layout.has_most_open_neighbors(self, count: Int) -> Bool {
+  (every place in 0..@places.size { @open_neighbor_count(place) <= count })
+    and any place in 0..@places.size { @open_neighbor_count(place) == count }
 }
 
 pub spec fn is_end(move: (Size, Size), place: Int) -> Bool { move.0 == place or move.1 == place }
@@ -270,15 +270,15 @@ pub fn Layout.moves_at_each_place(self, moves: [(Size, Size)]) -> List<Int> {
   counts
 }
 
-pub proof fn Layout.counts_neighbors(self, moves: [(Size, Size)], place: Size) {
+pub proof fn Layout.counts_open_neighbors(self, moves: [(Size, Size)], place: Size) {
   require @has_open_moves(moves), place < @places.size
-  claim @neighbor_count(place) == moves.count(move => is_end(move, place))
+  claim @open_neighbor_count(place) == moves.count(move => is_end(move, place))
 
   ends_are_neighbors(moves, @places.size, place)
   count_same(
     range_list(0, @places.size),
     other => is_among(moves, place, other),
-    other => @are_neighbors(place, other),
+    other => @are_open_neighbors(place, other),
   )
 }
 

@@ -97,7 +97,7 @@ fn strong_neighbors(tickets: Tickets, from: Size, least: Count) -> Set<Size> {
   proved require is_within_seven_to_one(tickets), from < tickets.layout.places.size
   claim every to in result { tickets.layout.is_open(from, to) }
 
-  Set.of(tickets.neighbors(from).filter(to => spare(tickets, from, to) > least))
+  Set.of(tickets.open_neighbors(from).filter(to => spare(tickets, from, to) > least))
 }
 
 // Turns a loop by all that its narrowest move can spare.

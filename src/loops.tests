@@ -12,7 +12,7 @@ test "a later pass never undoes the direction that a move was given" (seed: Int)
     before = copy tickets
     turn_strong_loops(edit tickets, least)
     for from in 0..10 {
-      for to in tickets.neighbors(from).filter(to => lead(before, from, to) > 0) {
+      for to in tickets.open_neighbors(from).filter(to => lead(before, from, to) > 0) {
         expect lead(tickets, from, to) >= lead(before, from, to)
       }
     }

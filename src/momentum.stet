@@ -26,17 +26,17 @@ pub type Momentum {
     and every at, junction in @junctions { junction.is_at(at, @chain.tickets) }
 
 // The places that an open move joins to one place, in order. Each has that slot on the wheel.
-type Junction { neighbors: List<Size>, wheel: Wheel }
-  claim @wheel.slots() == @neighbors.size
-  claim every j in 0..@neighbors.size {
-    every i in 0..j { @neighbors[i] < @neighbors[j] }
+type Junction { open_neighbors: List<Size>, wheel: Wheel }
+  claim @wheel.slots() == @open_neighbors.size
+  claim every j in 0..@open_neighbors.size {
+    every i in 0..j { @open_neighbors[i] < @open_neighbors[j] }
   }
 
 spec fn Junction.is_at(self, at: Size, tickets: Tickets) -> Bool {
   at < tickets.layout.places.size
     and held_by(tickets, at) <= most_tickets
-    and are_neighbors_of(@neighbors, at, tickets.layout)
-    and every slot, other in @neighbors {
+    and are_open_neighbors_of(@open_neighbors, at, tickets.layout)
+    and every slot, other in @open_neighbors {
       @wheel.width(slot) == tickets.exact_count(other, at) * tickets.exact_count(at, other)
         and 0 < tickets.exact_count(other, at) * @wheel.spread <= held_by(tickets, at)
     }
@@ -48,10 +48,10 @@ spec fn held_by(tickets: Tickets, at: Size) -> Int {
   tickets.layout.places[at].share * tickets.per_share
 }
 
-spec fn are_neighbors_of(neighbors: [Size], at: Size, layout: Layout) -> Bool {
-  (every other in neighbors { layout.are_neighbors(at, other) })
+spec fn are_open_neighbors_of(neighbors: [Size], at: Size, layout: Layout) -> Bool {
+  (every other in neighbors { layout.are_open_neighbors(at, other) })
     and every other in 0..layout.places.size {
-      if layout.are_neighbors(at, other) { neighbors.has(other) }
+      if layout.are_open_neighbors(at, other) { neighbors.has(other) }
     }
 }
 
@@ -80,7 +80,7 @@ fn Junction.new(tickets: Tickets, at: Size) -> Junction {
   proved require at < tickets.layout.places.size and held_by(tickets, at) <= most_tickets
   claim result.is_at(at, tickets)
 
-  neighbors = tickets.neighbors(at).sorted()
+  neighbors = tickets.open_neighbors(at).sorted()
   proof traffic_fits(tickets, at, neighbors)
   widths = neighbors.map(other => slot_width(tickets, at, other))
   is_even = neighbors.all(other => {
@@ -89,7 +89,7 @@ fn Junction.new(tickets: Tickets, at: Size) -> Junction {
   })
 
   prove widths.sum() <= longest_wheel by { widths_fit(tickets, at, neighbors, widths) }
-  Junction { neighbors, wheel: Wheel.new(widths, is_even) }
+  Junction { open_neighbors: neighbors, wheel: Wheel.new(widths, is_even) }
 }
 
 // By the table, the traffic that turns back along a move is in proportion to the product of its
@@ -104,31 +104,34 @@ fn slot_width(tickets: Tickets, at: Size, other: Size) -> Count {
 }
 
 fn Junction.slot_of(self, place: Size) -> Size? {
-  claim (result is not none) == @neighbors.has(place)
-  claim if result is some(slot) { slot < @neighbors.size and @neighbors[slot] == place }
+  claim (result is not none) == @open_neighbors.has(place)
+  claim if result is some(slot) {
+    slot < @open_neighbors.size and @open_neighbors[slot] == place
+  }
+
   claim if result is some(slot) { slot == @slot(place) }
 
-  slot = @neighbors.partition_point(neighbor => neighbor < place)
-  if @neighbors.get(slot) == place { slot } else { none }
+  slot = @open_neighbors.partition_point(neighbor => neighbor < place)
+  if @open_neighbors.get(slot) == place { slot } else { none }
 }
 
 // The same, for claims about a neighbor.
 spec fn Junction.slot(self, place: Int) -> Int {
-  @neighbors.find_where(neighbor => neighbor == place) else 0
+  @open_neighbors.find_where(neighbor => neighbor == place) else 0
 }
 
 // Returns the places that an open move joins to this one, in order.
-pub fn Momentum.neighbors(self, at: Size) -> [Size] {
+pub fn Momentum.open_neighbors(self, at: Size) -> [Size] {
   proved require at < @chain.layout().places.size
   claim every other in result { other < @chain.layout().places.size }
 
-  @junctions[at].neighbors
+  @junctions[at].open_neighbors
 }
 
 // For a walker that came from `from`, the chance that a step from `at` ends at `to` is exactly
 // `@ways(from, at, to) / @all_ways(from, at)`.
 pub spec fn Momentum.ways(self, from: Int, at: Size, to: Int) -> Int {
-  if not @chain.layout().are_neighbors(at, from) { return @chain.ways(at, to) }
+  if not @chain.layout().are_open_neighbors(at, from) { return @chain.ways(at, to) }
 
   spec by_table = @chain.ways(at, to) * @exact_parts(from, at)
   spec at_full = @redrawn(from, at, to) + if to == from { 0 } else { by_table }
@@ -138,13 +141,13 @@ pub spec fn Momentum.ways(self, from: Int, at: Size, to: Int) -> Int {
 pub spec fn Momentum.all_ways(self, from: Int, at: Size) -> Int {
   require at < @chain.layout().places.size
 
-  if not @chain.layout().are_neighbors(at, from) { return @chain.all_ways(at) }
+  if not @chain.layout().are_open_neighbors(at, from) { return @chain.all_ways(at) }
   @chain.all_ways(at) * @exact_parts(from, at) * 100
 }
 
 // How much of the arc for walkers from one neighbor lies over another's slot.
 spec fn Momentum.redrawn(self, from: Int, at: Size, to: Int) -> Int {
-  if not @chain.layout().are_neighbors(at, to) { return 0 }
+  if not @chain.layout().are_open_neighbors(at, to) { return 0 }
   spec junction = @junctions[at]
   junction.wheel.exact_overlap(junction.slot(from), junction.slot(to))
 }
@@ -232,7 +235,7 @@ pub fn Momentum.total(self, from: Size, at: Size) -> Count {
 
 // With each ticket split into this many parts, those that turn back are the points of the arc.
 fn Momentum.parts(self, from: Size, at: Size) -> Int {
-  proved require @chain.layout().are_neighbors(at, from)
+  proved require @chain.layout().are_open_neighbors(at, from)
   claim result == @exact_parts(from, at) and 0 < result <= most_tickets
 
   proof arc_is_the_way_back(self, from, at)
@@ -250,7 +253,10 @@ pub spec fn Momentum.is_step(
 ) -> Bool {
   require at < @chain.layout().places.size
 
-  if not @chain.layout().are_neighbors(at, from) { return @chain.is_step(at, to, before, after) }
+  if not @chain.layout().are_open_neighbors(at, from) {
+    return @chain.is_step(at, to, before, after)
+  }
+
   (to != from and @chain.is_step(at, to, before, after)) or any between: Rng {
     @chain.is_step(at, from, before, between) and @is_redrawn(from, at, to, between, after)
   }
@@ -284,7 +290,7 @@ pub spec fn Momentum.redraw_ends_at(
   to: Int,
 ) -> Bool {
   if roll >= @percent { return to == from }
-  if not @chain.layout().are_neighbors(at, to) { return false }
+  if not @chain.layout().are_open_neighbors(at, to) { return false }
   spec junction = @junctions[at]
   junction.wheel.lands(junction.slot(from), offset, junction.slot(to))
 }
@@ -304,8 +310,9 @@ pub fn Momentum.step(self, from: Size, at: Size, edit rng: Rng) -> Size {
 }
 
 fn Momentum.redraw(self, from: Size, at: Size, slot: Size, edit rng: Rng) -> Size {
-  proved require @chain.layout().are_neighbors(at, from) and slot == @junctions[at].slot(from)
-  claim @chain.layout().are_neighbors(at, result) and @is_redrawn(from, at, result, old rng, rng)
+  proved require @chain.layout().are_open_neighbors(at, from) and slot == @junctions[at].slot(from)
+  claim @chain.layout().are_open_neighbors(at, result)
+    and @is_redrawn(from, at, result, old rng, rng)
 
   proof arc_is_the_way_back(self, from, at)
   junction = @junctions[at]
@@ -314,7 +321,11 @@ fn Momentum.redraw(self, from: Size, at: Size, slot: Size, edit rng: Rng) -> Siz
 
   // The arc's length may not fit in an Int, but its two factors do.
   offset = i128(rng.below(Int(@chain.tickets.count(at, from)))) * parts + rng.below(parts)
-  if roll < @percent { junction.neighbors[junction.wheel.landing(slot, offset)] } else { from }
+  if roll < @percent {
+    junction.open_neighbors[junction.wheel.landing(slot, offset)]
+  } else {
+    from
+  }
 }
 
 // Returns the part of all steps that turn back, in the long run.

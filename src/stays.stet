@@ -125,7 +125,7 @@ fn lingering_neighbors(tickets: Tickets, place: Size) -> Set<Size> {
     tickets.layout.is_open(place, neighbor) and tickets.exact_count(neighbor, neighbor) > 0
   }
 
-  Set.of(tickets.neighbors(place).filter(neighbor => tickets.stays(neighbor) > 0))
+  Set.of(tickets.open_neighbors(place).filter(neighbor => tickets.stays(neighbor) > 0))
 }
 
 fn share_move(edit tickets: Tickets, edit lingering_beside: List<Set<Size>>, a: Size, b: Size) {
@@ -193,7 +193,7 @@ fn forget_if_spent(edit lingering_beside: List<Set<Size>>, tickets: Tickets, pla
   }
 
   if tickets.stays(place) > 0 { return }
-  neighbors = tickets.neighbors(place)
+  neighbors = tickets.open_neighbors(place)
   for done, neighbor in neighbors {
     invariant every other, beside in lingering_beside {
       every member in beside {

@@ -21,8 +21,8 @@ test "a move gives lingerers all that it can spare, and no more" (seed: Int) {
     half = filled.count(a, b) / 2
     kept = max(half - half % 2, metropolis_count(tickets.layout, a, b))
     expect tickets.count(a, b) == tickets.count(b, a) >= kept
-    for beside_a in tickets.neighbors(a).filter(place => tickets.stays(place) > 0) {
-      for beside_b in tickets.neighbors(b).filter(place => tickets.stays(place) > 0) {
+    for beside_a in tickets.open_neighbors(a).filter(place => tickets.stays(place) > 0) {
+      for beside_b in tickets.open_neighbors(b).filter(place => tickets.stays(place) > 0) {
         expect beside_a == beside_b or tickets.count(a, b) == kept
       }
     }

@@ -122,7 +122,7 @@ pub fn Tickets.stays(self, place: Size) -> Count {
 }
 
 // Returns the places that an open move joins to this one.
-pub fn Tickets.neighbors(self, place: Size) -> List<Size> {
+pub fn Tickets.open_neighbors(self, place: Size) -> List<Size> {
   proved require place < @layout.places.size
   claim result.all_distinct(other => other)
   claim every other in result { @layout.is_open(place, other) }

@@ -65,7 +65,7 @@ pub fn Times.with_momentum(momentum: Momentum) -> Times {
     invariant every state in states { state.is_in(momentum) }
 
     starts.push(states.size)
-    origins = [at] + momentum.neighbors(at)
+    origins = [at] + momentum.open_neighbors(at)
     states.extend(origins.map(from => State { from, at }))
     targets.push(origins.size)
   }

@@ -43,7 +43,7 @@ proof fn follows_the_rule(tickets: Tickets, moves: [(Size, Size)], most_neighbor
   spec layout = tickets.layout
 
   require layout.has_open_moves(moves), has_untuned(tickets.rows, layout, moves)
-  require layout.has_most_neighbors(most_neighbors)
+  require layout.has_most_open_neighbors(most_neighbors)
   require tickets.per_share == max(most_neighbors, 1) * tickets_per_proposal
 
   claim every a in 0..layout.places.size {

@@ -81,7 +81,8 @@ proof fn traffic_fits(tickets: Tickets, at: Size, neighbors: [Size]) {
   spec slots = range_list(0, neighbors.size)
 
   require at < tickets.layout.places.size
-  require are_neighbors_of(neighbors, at, tickets.layout), neighbors.all_distinct(other => other)
+  require are_open_neighbors_of(neighbors, at, tickets.layout),
+    neighbors.all_distinct(other => other)
 
   claim slots.sum(slot => arriving_at(tickets, at, neighbors, slot)) <= held_by(tickets, at)
   claim every other in neighbors {
@@ -132,7 +133,8 @@ proof fn widths_fit(tickets: Tickets, at: Size, neighbors: [Size], widths: [Coun
   spec slots = range_list(0, neighbors.size)
 
   require at < tickets.layout.places.size, held_by(tickets, at) <= most_tickets
-  require are_neighbors_of(neighbors, at, tickets.layout), neighbors.all_distinct(other => other)
+  require are_open_neighbors_of(neighbors, at, tickets.layout),
+    neighbors.all_distinct(other => other)
   require widths.size == neighbors.size,
     every slot, other in neighbors {
       widths[slot] == tickets.exact_count(other, at) * tickets.exact_count(at, other)
@@ -155,9 +157,9 @@ proof fn widths_fit(tickets: Tickets, at: Size, neighbors: [Size], widths: [Coun
 }
 
 proof fn arc_is_the_way_back(momentum: Momentum, from: Int, at: Size) {
-  require momentum.chain.layout().are_neighbors(at, from)
-  claim 0 <= momentum.junctions[at].slot(from) < momentum.junctions[at].neighbors.size
-  claim momentum.junctions[at].neighbors[momentum.junctions[at].slot(from)] == from
+  require momentum.chain.layout().are_open_neighbors(at, from)
+  claim 0 <= momentum.junctions[at].slot(from) < momentum.junctions[at].open_neighbors.size
+  claim momentum.junctions[at].open_neighbors[momentum.junctions[at].slot(from)] == from
   claim momentum.junctions[at].wheel.arc_length(momentum.junctions[at].slot(from))
     == momentum.chain.ways(at, from) * momentum.exact_parts(from, at)
   claim 0 < momentum.exact_parts(from, at) <= momentum.chain.all_ways(at) <= most_tickets
@@ -168,7 +170,7 @@ proof fn arc_is_the_way_back(momentum: Momentum, from: Int, at: Size) {
 }
 
 proof fn redrawn_fits(momentum: Momentum, from: Int, at: Size, to: Int) {
-  require momentum.chain.layout().are_neighbors(at, from)
+  require momentum.chain.layout().are_open_neighbors(at, from)
   claim 0
     <= momentum.redrawn(from, at, to)
     <= momentum.chain.ways(at, from) * momentum.exact_parts(from, at)
@@ -179,7 +181,7 @@ proof fn redrawn_fits(momentum: Momentum, from: Int, at: Size, to: Int) {
 proof fn ways_fit(momentum: Momentum, from: Int, at: Size, to: Int) {
   spec parts = momentum.exact_parts(from, at)
 
-  require momentum.chain.layout().are_neighbors(at, from)
+  require momentum.chain.layout().are_open_neighbors(at, from)
 
   claim 0 <= momentum.redrawn(from, at, to)
   claim 0 <= momentum.chain.ways(at, to) * parts <= momentum.chain.all_ways(at) * parts
@@ -210,9 +212,9 @@ proof fn opens_no_way(momentum: Momentum, from: Int, at: Size, to: Int) {
   claim momentum.ways(from, at, to) >= 0
   claim momentum.chain.ways(at, to) > 0 or momentum.ways(from, at, to) == 0
 
-  if momentum.chain.layout().are_neighbors(at, from) {
+  if momentum.chain.layout().are_open_neighbors(at, from) {
     ways_fit(momentum, from, at, to)
-    if momentum.chain.layout().are_neighbors(at, to) { arc_is_the_way_back(momentum, to, at) }
+    if momentum.chain.layout().are_open_neighbors(at, to) { arc_is_the_way_back(momentum, to, at) }
   }
 }
 
@@ -230,7 +232,7 @@ pub proof fn row_adds_up(momentum: Momentum, from: Int, at: Size) {
   }
 
   ways_add_up(chain, at)
-  if chain.layout().are_neighbors(at, from) {
+  if chain.layout().are_open_neighbors(at, from) {
     spec parts = momentum.exact_parts(from, at)
     spec percent = momentum.percent
     redraws_add_up(momentum, from, at)
@@ -256,7 +258,7 @@ pub proof fn row_adds_up(momentum: Momentum, from: Int, at: Size) {
 proof fn redraws_add_up(momentum: Momentum, from: Int, at: Size) {
   spec size = momentum.chain.layout().places.size
 
-  require momentum.chain.layout().are_neighbors(at, from)
+  require momentum.chain.layout().are_open_neighbors(at, from)
 
   claim range_list(0, size).sum(to => momentum.redrawn(from, at, to))
     == momentum.chain.ways(at, from) * momentum.exact_parts(from, at)
@@ -265,7 +267,7 @@ proof fn redraws_add_up(momentum: Momentum, from: Int, at: Size) {
   arc_is_the_way_back(momentum, from, at)
   wheel.arc_is_dealt_out(junction.wheel, junction.slot(from))
   sum_by_slots(
-    junction.neighbors,
+    junction.open_neighbors,
     size,
     to => momentum.redrawn(from, at, to),
     slot => junction.wheel.exact_overlap(junction.slot(from), slot),
@@ -295,11 +297,11 @@ pub spec fn Momentum.scale(self, at: Size) -> Int {
 
 // The same as `ways`, but only counting the walkers that came along an open move.
 pub spec fn Momentum.departures(self, from: Int, at: Size, to: Int) -> Int {
-  if @chain.layout().are_neighbors(at, from) { @ways(from, at, to) } else { 0 }
+  if @chain.layout().are_open_neighbors(at, from) { @ways(from, at, to) } else { 0 }
 }
 
 spec fn Momentum.redrawn_from(self, from: Int, at: Size, to: Int) -> Int {
-  if @chain.layout().are_neighbors(at, from) { @redrawn(from, at, to) } else { 0 }
+  if @chain.layout().are_open_neighbors(at, from) { @redrawn(from, at, to) } else { 0 }
 }
 
 proof fn redraws_refill(momentum: Momentum, at: Size, to: Int) {
@@ -308,18 +310,18 @@ proof fn redraws_refill(momentum: Momentum, at: Size, to: Int) {
   require at < size
 
   claim range_list(0, size).sum(from => momentum.redrawn_from(from, at, to))
-    == if momentum.chain.layout().are_neighbors(at, to) {
+    == if momentum.chain.layout().are_open_neighbors(at, to) {
       momentum.chain.ways(at, to) * momentum.exact_parts(to, at)
     } else {
       0
     }
 
-  if momentum.chain.layout().are_neighbors(at, to) {
+  if momentum.chain.layout().are_open_neighbors(at, to) {
     spec junction = momentum.junctions[at]
     arc_is_the_way_back(momentum, to, at)
     wheel.slot_is_refilled(junction.wheel, junction.slot(to))
     sum_by_slots(
-      junction.neighbors,
+      junction.open_neighbors,
       size,
       from => momentum.redrawn_from(from, at, to),
       slot => junction.wheel.exact_overlap(slot, junction.slot(to)),
@@ -356,7 +358,7 @@ pub proof fn departures_add_up(momentum: Momentum, at: Size, to: Size) {
     momentum.departures(from, at, to)
       == traffic(chain.tickets, from, at) * by_table
         + momentum.redrawn_from(from, at, to) * percent
-        - if from == to and chain.layout().are_neighbors(at, to) {
+        - if from == to and chain.layout().are_open_neighbors(at, to) {
           chain.ways(at, to) * momentum.exact_parts(to, at) * percent
         } else {
           0
@@ -383,7 +385,7 @@ pub proof fn only_turning_back_loses(momentum: Momentum, from: Size, at: Size, t
   claim if to == from { with_momentum <= by_table } else { with_momentum >= by_table }
   claim if to == at { with_momentum == by_table }
 
-  if momentum.chain.layout().are_neighbors(at, from) {
+  if momentum.chain.layout().are_open_neighbors(at, from) {
     redrawn_fits(momentum, from, at, to)
     spec unchanged = momentum.chain.ways(at, to) * momentum.exact_parts(from, at) * 100
     prove by_table == unchanged * momentum.chain.all_ways(at)
@@ -399,7 +401,7 @@ pub spec fn Momentum.offsets_to(self, from: Int, at: Size, roll: Int, to: Int) -
 proof fn offsets_are_counted(momentum: Momentum, from: Int, at: Size, roll: Int, to: Int) {
   spec length = momentum.chain.ways(at, from) * momentum.exact_parts(from, at)
 
-  require momentum.chain.layout().are_neighbors(at, from)
+  require momentum.chain.layout().are_open_neighbors(at, from)
 
   claim momentum.offsets_to(from, at, roll, to)
     == if roll < momentum.percent {
@@ -411,7 +413,7 @@ proof fn offsets_are_counted(momentum: Momentum, from: Int, at: Size, roll: Int,
     }
 
   arc_is_the_way_back(momentum, from, at)
-  if roll < momentum.percent and momentum.chain.layout().are_neighbors(at, to) {
+  if roll < momentum.percent and momentum.chain.layout().are_open_neighbors(at, to) {
     spec junction = momentum.junctions[at]
     wheel.landings_match_overlap(junction.wheel, junction.slot(from), junction.slot(to))
     count_same(
@@ -426,7 +428,7 @@ pub proof fn redraws_are_counted(momentum: Momentum, from: Size, at: Size, to: S
   spec rolls = range_list(0, 100)
   spec parts = momentum.exact_parts(from, at)
 
-  require momentum.chain.layout().are_neighbors(at, from)
+  require momentum.chain.layout().are_open_neighbors(at, from)
 
   claim momentum.ways(from, at, to)
     == rolls.sum(roll => momentum.offsets_to(from, at, roll, to))

@@ -42,7 +42,7 @@ pub proof fn Tickets.count_fits(self, from: Int, to: Int) {
   spec places = @layout.places
 
   claim @exact_count(from, to) >= 0
-  claim @exact_count(from, to) == 0 or from == to or @layout.are_neighbors(from, to)
+  claim @exact_count(from, to) == 0 or from == to or @layout.are_open_neighbors(from, to)
   claim if 0 <= from < places.size { @exact_count(from, to) <= places[from].share * @per_share }
   claim if 0 <= to < places.size { @exact_count(from, to) <= places[to].share * @per_share }
 

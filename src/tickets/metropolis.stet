@@ -10,7 +10,7 @@ const tickets_per_proposal = 240
 pub spec fn Tickets.is_metropolis(self) -> Bool {
   spec places = @layout.places
   any most_neighbors: Size {
-    @layout.has_most_neighbors(most_neighbors) and every a, from in places {
+    @layout.has_most_open_neighbors(most_neighbors) and every a, from in places {
       every b, to in places {
         a == b
           or @exact_count(a, b) * max(most_neighbors, 1)
@@ -61,12 +61,12 @@ pub fn Tickets.metropolis(take layout: Layout) -> Tickets {
   }
 
   prove every place in 0..rows.size {
-    layout.neighbor_count(place) == moves.count(move => is_end(move, place))
+    layout.open_neighbor_count(place) == moves.count(move => is_end(move, place))
   } by {
-    layout.counts_neighbors(moves, place)
+    layout.counts_open_neighbors(moves, place)
   }
 
-  prove layout.has_most_neighbors(most_neighbors)
+  prove layout.has_most_open_neighbors(most_neighbors)
   proof untuned_are_kept(rows, layout, moves)
   tickets = Tickets { layout, per_share, rows }
   proof follows_the_rule(tickets, moves, most_neighbors)
