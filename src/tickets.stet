@@ -17,42 +17,46 @@ import ./rules { is_reversible }
 pub type Count = i128 where it >= 0
 
 // The number of a place's tickets that name each destination.
-type Row = Map<Size, Count>
+type Tally = Map<Size, Count>
 
-pub type Tickets { pub readonly layout: Layout, pub readonly per_share: Int, rows: List<Row> }
-  claim @per_share > 0 and @rows.size == @layout.places.size
-  claim is_balanced(@rows, @layout, @per_share)
-  claim uses_only_moves(@rows, @layout)
-  claim every move in @layout.moves { is_kept(@rows, @layout, move.0, move.1) }
+pub type Tickets { pub readonly layout: Layout, pub readonly per_share: Int, tallies: List<Tally> }
+  claim @per_share > 0 and @tallies.size == @layout.places.size
+  claim is_balanced(@tallies, @layout, @per_share)
+  claim uses_only_moves(@tallies, @layout)
+  claim every move in @layout.moves { is_kept(@tallies, @layout, move.0, move.1) }
 
-spec fn count_in(rows: [Row], from: Int, to: Int) -> Int {
-  if 0 <= from < rows.size and 0 <= to < rows.size { rows[from].get(to) else 0 } else { 0 }
+spec fn count_in(tallies: [Tally], from: Int, to: Int) -> Int {
+  if 0 <= from < tallies.size and 0 <= to < tallies.size { tallies[from].get(to) else 0 } else { 0 }
 }
 
-spec fn held_by(rows: [Row], from: Int) -> Int {
-  range_list(0, rows.size).sum(to => count_in(rows, from, to))
+spec fn held_by(tallies: [Tally], from: Int) -> Int {
+  range_list(0, tallies.size).sum(to => count_in(tallies, from, to))
 }
 
-spec fn naming(rows: [Row], to: Int) -> Int {
-  range_list(0, rows.size).sum(from => count_in(rows, from, to))
+spec fn naming(tallies: [Tally], to: Int) -> Int {
+  range_list(0, tallies.size).sum(from => count_in(tallies, from, to))
 }
 
-spec fn is_balanced(rows: [Row], layout: Layout, per_share: Int) -> Bool {
+spec fn is_balanced(tallies: [Tally], layout: Layout, per_share: Int) -> Bool {
   every number, place in layout.places {
-    held_by(rows, number) == place.share * per_share
-      and naming(rows, number) == place.share * per_share
+    held_by(tallies, number) == place.share * per_share
+      and naming(tallies, number) == place.share * per_share
   }
 }
 
-spec fn uses_only_moves(rows: [Row], layout: Layout) -> Bool {
-  every from, row in rows {
-    every to, _ in row { to == from or layout.is_open(from, to) }
+spec fn uses_only_moves(tallies: [Tally], layout: Layout) -> Bool {
+  every from, tally in tallies {
+    every to, _ in tally { to == from or layout.is_open(from, to) }
   }
 }
 
 // If this move is open, some ticket takes it in each direction.
-spec fn is_kept(rows: [Row], layout: Layout, a: Size, b: Size) -> Bool {
-  if layout.is_open(a, b) { count_in(rows, a, b) > 0 and count_in(rows, b, a) > 0 } else { true }
+spec fn is_kept(tallies: [Tally], layout: Layout, a: Size, b: Size) -> Bool {
+  if layout.is_open(a, b) {
+    count_in(tallies, a, b) > 0 and count_in(tallies, b, a) > 0
+  } else {
+    true
+  }
 }
 
 // What a place gains when `amount` passes from one place to another.
@@ -60,26 +64,31 @@ spec fn gain(place: Int, receiver: Int, giver: Int, amount: Int) -> Int {
   (if place == receiver { amount } else { 0 }) - (if place == giver { amount } else { 0 })
 }
 
-fn add(edit rows: List<Row>, from: Size, to: Size, change: i128) {
-  require from < rows.size, to < rows.size
-  proved require 0 <= count_in(rows, from, to) + change < 1 << 127
+fn add(edit tallies: List<Tally>, from: Size, to: Size, change: i128) {
+  require from < tallies.size, to < tallies.size
+  proved require 0 <= count_in(tallies, from, to) + change < 1 << 127
   claim never panics
-  claim only_count_changes(old rows, rows, from, to, change)
-  claim every place in 0..rows.size { sums_follow(old rows, rows, from, to, change, place) }
-  claim every a in 0..rows.size {
+  claim only_count_changes(old tallies, tallies, from, to, change)
+  claim every place in 0..tallies.size {
+    sums_follow(old tallies, tallies, from, to, change, place)
+  }
+
+  claim every a in 0..tallies.size {
     every b: Size {
-      rows[a].has(b) == ((old rows)[a].has(b) or (a == from and b == to))
+      tallies[a].has(b) == ((old tallies)[a].has(b) or (a == from and b == to))
     }
   }
 
-  rows[from].get_or_insert(to, 0) += change
+  tallies[from].get_or_insert(to, 0) += change
 
-  prove every place in 0..rows.size { sums_follow(old rows, rows, from, to, change, place) } by {
-    sums_of_one_change(old rows, rows, from, to, change, place)
+  prove every place in 0..tallies.size {
+    sums_follow(old tallies, tallies, from, to, change, place)
+  } by {
+    sums_of_one_change(old tallies, tallies, from, to, change, place)
   }
 }
 
-spec fn only_count_changes(was: [Row], now: [Row], from: Int, to: Int, change: Int) -> Bool {
+spec fn only_count_changes(was: [Tally], now: [Tally], from: Int, to: Int, change: Int) -> Bool {
   now.size == was.size and every a in 0..was.size {
     every b in 0..was.size {
       count_in(now, a, b) == count_in(was, a, b) + if a == from and b == to { change } else { 0 }
@@ -87,7 +96,14 @@ spec fn only_count_changes(was: [Row], now: [Row], from: Int, to: Int, change: I
   }
 }
 
-spec fn sums_follow(was: [Row], now: [Row], from: Int, to: Int, change: Int, place: Int) -> Bool {
+spec fn sums_follow(
+  was: [Tally],
+  now: [Tally],
+  from: Int,
+  to: Int,
+  change: Int,
+  place: Int,
+) -> Bool {
   held_by(now, place) == held_by(was, place) + (if place == from { change } else { 0 })
     and naming(now, place) == naming(was, place) + (if place == to { change } else { 0 })
 }
@@ -107,12 +123,12 @@ pub fn Tickets.count(self, from: Size, to: Size) -> Count {
   claim result == 0 or to == from or @layout.is_open(from, to)
   claim result <= @layout.places[from].share * @per_share < (1 << 126) - 4
 
-  proof counts_fit(@rows, @layout, @per_share)
-  @rows[from].get(to) else 0
+  proof counts_fit(@tallies, @layout, @per_share)
+  @tallies[from].get(to) else 0
 }
 
 // The same, for claims.
-pub spec fn Tickets.exact_count(self, from: Int, to: Int) -> Int { count_in(@rows, from, to) }
+pub spec fn Tickets.exact_count(self, from: Int, to: Int) -> Int { count_in(@tallies, from, to) }
 
 // Returns the number of a place's tickets that stand still.
 pub fn Tickets.stays(self, place: Size) -> Count {
@@ -131,10 +147,10 @@ pub fn Tickets.open_neighbors(self, place: Size) -> List<Size> {
   }
 
   prove every other in 0..@layout.places.size {
-    if @layout.is_open(place, other) { other != place and @rows[place].keys().has(other) }
+    if @layout.is_open(place, other) { other != place and @tallies[place].keys().has(other) }
   } by {
     @open_move_is_kept(place, other)
   }
 
-  @rows[place].keys().filter(to => to != place)
+  @tallies[place].keys().filter(to => to != place)
 }

@@ -9,10 +9,10 @@ pub proof fn names_match_counts(tickets: Tickets, from: Size, to: Size) {
       .count(ticket => tickets.name_on(from, ticket) == to)
     == tickets.exact_count(from, to)
 
-  entries = tickets.rows[from].entry_list()
-  row_adds_up(tickets, from)
+  entries = tickets.tallies[from].entry_list()
+  tally_adds_up(tickets, from)
   names_match_entries(entries, 0, to)
-  lookup_is_a_sum(tickets.rows[from], to)
+  lookup_is_a_sum(tickets.tallies[from], to)
 }
 
 spec fn value_if(entry: MapEntry<Size, Count>, to: Int) -> Int {
@@ -49,17 +49,17 @@ proof fn names_its_entry(entries: [MapEntry<Size, Count>], first: Int, at: Int, 
   }
 }
 
-proof fn lookup_is_a_sum(row: Row, to: Size) {
-  claim row.entry_list().sum(entry => value_if(entry, to)) == (row.get(to) else 0)
+proof fn lookup_is_a_sum(tally: Tally, to: Size) {
+  claim tally.entry_list().sum(entry => value_if(entry, to)) == (tally.get(to) else 0)
 }
 
-proof fn row_adds_up(tickets: Tickets, from: Size) {
-  require from < tickets.rows.size
-  claim tickets.rows[from].entry_list().sum(entry => entry.value)
+proof fn tally_adds_up(tickets: Tickets, from: Size) {
+  require from < tickets.tallies.size
+  claim tickets.tallies[from].entry_list().sum(entry => entry.value)
     == tickets.layout.places[from].share * tickets.per_share
 
-  entries = tickets.rows[from].entry_list()
-  places = range_list(0, tickets.rows.size)
+  entries = tickets.tallies[from].entry_list()
+  places = range_list(0, tickets.tallies.size)
   prove every entry in entries { places.sum(to => value_if(entry, to)) == entry.value } by {
     sum_differs_at(places, entry.key, to => value_if(entry, to), _ => 0)
   }
@@ -69,6 +69,6 @@ proof fn row_adds_up(tickets: Tickets, from: Size) {
     places,
     (entry, to) => value_if(entry, to),
     entry => entry.value,
-    to => count_in(tickets.rows, from, to),
+    to => count_in(tickets.tallies, from, to),
   )
 }

@@ -13,7 +13,14 @@ pub proof fn counts_add_up(tickets: Tickets, place: Size) {
     == tickets.layout.places[place].share * tickets.per_share
 }
 
-proof fn sums_of_one_change(was: [Row], now: [Row], from: Int, to: Int, change: Int, place: Int) {
+proof fn sums_of_one_change(
+  was: [Tally],
+  now: [Tally],
+  from: Int,
+  to: Int,
+  change: Int,
+  place: Int,
+) {
   require 0 <= from < was.size, 0 <= to < was.size, 0 <= place < was.size
   require only_count_changes(was, now, from, to, change)
   claim sums_follow(was, now, from, to, change, place)
@@ -29,11 +36,13 @@ pub proof fn Tickets.open_move_is_kept(self, a: Size, b: Size) {
 }
 
 // No count is over its place's total, which is the product of two Ints. So two add up in an i128.
-proof fn counts_fit(rows: [Row], layout: Layout, per_share: Int) {
-  require rows.size == layout.places.size, is_balanced(rows, layout, per_share), per_share < 1 << 63
+proof fn counts_fit(tallies: [Tally], layout: Layout, per_share: Int) {
+  require tallies.size == layout.places.size,
+    is_balanced(tallies, layout, per_share),
+    per_share < 1 << 63
   claim every from, place in layout.places {
-    every to in 0..rows.size {
-      count_in(rows, from, to) <= place.share * per_share < (1 << 126) - 4
+    every to in 0..tallies.size {
+      count_in(tallies, from, to) <= place.share * per_share < (1 << 126) - 4
     }
   }
 }
@@ -47,8 +56,8 @@ pub proof fn Tickets.count_fits(self, from: Int, to: Int) {
   claim if 0 <= to < places.size { @exact_count(from, to) <= places[to].share * @per_share }
 
   if 0 <= from < places.size and 0 <= to < places.size {
-    term_fits(places.size, to, other => count_in(@rows, from, other))
-    term_fits(places.size, from, other => count_in(@rows, other, to))
+    term_fits(places.size, to, other => count_in(@tallies, from, other))
+    term_fits(places.size, from, other => count_in(@tallies, other, to))
   }
 }
 
@@ -61,12 +70,12 @@ pub proof fn Tickets.two_counts_fit(self, from: Size, a: Int, b: Int) {
 
   @count_fits(from, a)
   if 0 <= b < size {
-    term_fits(size, b, to => if to == a { 0 } else { count_in(@rows, from, to) })
+    term_fits(size, b, to => if to == a { 0 } else { count_in(@tallies, from, to) })
     sum_differs_at(
       range_list(0, size),
       a,
-      to => count_in(@rows, from, to),
-      to => if to == a { 0 } else { count_in(@rows, from, to) },
+      to => count_in(@tallies, from, to),
+      to => if to == a { 0 } else { count_in(@tallies, from, to) },
     )
   }
 }

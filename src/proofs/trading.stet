@@ -4,9 +4,9 @@ part of tickets
 
 // What the first redirect takes from the tickets that name a place, the second gives back.
 proof fn redirects_are_a_trade(
-  was: [Row],
-  halfway: [Row],
-  now: [Row],
+  was: [Tally],
+  halfway: [Tally],
+  now: [Tally],
   layout: Layout,
   per_share: Int,
   a: Size,
@@ -22,8 +22,8 @@ proof fn redirects_are_a_trade(
 
 proof fn stays_are_diverted(
   was: Tickets,
-  apart: [Row],
-  halfway: [Row],
+  apart: [Tally],
+  halfway: [Tally],
   now: Tickets,
   a: Size,
   beside_a: Size,
@@ -32,13 +32,20 @@ proof fn stays_are_diverted(
   amount: Int,
 ) {
   require a != b, a != beside_a, b != beside_b
-  require is_traded(was.rows, apart, a, b, -amount)
+  require is_traded(was.tallies, apart, a, b, -amount)
   require is_traded(apart, halfway, a, beside_a, amount)
-  require is_traded(halfway, now.rows, b, beside_b, amount)
+  require is_traded(halfway, now.tallies, b, beside_b, amount)
   claim now.has_spent_stays(was, beside_a, beside_b, amount)
 }
 
-proof fn trade_keeps_moves(was: [Row], now: [Row], layout: Layout, a: Size, b: Size, amount: Int) {
+proof fn trade_keeps_moves(
+  was: [Tally],
+  now: [Tally],
+  layout: Layout,
+  a: Size,
+  b: Size,
+  amount: Int,
+) {
   require is_traded(was, now, a, b, amount), was.size == layout.places.size
   require count_in(was, a, b) + amount > 0, count_in(was, b, a) + amount > 0
   require every move in layout.moves { is_kept(was, layout, move.0, move.1) }
@@ -46,6 +53,6 @@ proof fn trade_keeps_moves(was: [Row], now: [Row], layout: Layout, a: Size, b: S
 }
 
 proof fn trade_is_reversible(was: Tickets, now: Tickets, a: Size, b: Size, amount: Int) {
-  require is_traded(was.rows, now.rows, a, b, amount)
+  require is_traded(was.tallies, now.tallies, a, b, amount)
   claim if is_reversible(was) { is_reversible(now) }
 }

@@ -7,23 +7,23 @@
 
 part of tickets
 
-proof fn next_move_can_lean(was: Tickets, now: [Row], places: [Size], at: Size, amount: Count) {
+proof fn next_move_can_lean(was: Tickets, now: [Tally], places: [Size], at: Size, amount: Count) {
   require places.size <= Size.max_items()  // For importers, as the top of this file says.
   require at < places.size, is_loop(places, was.layout)
   require amount < was.exact_count(places[at], place_before(places, at))
-  require is_turned_up_to(was.rows, now, places, at, amount)
+  require is_turned_up_to(was.tallies, now, places, at, amount)
   claim was.layout.is_open(place_before(places, at), places[at])
   claim amount < count_in(now, places[at], place_before(places, at))
   claim count_in(now, place_before(places, at), places[at]) + amount < 1 << 127
 
-  counts_fit(was.rows, was.layout, was.per_share)
+  counts_fit(was.tallies, was.layout, was.per_share)
   turns_one_more(places, was.layout, at, amount)
 }
 
 proof fn one_more_is_turned(
-  was: [Row],
-  before: [Row],
-  now: [Row],
+  was: [Tally],
+  before: [Tally],
+  now: [Tally],
   layout: Layout,
   places: [Size],
   at: Size,
@@ -52,8 +52,8 @@ proof fn turns_one_more(places: [Size], layout: Layout, at: Size, amount: Count)
 }
 
 proof fn whole_loop_is_balanced(
-  was: [Row],
-  now: [Row],
+  was: [Tally],
+  now: [Tally],
   layout: Layout,
   per_share: Int,
   start: Size,

@@ -4,9 +4,9 @@ part of tickets
 
 // A place's tickets are numbered from 0, a destination at a time. This is the place that one names.
 pub spec fn Tickets.name_on(self, from: Size, ticket: Int) -> Int {
-  require from < @rows.size
+  require from < @tallies.size
 
-  name_among(@rows[from].entry_list(), 0, ticket)
+  name_among(@tallies[from].entry_list(), 0, ticket)
 }
 
 spec fn name_among(entries: [MapEntry<Size, Count>], first_ticket: Int, ticket: Int) -> Int {
@@ -18,7 +18,7 @@ spec fn name_among(entries: [MapEntry<Size, Count>], first_ticket: Int, ticket: 
 // Says whether a ticket was drawn fairly: its number's two digits, in the base `per_share`, are the
 // generator's next two draws, each from that digit's whole range.
 pub spec fn Tickets.is_drawn(self, from: Size, ticket: Int, before: Rng, after: Rng) -> Bool {
-  if from >= @rows.size or @layout.places[from].share <= 0 { return false }
+  if from >= @tallies.size or @layout.places[from].share <= 0 { return false }
   (high, low, rest) = two_draws(before, @layout.places[from].share, @per_share)
   ticket == high * @per_share + low and identical(after, rest)
 }
@@ -37,13 +37,13 @@ pub data Run { to: Size, end: Count }
 
 // The runs are a place's tickets in order, and cover them all.
 pub spec fn Tickets.has_runs(self, from: Size, runs: [Run]) -> Bool {
-  from < @rows.size
+  from < @tallies.size
     and start_of(runs, runs.size) == @layout.places[from].share * @per_share
     and every at, run in runs { @has_run(from, start_of(runs, at), run) }
 }
 
 spec fn Tickets.has_run(self, from: Size, start: Int, run: Run) -> Bool {
-  require from < @rows.size
+  require from < @tallies.size
 
   (run.to == from or @layout.is_open(from, run.to))
     and every ticket in start..run.end { @name_on(from, ticket) == run.to }
@@ -59,8 +59,8 @@ pub fn Tickets.runs(self, from: Size) -> List<Run> {
   claim @has_runs(from, result)
   claim never panics
 
-  proof row_adds_up(self, from)
-  entries = @rows[from].entry_list()
+  proof tally_adds_up(self, from)
+  entries = @tallies[from].entry_list()
   var runs = List<Run>(), end: Count = 0
   for done, entry in entries {
     invariant runs.size == done and end == start_of(runs, done)
@@ -94,7 +94,7 @@ pub fn Tickets.draw(self, from: Size, runs: [Run], edit rng: Rng) -> Size {
 }
 
 fn Tickets.random_ticket(self, from: Size, edit rng: Rng) -> Count {
-  proved require from < @rows.size and @layout.has_share(from)
+  proved require from < @tallies.size and @layout.has_share(from)
   claim @is_drawn(from, result, old rng, rng)
   claim result < @layout.places[from].share * @per_share
 

@@ -36,39 +36,39 @@ pub fn Tickets.metropolis(take layout: Layout) -> Tickets {
   moves = layout.open_moves()
   most_neighbors = layout.moves_at_each_place(moves).max() else never
   per_share = max(most_neighbors, 1) * tickets_per_proposal
-  var rows = standing_still(layout, per_share)
+  var tallies = standing_still(layout, per_share)
   for done, (a, b) in moves {
-    invariant is_balanced(rows, layout, per_share) and uses_only_moves(rows, layout)
+    invariant is_balanced(tallies, layout, per_share) and uses_only_moves(tallies, layout)
 
     // Just the moves so far have tickets.
-    invariant rows.size == layout.places.size and has_untuned(rows, layout, moves[..done])
+    invariant tallies.size == layout.places.size and has_untuned(tallies, layout, moves[..done])
 
     // Each move that's still to come can have a whole proposal's tickets.
     invariant every number, place in layout.places {
-      count_in(rows, number, number)
+      count_in(tallies, number, number)
         >= place.share * tickets_per_proposal * moves[done..].count(move => is_end(move, number))
     }
 
-    prove every place in 0..rows.size {
+    prove every place in 0..tallies.size {
       moves[done..].count(move => is_end(move, place))
         == moves[done + 1..].count(move => is_end(move, place)) + Int(place == a or place == b)
     }
 
     prove not moves[..done].has((a, b))
-    spec was = rows
-    trade_stays(edit rows, layout, per_share, a, b, metropolis_count(layout, a, b))
-    proof one_more_is_untuned(was, rows, layout, moves[..done], a, b)
+    spec was = tallies
+    trade_stays(edit tallies, layout, per_share, a, b, metropolis_count(layout, a, b))
+    proof one_more_is_untuned(was, tallies, layout, moves[..done], a, b)
   }
 
-  prove every place in 0..rows.size {
+  prove every place in 0..tallies.size {
     layout.open_neighbor_count(place) == moves.count(move => is_end(move, place))
   } by {
     layout.counts_open_neighbors(moves, place)
   }
 
   prove layout.has_most_open_neighbors(most_neighbors)
-  proof untuned_are_kept(rows, layout, moves)
-  tickets = Tickets { layout, per_share, rows }
+  proof untuned_are_kept(tallies, layout, moves)
+  tickets = Tickets { layout, per_share, tallies }
   proof follows_the_rule(tickets, moves, most_neighbors)
   tickets
 }
@@ -88,7 +88,7 @@ pub spec fn untuned_count(layout: Layout, a: Size, b: Size) -> Int {
   min(layout.places[a].share, layout.places[b].share) * tickets_per_proposal
 }
 
-fn standing_still(layout: Layout, per_share: Int) -> List<Row> {
+fn standing_still(layout: Layout, per_share: Int) -> List<Tally> {
   require per_share > 0
   claim result.size == layout.places.size
   claim is_balanced(result, layout, per_share) and uses_only_moves(result, layout)
@@ -98,23 +98,23 @@ fn standing_still(layout: Layout, per_share: Int) -> List<Row> {
     }
   }
 
-  var rows = List.filled(layout.places.size, Row())
+  var tallies = List.filled(layout.places.size, Tally())
   for number, place in layout.places {
-    invariant rows.size == layout.places.size and uses_only_moves(rows, layout)
-    invariant every other in 0..rows.size {
+    invariant tallies.size == layout.places.size and uses_only_moves(tallies, layout)
+    invariant every other in 0..tallies.size {
       spec total = if other < number { layout.places[other].share * per_share } else { 0 }
-      held_by(rows, other) == total and naming(rows, other) == total
+      held_by(tallies, other) == total and naming(tallies, other) == total
     }
 
-    invariant every from in 0..rows.size {
-      every to in 0..rows.size {
-        count_in(rows, from, to)
+    invariant every from in 0..tallies.size {
+      every to in 0..tallies.size {
+        count_in(tallies, from, to)
           == if from == to and from < number { layout.places[from].share * per_share } else { 0 }
       }
     }
 
-    add(edit rows, number, number, i128(place.share) * per_share)
+    add(edit tallies, number, number, i128(place.share) * per_share)
   }
 
-  rows
+  tallies
 }

@@ -7,12 +7,12 @@ pub fn Tickets.visit_each_other(edit self, a: Size, b: Size, amount: Count) {
   proved require @layout.is_open(a, b), amount <= min(@exact_count(a, a), @exact_count(b, b))
   claim if is_reversible(old self) { is_reversible(self) }
   claim identical(@layout, old @layout) and @per_share == old @per_share
-  claim is_traded(old @rows, @rows, a, b, amount)
+  claim is_traded(old @tallies, @tallies, a, b, amount)
 
   // This follows from the trade, but without it an importer's search in stays.stet is long.
   claim @has_spent_stays(old self, a, b, amount)
 
-  trade_stays(edit @rows, @layout, @per_share, a, b, amount)
+  trade_stays(edit @tallies, @layout, @per_share, a, b, amount)
 }
 
 // Takes `amount` from each direction of the move between a and b. Each end trades visits with
@@ -41,9 +41,9 @@ pub fn Tickets.divert(edit self, a: Size, beside_a: Size, b: Size, beside_b: Siz
   claim @has_spent_stays(old self, beside_a, beside_b, amount)
 
   @stay_apart(a, b, amount)
-  spec apart = @rows
+  spec apart = @tallies
   @visit_each_other(a, beside_a, amount)
-  spec halfway = @rows
+  spec halfway = @tallies
   @visit_each_other(b, beside_b, amount)
 
   // The move's ends spend just the stays that it gave them.
@@ -66,21 +66,21 @@ fn Tickets.stay_apart(edit self, a: Size, b: Size, amount: Count) {
   require amount < @count(a, b), amount < @count(b, a)
   claim if is_reversible(old self) { is_reversible(self) }
   claim identical(@layout, old @layout) and @per_share == old @per_share
-  claim is_traded(old @rows, @rows, a, b, -amount)
+  claim is_traded(old @tallies, @tallies, a, b, -amount)
 
-  proof counts_fit(@rows, @layout, @per_share)  // So neither redirect overflows.
-  redirect(edit @rows, a, b, a, amount)
-  spec halfway = @rows
-  redirect(edit @rows, b, a, b, amount)
+  proof counts_fit(@tallies, @layout, @per_share)  // So neither redirect overflows.
+  redirect(edit @tallies, a, b, a, amount)
+  spec halfway = @tallies
+  redirect(edit @tallies, b, a, b, amount)
 
   // Together they're a trade in reverse, which leaves the move some tickets, the same each way.
-  proof redirects_are_a_trade(old @rows, halfway, @rows, @layout, @per_share, a, b, -amount)
-  proof trade_keeps_moves(old @rows, @rows, @layout, a, b, -amount)
+  proof redirects_are_a_trade(old @tallies, halfway, @tallies, @layout, @per_share, a, b, -amount)
+  proof trade_keeps_moves(old @tallies, @tallies, @layout, a, b, -amount)
   proof trade_is_reversible(old self, self, a, b, -amount)
 }
 
 // The only change is that a and b traded `amount` of their stays.
-spec fn is_traded(was: [Row], now: [Row], a: Size, b: Size, amount: Int) -> Bool {
+spec fn is_traded(was: [Tally], now: [Tally], a: Size, b: Size, amount: Int) -> Bool {
   now.size == was.size and every from in 0..was.size {
     every to in 0..was.size {
       count_in(now, from, to) == count_in(was, from, to) + traded(a, b, amount, from, to)
@@ -101,7 +101,7 @@ spec fn traded(a: Int, b: Int, amount: Int, from: Int, to: Int) -> Int {
 
 // Has two neighbors send each other the same number of the tickets that stood still.
 fn trade_stays(
-  edit rows: List<Row>,
+  edit tallies: List<Tally>,
   layout: Layout,
   per_share: Int,
   a: Size,
@@ -109,40 +109,40 @@ fn trade_stays(
   amount: Count,
 ) {
   require layout.is_open(a, b)
-  proved require rows.size == layout.places.size
-  proved require is_balanced(rows, layout, per_share) and uses_only_moves(rows, layout)
-  proved require amount <= min(count_in(rows, a, a), count_in(rows, b, b))
+  proved require tallies.size == layout.places.size
+  proved require is_balanced(tallies, layout, per_share) and uses_only_moves(tallies, layout)
+  proved require amount <= min(count_in(tallies, a, a), count_in(tallies, b, b))
   claim never panics
-  claim is_traded(old rows, rows, a, b, amount)
-  claim is_balanced(rows, layout, per_share) and uses_only_moves(rows, layout)
-  claim if amount > 0 { is_kept(rows, layout, a, b) }
+  claim is_traded(old tallies, tallies, a, b, amount)
+  claim is_balanced(tallies, layout, per_share) and uses_only_moves(tallies, layout)
+  claim if amount > 0 { is_kept(tallies, layout, a, b) }
 
-  proof counts_fit(rows, layout, per_share)  // So neither redirect overflows.
-  redirect(edit rows, a, a, b, amount)
-  spec halfway = rows
-  redirect(edit rows, b, b, a, amount)
+  proof counts_fit(tallies, layout, per_share)  // So neither redirect overflows.
+  redirect(edit tallies, a, a, b, amount)
+  spec halfway = tallies
+  redirect(edit tallies, b, b, a, amount)
 
   // Together they're a trade, which keeps the shares.
-  proof redirects_are_a_trade(old rows, halfway, rows, layout, per_share, a, b, amount)
+  proof redirects_are_a_trade(old tallies, halfway, tallies, layout, per_share, a, b, amount)
 }
 
 // Has some of a place's tickets name another destination.
-fn redirect(edit rows: List<Row>, from: Size, old_to: Size, new_to: Size, amount: Count) {
-  proved require from < rows.size, old_to < rows.size, new_to < rows.size, old_to != new_to
-  proved require amount <= count_in(rows, from, old_to),
-    count_in(rows, from, new_to) + amount < 1 << 127
+fn redirect(edit tallies: List<Tally>, from: Size, old_to: Size, new_to: Size, amount: Count) {
+  proved require from < tallies.size, old_to < tallies.size, new_to < tallies.size, old_to != new_to
+  proved require amount <= count_in(tallies, from, old_to),
+    count_in(tallies, from, new_to) + amount < 1 << 127
   claim never panics
-  claim is_redirected(old rows, rows, from, old_to, new_to, amount)
+  claim is_redirected(old tallies, tallies, from, old_to, new_to, amount)
 
-  add(edit rows, from, old_to, -amount)
-  add(edit rows, from, new_to, amount)
+  add(edit tallies, from, old_to, -amount)
+  add(edit tallies, from, new_to, amount)
 }
 
 // The only change is that `amount` of a place's tickets name `new_to` in place of `old_to`. The
 // sums follow, and no other destination gains an entry.
 spec fn is_redirected(
-  was: [Row],
-  now: [Row],
+  was: [Tally],
+  now: [Tally],
   from: Size,
   old_to: Size,
   new_to: Size,

@@ -49,25 +49,31 @@ pub fn Tickets.turn(edit self, places: [Size], amount: Count) {
   for at, to in places {
     // The moves so far are turned, and none is opened or closed.
     invariant from == if at == 0 { last } else { places[at - 1] }
-    invariant is_turned_up_to(old @rows, @rows, places, at, amount)
-    invariant has_just_open_moves(@rows, @layout)
+    invariant is_turned_up_to(old @tallies, @tallies, places, at, amount)
+    invariant has_just_open_moves(@tallies, @layout)
 
     // This is why a whole loop keeps the shares: at the end, `from` is `last` again.
-    invariant is_shifted(old @rows, @rows, last, from, amount)
+    invariant is_shifted(old @tallies, @tallies, last, from, amount)
 
     // No earlier move took this one's tickets back, so it still has them to give.
-    proof next_move_can_lean(old self, @rows, places, at, amount)
-    spec before = @rows
-    lean(edit @rows, @layout, from, to, amount)
-    proof one_more_is_turned(old @rows, before, @rows, @layout, places, at, amount)
+    proof next_move_can_lean(old self, @tallies, places, at, amount)
+    spec before = @tallies
+    lean(edit @tallies, @layout, from, to, amount)
+    proof one_more_is_turned(old @tallies, before, @tallies, @layout, places, at, amount)
     from = to
   }
 
-  proof whole_loop_is_balanced(old @rows, @rows, @layout, @per_share, last, amount)
+  proof whole_loop_is_balanced(old @tallies, @tallies, @layout, @per_share, last, amount)
 }
 
 // The only change is that a loop's first `count` moves are turned.
-spec fn is_turned_up_to(was: [Row], now: [Row], places: [Size], count: Int, amount: Int) -> Bool {
+spec fn is_turned_up_to(
+  was: [Tally],
+  now: [Tally],
+  places: [Size],
+  count: Int,
+  amount: Int,
+) -> Bool {
   now.size == was.size and every a in 0..now.size {
     every b in 0..now.size {
       count_in(now, a, b) == count_in(was, a, b) + turned(places, count, amount, a, b)
@@ -76,14 +82,14 @@ spec fn is_turned_up_to(was: [Row], now: [Row], places: [Size], count: Int, amou
 }
 
 // Tickets take each open move in both directions, and take no other move.
-spec fn has_just_open_moves(rows: [Row], layout: Layout) -> Bool {
-  rows.size == layout.places.size
-    and uses_only_moves(rows, layout)
-    and every move in layout.moves { is_kept(rows, layout, move.0, move.1) }
+spec fn has_just_open_moves(tallies: [Tally], layout: Layout) -> Bool {
+  tallies.size == layout.places.size
+    and uses_only_moves(tallies, layout)
+    and every move in layout.moves { is_kept(tallies, layout, move.0, move.1) }
 }
 
 // Part of a loop is turned, so the sums are off at just its two ends, and by opposite amounts.
-spec fn is_shifted(was: [Row], now: [Row], start: Size, end: Size, amount: Int) -> Bool {
+spec fn is_shifted(was: [Tally], now: [Tally], start: Size, end: Size, amount: Int) -> Bool {
   every place in 0..was.size {
     held_by(now, place) == held_by(was, place) + gain(place, start, end, amount)
       and naming(now, place) == naming(was, place) - gain(place, start, end, amount)
@@ -95,7 +101,7 @@ spec fn leaned(from: Int, to: Int, amount: Int, a: Int, b: Int) -> Int {
   if a == from and b == to { amount } else if a == to and b == from { -amount } else { 0 }
 }
 
-spec fn is_leaned(was: [Row], now: [Row], from: Size, to: Size, amount: Int) -> Bool {
+spec fn is_leaned(was: [Tally], now: [Tally], from: Size, to: Size, amount: Int) -> Bool {
   now.size == was.size and every a in 0..now.size {
     every b in 0..now.size {
       count_in(now, a, b) == count_in(was, a, b) + leaned(from, to, amount, a, b)
@@ -104,15 +110,15 @@ spec fn is_leaned(was: [Row], now: [Row], from: Size, to: Size, amount: Int) -> 
 }
 
 // Shifts some of one move's traffic to this direction from the other.
-fn lean(edit rows: List<Row>, layout: Layout, from: Size, to: Size, amount: Count) {
-  require layout.is_open(from, to), amount < (rows[to].get(from) else 0)
-  proved require has_just_open_moves(rows, layout)
-  proved require count_in(rows, from, to) + amount < 1 << 127
+fn lean(edit tallies: List<Tally>, layout: Layout, from: Size, to: Size, amount: Count) {
+  require layout.is_open(from, to), amount < (tallies[to].get(from) else 0)
+  proved require has_just_open_moves(tallies, layout)
+  proved require count_in(tallies, from, to) + amount < 1 << 127
   claim never panics
-  claim has_just_open_moves(rows, layout)
-  claim is_shifted(old rows, rows, from, to, amount)
-  claim is_leaned(old rows, rows, from, to, amount)
+  claim has_just_open_moves(tallies, layout)
+  claim is_shifted(old tallies, tallies, from, to, amount)
+  claim is_leaned(old tallies, tallies, from, to, amount)
 
-  add(edit rows, from, to, amount)
-  add(edit rows, to, from, -amount)
+  add(edit tallies, from, to, amount)
+  add(edit tallies, to, from, -amount)
 }
