@@ -13,7 +13,7 @@ import ./src/chain { Chain, Step, is_positive_chance }
 import ./src/chance
 import ./src/detours
 import ./src/groups { are_the_groups, is_connected }
-import ./src/layout { Layout, is_listed, is_well_formed }
+import ./src/layout { Layout, has_place, is_listed, is_well_formed }
 import ./src/loops
 import ./src/momentum { Momentum, fits_momentum }
 import ./src/rules { is_reversible, keeps_part, lingers_no_more, no_neighbors_both_linger }
@@ -75,7 +75,7 @@ pub fn build(places: [Place], moves: [(Str, Str)], tuning: Tuning = :loops) -> W
 // Returns the chance that a step from one place ends in the other.
 pub fn Walk.chance(self, from: Str, to: Str) -> Chance fails Problem {
   spec known = @chain.layout()
-  claim fails == not (known.has_place(from) and known.has_place(to))
+  claim fails == not (has_place(known.places, from) and has_place(known.places, to))
   claim every a, first in known.places {
     every b, second in known.places {
       if first.name == from and second.name == to {
@@ -202,7 +202,7 @@ pub fn Walk.with_momentum(self, momentum: Int = 90) -> MomentumWalk fails Proble
 // table's. It fails with `:no_move` unless they're two different places that a listed move joins.
 pub fn MomentumWalk.row(self, at: Str, came_from: Str) -> Row fails Problem {
   spec known = @momentum.chain.layout()
-  claim if not (known.has_place(at) and known.has_place(came_from)) { fails }
+  claim if not (has_place(known.places, at) and has_place(known.places, came_from)) { fails }
   claim every a, first in known.places {
     every b, second in known.places {
       if first.name == came_from and second.name == at {

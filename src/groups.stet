@@ -2,7 +2,7 @@
 
 part proofs/groups
 
-import ./layout { Layout, Place, is_listed }
+import ./layout { Layout, Place, has_place, is_listed }
 
 // The caller listed a move between these two places, and both have a share.
 pub spec fn are_joined(places: [Place], moves: [(Str, Str)], a: Int, b: Int) -> Bool {
@@ -109,7 +109,7 @@ pub fn find(layout: Layout, moves: ProofOnly<[(Str, Str)]>) -> List<List<Text>> 
 fn names_of(members: [Size], layout: Layout) -> List<Text> {
   proved require every member in members { member < layout.places.size }
   claim every at, place in layout.places { result.has(place.name) == members.has(at) }
-  claim every name in result { layout.has_place(name) }
+  claim every name in result { has_place(layout.places, name) }
 
   members.sorted().map(member => layout.places[member].name)
 }

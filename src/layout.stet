@@ -99,7 +99,7 @@ spec fn is_numbered_as(move: (Str, Str), numbers: Map<Text, Size>, pair: (Size, 
 pub spec fn is_well_formed(places: [Place], moves: [(Str, Str)]) -> Bool {
   are_distinct_places(places)
     and (any place in places { place.share > 0 })
-    and every move in moves { is_named(places, move.0) and is_named(places, move.1) }
+    and every move in moves { has_place(places, move.0) and has_place(places, move.1) }
 }
 
 spec fn are_distinct_places(places: [Place]) -> Bool {
@@ -108,7 +108,7 @@ spec fn are_distinct_places(places: [Place]) -> Bool {
   }
 }
 
-spec fn is_named(places: [Place], name: Str) -> Bool {
+pub spec fn has_place(places: [Place], name: Str) -> Bool {
   any place in places { place.name == name }
 }
 
@@ -176,10 +176,8 @@ fn number_moves(moves: [(Str, Str)], numbers: Map<Text, Size>) -> Set<(Size, Siz
   numbered
 }
 
-pub spec fn Layout.has_place(self, name: Str) -> Bool { @places.any(place => place.name == name) }
-
 pub fn Layout.number_of(self, name: Str) -> Size fails Problem {
-  claim fails == not @has_place(name)
+  claim fails == not has_place(@places, name)
   claim if succeeds { result < @places.size and @places[result].name == name }
   claim every number, place in @places {
     if place.name == name { succeeds and result == number }

@@ -9,7 +9,7 @@ part proofs/trips
 import ./chain { Chain }
 import ./distances { Ways, are_ways, is_at_most }
 import ./groups { StepCount, are_joined, is_connected, is_within }
-import ./layout { Layout, Problem }
+import ./layout { Layout, Problem, has_place }
 import ./ways_out { are_distances_out, is_shortest_way, leaves_within }
 
 pub spec fn is_allowed(layout: Layout, from: Size, to: Size) -> Bool {
@@ -86,7 +86,7 @@ pub spec fn is_last_left(place: Size, layout: Layout, start: Size, names: [Text]
 
 // This is the failure for a send to a name that's not that of a place with a share.
 pub spec fn is_refusal(problem: Problem, layout: Layout, name: Str) -> Bool {
-  if layout.has_place(name) {
+  if has_place(layout.places, name) {
     problem is :place_without_share(refused) and refused == name
   } else {
     problem is :unknown_place(unknown) and unknown == name

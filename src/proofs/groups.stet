@@ -125,7 +125,7 @@ proof fn makes_a_group(names: [Text], layout: Layout, moves: [(Str, Str)], start
   spec places = layout.places
 
   require start < places.size
-  require every name in names { layout.has_place(name) }
+  require every name in names { has_place(layout.places, name) }
   require every at, place in places { names.has(place.name) == can_reach(places, moves, start, at) }
   require every place in places {
     if names.has(place.name) { place.share > 0 }
