@@ -16,6 +16,7 @@ import ./src/groups { are_the_groups, is_connected }
 import ./src/layout { Layout, has_place, is_listed, is_well_formed }
 import ./src/loops
 import ./src/momentum { Momentum, fits_momentum }
+import ./src/problem
 import ./src/rules { is_reversible, keeps_part, lingers_no_more, no_neighbors_both_linger }
 import ./src/stays
 import ./src/tickets { Tickets }
@@ -24,7 +25,7 @@ import ./src/trips { is_in_one_piece, is_last_left, is_named_trip, is_refusal }
 import ./src/ways_out { has_way_out, leaves_within }
 
 pub type Place = layout.Place
-pub type Problem = layout.Problem
+pub type Problem = problem.Problem
 pub type Chance = chance.Chance
 
 // How far to tune a walk. Each does all that the one before it does.

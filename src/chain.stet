@@ -4,7 +4,8 @@
 import random { Rng }
 import ./chance { Chance }
 import ./distances { Ways }
-import ./layout { Layout, Problem }
+import ./layout { Layout }
+import ./problem { Problem }
 import ./tickets { Count, Run, Tickets }
 import ./ways_out {
   are_allowed_stops, are_distances_out, are_shortest_ways, has_way_out, leaves_within,

@@ -8,7 +8,8 @@ part proofs/momentum
 import random { Rng }
 import ./chain { Chain, Step, are_steps, is_positive_chance, ways_add_up }
 import ./chance { Chance }
-import ./layout { Layout, Problem }
+import ./layout { Layout }
+import ./problem { Problem }
 import ./tickets { Count, Tickets, counts_add_up }
 import ./wheel { Wheel, longest_wheel }
 

@@ -9,7 +9,8 @@ part proofs/trips
 import ./chain { Chain }
 import ./distances { Ways, are_ways, is_at_most }
 import ./groups { StepCount, are_joined, is_connected, is_within }
-import ./layout { Layout, Problem, has_place }
+import ./layout { Layout, has_place }
+import ./problem { Problem }
 import ./ways_out { are_distances_out, is_shortest_way, leaves_within }
 
 pub spec fn is_allowed(layout: Layout, from: Size, to: Size) -> Bool {
