@@ -1,5 +1,5 @@
-import big { Integer }
-import wander { Chance, MomentumWalk, Row, Tuning, Walk }
+import wander { MomentumWalk, Row, Tuning, Walk }
+import ./fractions { Ratio, exact, ratio, total }
 import ./maps { Sample, Sketch, lettered, named, scattered }
 
 fn shown(walk: MomentumWalk, at: Str, came_from: Str) -> Text { "{walk.row(at, came_from)}" }
@@ -81,34 +81,6 @@ test "a share times the most neighbors may be up to 5 * 10^15" {
   expect_rules(lettered([5_000_000_000_000_000, 5_000_000_000_000_000], "ab"), :loops, 99)
 }
 
-// An exact fraction, whose bottom is positive.
-data Ratio { top: Integer, bottom: Integer }
-
-fn ratio(top: i128, bottom: i128 = 1) -> Ratio {
-  Ratio { top: Integer.from_i128(top), bottom: Integer.from_i128(bottom) }
-}
-
-fn Ratio.times(self, other: Ratio) -> Ratio {
-  Ratio { top: @top.mul(other.top), bottom: @bottom.mul(other.bottom) }
-}
-
-fn Ratio.plus(self, other: Ratio) -> Ratio {
-  top = @top.mul(other.bottom).add(other.top.mul(@bottom))
-  Ratio { top, bottom: @bottom.mul(other.bottom) }
-}
-
-fn Ratio.minus(self, other: Ratio) -> Ratio { @plus(other.times(ratio(-1))) }
-fn Ratio.equals(self, other: Ratio) -> Bool { @minus(other).top.is_zero() }
-fn Ratio.is_under(self, other: Ratio) -> Bool { @minus(other).top.sign() < 0 }
-
-fn total(terms: [Ratio]) -> Ratio {
-  var sum = ratio(0)
-  for term in terms { sum = sum.plus(term) }
-  sum
-}
-
-fn exact(chance: Chance) -> Ratio { ratio(chance.numerator, chance.denominator) }
-
 fn chance_in(row: Row, to: Str) -> Ratio {
   exit = row.exits.first_where(exit => exit.to == to) else return ratio(0)
   exact(exit.chance)
@@ -127,7 +99,9 @@ fn sides(sample: Sample, walk: Walk, at: Str, share: Int) -> List<Side> {
     })
 }
 
-// Checks the ticket's five rules for one place, at a momentum of 100.
+// Checks what README.md says of a momentum of 100, for one place: each row adds up to one, stands
+// still as the table does and makes no way on less likely, each move keeps its traffic, and walkers
+// turn back as seldom as that allows.
 fn expect_full_momentum(walk: MomentumWalk, table: Row, share: Int, sides: [Side]) {
   at = table.place
   rows = sides.map(side => walk.row(at, side.name))
@@ -151,8 +125,9 @@ fn expect_full_momentum(walk: MomentumWalk, table: Row, share: Int, sides: [Side
     flows = List.filled_by(sides.size, k => sides[k].arriving.times(chance_in(rows[k], side.name)))
     expect total(flows).times(ratio(share)).equals(side.leaving.times(moving))
 
-    // The traffic that comes from this side can only go on as far as rules 2 and 3 leave room. Each
-    // other side has its leaving traffic, less the table's part of what comes from the third sides.
+    // The traffic that comes from this side can only go on where there's room, since each move
+    // keeps its traffic and no way on gets less likely. Each other side has its leaving traffic,
+    // less the table's part of what comes from the third sides.
     room = total(sides.filter(other => other.name != side.name).map(other => {
       from_third_sides = moving.minus(side.arriving).minus(other.arriving)
       other.leaving.times(moving.minus(from_third_sides))
@@ -228,10 +203,10 @@ test "that part is the rows' own, weighted by traffic" (sketch: Sketch, tuning: 
     back = arrivals.map(
       side => side.arriving.times(chance_in(walk.row(place.name, side.name), side.name))
     )
-    stay_length = ratio(place.share).times(Ratio { top: moving.bottom, bottom: moving.top })
+    stay_length = ratio(place.share).divided_by(moving)
     turning = turning.plus(total(back).times(stay_length))
   }
 
   part = turning.times(ratio(1, sample.places.sum(place => place.share)))
-  expect is_close(walk.turning_back(), part.top.divide_to_float(part.bottom) else panic("no part"))
+  expect is_close(walk.turning_back(), part.to_float())
 }

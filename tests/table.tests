@@ -1,27 +1,14 @@
-import big { Integer }
-import wander { Chance, Tuning, Walk }
+import wander { Tuning, Walk }
+import ./fractions { exact, ratio, total }
 import ./maps { Sample, Sketch, crowded, lettered, named, scattered }
 
 fn shown(walk: Walk) -> List<Text> { walk.table().map(row => "{row}") }
-
-// Says whether some multiples of chances add up to a whole number, with no rounding.
-fn adds_up_to(terms: [(Int, Chance)], expected: Int) -> Bool {
-  var top = Integer.from_int(0), bottom = Integer.from_int(1)
-  for (factor, chance) in terms {
-    denominator = Integer.from_i128(chance.denominator)
-    term = Integer.from_i128(chance.numerator).mul_int(factor)
-    top = top.mul(denominator).add(term.mul(bottom))
-    bottom = bottom.mul(denominator)
-  }
-
-  top == bottom.mul_int(expected)
-}
 
 fn expect_promises(sample: Sample, walk: Walk) {
   rows = walk.table()
   expect rows.map(row => row.place) == sample.places.map(place => place.name)
   for row in rows {
-    expect adds_up_to(row.exits.map(exit => (1, exit.chance)), 1)
+    expect total(row.exits.map(exit => exact(exit.chance))).equals(ratio(1))
     for exit in row.exits {
       expect exit.chance.numerator > 0 and sample.allows(row.place, exit.to)
       expect exit.chance == walk.chance(row.place, exit.to)
@@ -29,9 +16,10 @@ fn expect_promises(sample: Sample, walk: Walk) {
   }
 
   for place in sample.places {
-    expect adds_up_to(sample.places.map(to => (1, walk.chance(place.name, to.name))), 1)
-    arrivals = sample.places.map(from => (from.share, walk.chance(from.name, place.name)))
-    expect adds_up_to(arrivals, place.share)
+    expect total(sample.places.map(to => exact(walk.chance(place.name, to.name)))).equals(ratio(1))
+    arrivals =
+      sample.places.map(from => ratio(from.share).times(exact(walk.chance(from.name, place.name))))
+    expect total(arrivals).equals(ratio(place.share))
   }
 }
 
@@ -74,9 +62,8 @@ test "the untuned chances are those of the Metropolis rule" (sketch: Sketch) {
     for to in sample.places.filter(to => to != from) {
       // This is proposed one time in `most_neighbors`, and accepted `accepted` times in the share.
       accepted = if sample.allows(from.name, to.name) { min(from.share, to.share) } else { 0 }
-      chance = walk.chance(from.name, to.name)
-      expect Integer.from_i128(chance.numerator).mul_int(most_neighbors).mul_int(from.share)
-        == Integer.from_i128(chance.denominator).mul_int(accepted)
+      expected = ratio(1, most_neighbors).times(ratio(accepted, from.share))
+      expect exact(walk.chance(from.name, to.name)).equals(expected)
     }
   }
 }

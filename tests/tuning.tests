@@ -1,14 +1,8 @@
-import big { Integer }
-import wander { Chance, TravelTimes, Tuning, Walk }
+import wander { TravelTimes, Tuning, Walk }
+import ./fractions { exact }
 import ./maps { Sample, Sketch, lettered }
 
 fn shown(walk: Walk) -> List<Text> { walk.table().map(row => "{row}") }
-
-fn is_at_most(a: Chance, b: Chance) -> Bool {
-  left = Integer.from_i128(a.numerator).mul(Integer.from_i128(b.denominator))
-  right = Integer.from_i128(b.numerator).mul(Integer.from_i128(a.denominator))
-  left.compare(right) <= 0
-}
 
 // Returns the listed moves between two different places that both have a share.
 fn open_moves(sample: Sample) -> List<(Text, Text)> {
@@ -21,9 +15,10 @@ test "no place stands still more for being tuned" (sketch: Sketch) {
   walks = Tuning.all.map(tuning => sample.build(tuning))
   for level in 1..walks.size {
     (before, after) = (walks[level - 1], walks[level])
-    expect is_at_most(after.lingering(), before.lingering())
+    expect exact(after.lingering()).is_at_most(exact(before.lingering()))
     for place in sample.places {
-      expect is_at_most(after.chance(place.name, place.name), before.chance(place.name, place.name))
+      at = place.name
+      expect exact(after.chance(at, at)).is_at_most(exact(before.chance(at, at)))
     }
   }
 }
@@ -150,7 +145,7 @@ test "shifting stays onto moves makes no move less likely" (sketch: Sketch) {
   untuned = sample.build(:untuned)
   tuned = sample.build(:moves)
   for (a, b) in open_moves(sample) {
-    expect is_at_most(untuned.chance(a, b), tuned.chance(a, b))
-    expect is_at_most(untuned.chance(b, a), tuned.chance(b, a))
+    expect exact(untuned.chance(a, b)).is_at_most(exact(tuned.chance(a, b)))
+    expect exact(untuned.chance(b, a)).is_at_most(exact(tuned.chance(b, a)))
   }
 }
