@@ -2,6 +2,7 @@
 
 import random
 import wander { Place, Walk }
+import ./helpers { is_close, path }
 
 type Moves = List<(Int, Int)>
 
@@ -92,20 +93,18 @@ fn check_return_times(places: [Place], walk: Walk) {
   }
 }
 
-fn path(walk: Walk) -> List<Text> {
-  var walker = walk.walker("0", seed: 1)
-  List.filled_by(1000, _ => walker.step())
-}
-
 // The default limit refuses the map at once, and its walk is as good as before.
 fn check_refusal(title: Str, size: Int, moves: Moves) {
   walk = build_and_walk(title, equal_places(size), moves)
-  before = path(walk)
+  before = path(walk.walker("0", seed: 1), 1000, " ")
   start = Clock.monotonic()
   _ = walk.travel_times() catch problem {
     if Clock.monotonic() - start > 1s { panic("the refusal took over a second") }
     if problem != :too_many_places(size, 10_000) { panic("the refusal was wrong: {problem}") }
-    if path(walk) != before { panic("the refusal changed the walker's steps") }
+    if path(walk.walker("0", seed: 1), 1000, " ") != before {
+      panic("the refusal changed the walker's steps")
+    }
+
     return
   }
 
@@ -172,9 +171,7 @@ fn check_trip_across_a_grid() {
 }
 
 fn check_close(found: F64, expected: F64, what: Str, within: F64 = 1e-9) {
-  if not (found - expected).abs() <= expected * within {
-    panic("{what} is {found}, not {expected}")
-  }
+  if not is_close(found, expected, within) { panic("{what} is {found}, not {expected}") }
 }
 
 fn main() {

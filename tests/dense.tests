@@ -2,13 +2,13 @@ import codec
 import random
 import sha256
 import wander { Walk }
+import ../test/helpers { path, shown_table }
 import ./maps { crowded, slides }
 
 // Sums up the table and some seeded steps. Callers rely on those staying the same wherever no place
 // has over 30 neighbors with a share, so the fingerprints below mustn't be updated.
 fn fingerprint(walk: Walk) -> Text {
-  var walker = walk.walker("0", seed: 1)
-  lines = walk.table().map(row => "{row}") + List.filled_by(100, _ => walker.step())
+  lines = shown_table(walk) + [path(walk.walker("0", seed: 1), 100, "\n")]
   codec.hex(sha256.sha256(lines.join("\n"))[..8])
 }
 
@@ -33,8 +33,7 @@ test "slides that look alike can be left lingering very differently, on a small 
   walk = display(44)
   expect "{walk.lingering()}" == "9/32"
   expect stays_of_large_shares(walk) == "0 0 0 0 3/20 4/5 4/5 4/5 4/5 4/5 4/5"
-  var walker = walk.walker("0", seed: 1)
-  expect List.filled_by(8, _ => walker.step()).join(" ") == "33 12 29 8 39 32 27 28"
+  expect path(walk.walker("0", seed: 1), 8, " ") == "33 12 29 8 39 32 27 28"
 
   expect stays_of_large_shares(display(8)) == "1/10 4/5"
 }

@@ -1,51 +1,50 @@
 import wander { MomentumWalk, Row, Tuning, Walk }
+import ../test/helpers { is_close, shown_row }
 import ./fractions { Ratio, exact, ratio, total }
 import ./maps { Sample, Sketch, lettered, named, scattered }
 
-fn shown(walk: MomentumWalk, at: Str, came_from: Str) -> Text { "{walk.row(at, came_from)}" }
-
 test "in a corridor, a walker only turns back at the ends" {
   walk = lettered([1, 1, 1, 1, 1], "ab bc cd de").build()
-  expect shown(walk.with_momentum(100), "b", "a") == "b -> c 1"
-  expect shown(walk.with_momentum(100), "a", "b") == "a -> a 1/2, b 1/2"
-  expect shown(walk.with_momentum(), "b", "a") == "b -> a 1/20, c 19/20"
-  expect shown(walk.with_momentum(0), "b", "a") == "b -> a 1/2, c 1/2"
+  expect shown_row(walk.with_momentum(100), "b", "a") == "b -> c 1"
+  expect shown_row(walk.with_momentum(100), "a", "b") == "a -> a 1/2, b 1/2"
+  expect shown_row(walk.with_momentum(), "b", "a") == "b -> a 1/20, c 19/20"
+  expect shown_row(walk.with_momentum(0), "b", "a") == "b -> a 1/2, c 1/2"
 }
 
 test "the busier side of a corridor has to turn some walkers back" {
   walk = lettered([1, 3, 2], "ab bc").build(:untuned).with_momentum(100)
-  expect shown(walk, "b", "a") == "b -> b 1/2, c 1/2"
-  expect shown(walk, "b", "c") == "b -> a 1/4, b 1/2, c 1/4"
+  expect shown_row(walk, "b", "a") == "b -> b 1/2, c 1/2"
+  expect shown_row(walk, "b", "c") == "b -> a 1/4, b 1/2, c 1/4"
 }
 
 test "a loop that has a direction keeps its traffic" {
   // These are the hall, the lab and the store.
   walk = lettered([3, 2, 2], "ab bc ca").build().with_momentum(100)
-  expect shown(walk, "a", "b") == "a -> c 1"
-  expect shown(walk, "b", "a") == "b -> a 8/15, c 7/15"
-  expect shown(walk, "c", "a") == "c -> a 8/9, b 1/9"
+  expect shown_row(walk, "a", "b") == "a -> c 1"
+  expect shown_row(walk, "b", "a") == "b -> a 8/15, c 7/15"
+  expect shown_row(walk, "c", "a") == "c -> a 8/9, b 1/9"
 }
 
 test "a hub's ways on are equally likely if they have the same traffic" {
   even = lettered([1, 1, 1, 1, 4], "ea eb ec ed").build().with_momentum(100)
-  expect shown(even, "e", "a") == "e -> b 1/3, c 1/3, d 1/3"
-  expect shown(even, "a", "e") == "a -> e 1"
+  expect shown_row(even, "e", "a") == "e -> b 1/3, c 1/3, d 1/3"
+  expect shown_row(even, "a", "e") == "a -> e 1"
 
   uneven = lettered([2, 1, 1, 4], "da db dc").build().with_momentum(100)
-  expect shown(uneven, "d", "a") == "d -> a 1/4, b 3/8, c 3/8"
-  expect shown(uneven, "d", "b") == "d -> a 3/4, c 1/4"
+  expect shown_row(uneven, "d", "a") == "d -> a 1/4, b 3/8, c 3/8"
+  expect shown_row(uneven, "d", "b") == "d -> a 3/4, c 1/4"
 }
 
 test "where their traffic differs, the order of the places decides which way on gains" {
   (names, row) = each(("h a b c", "h -> b 3/5, c 2/5"), ("h a c b", "h -> c 3/5, b 2/5"))
   walk = named(names, [5, 1, 2, 2], "ha hb hc").build().with_momentum(100)
-  expect shown(walk, "h", "a") == row
+  expect shown_row(walk, "h", "a") == row
 }
 
 test "a walker that's at or came from a place with no share follows the table" {
   walk = lettered([1, 1, 1, 1, 1, 0], "ab bc cd de fc").build().with_momentum(100)
-  expect shown(walk, "c", "f") == "c -> b 1/2, d 1/2"
-  expect shown(walk, "f", "c") == "f -> c 1"
+  expect shown_row(walk, "c", "f") == "c -> b 1/2, d 1/2"
+  expect shown_row(walk, "f", "c") == "f -> c 1"
 }
 
 test "a row is only given for two places that a move joins" {
@@ -171,8 +170,6 @@ test "the chances keep the rules of momentum" (sketch: Sketch, tuning: Tuning, m
 test "the rules hold on maps of 12 places, from sparse to dense" {
   expect_rules(scattered(12, each(3, 15, 150), each(1, 3, 1_000_000), each(0..3)), :loops, 90)
 }
-
-fn is_close(found: F64, expected: F64) -> Bool { (found - expected).abs() <= expected * 1e-12 }
 
 test "the part of all steps that turn back" {
   corridor = lettered([1, 1, 1, 1, 1], "ab bc cd de").build()

@@ -1,11 +1,6 @@
 import wander { MomentumWalker, Row }
+import ../test/helpers { path }
 import ./maps { Sample, Sketch, lettered }
-
-fn path(take walker: MomentumWalker, steps: Size) -> Text {
-  var visited = ""
-  for _ in 0..steps { visited.add(walker.step()) }
-  visited
-}
 
 // Counts the steps to each place, by where the walker came from and where it was.
 fn steps_taken(take walker: MomentumWalker, steps: Size) -> Map<(Text, Text), Map<Text, Int>> {

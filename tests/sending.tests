@@ -1,4 +1,5 @@
 import wander { MomentumWalker, Place, Problem, Tuning, Walk, Walker }
+import ../test/helpers { Walking }
 import ./maps { Sample, Sketch, lettered, named, scattered }
 
 fn corridor() -> Sample { lettered([1, 1, 1, 1, 1], "ab bc cd de") }
@@ -38,16 +39,13 @@ fn Robot.place(self) -> Str {
   }
 }
 
-fn Robot.wander(edit self, steps: Size) -> Text {
-  var visited = ""
-  for _ in 0..steps {
-    visited.add(match edit self {
+Robot is Walking {
+  fn take_step(edit self) -> Text {
+    match edit self {
       :plain(walker) => walker.step()
       :steady(walker) => walker.step()
-    })
+    }
   }
-
-  visited
 }
 
 // Returns the places that a new walker enters when it's sent.

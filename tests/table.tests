@@ -1,8 +1,7 @@
 import wander { Tuning, Walk }
+import ../test/helpers { shown_table }
 import ./fractions { exact, ratio, total }
 import ./maps { Sample, Sketch, crowded, lettered, named, scattered }
-
-fn shown(walk: Walk) -> List<Text> { walk.table().map(row => "{row}") }
 
 fn expect_promises(sample: Sample, walk: Walk) {
   rows = walk.table()
@@ -45,7 +44,7 @@ test "the largest shares are exact beside the smallest" {
 }
 
 test "the Metropolis rule accepts a move by the ratio of the shares" {
-  expect shown(lettered([1, 3, 2], "ab bc").build(:untuned))
+  expect shown_table(lettered([1, 3, 2], "ab bc").build(:untuned))
     == ["a -> a 1/2, b 1/2", "b -> a 1/6, b 1/2, c 1/3", "c -> b 1/2, c 1/2"]
 }
 
@@ -69,7 +68,7 @@ test "the untuned chances are those of the Metropolis rule" (sketch: Sketch) {
 }
 
 test "a place with no share leads out by a shortest way, if it has one" {
-  expect shown(lettered([0, 0, 0, 1, 0], "ab bc cd ac").build()) == [
+  expect shown_table(lettered([0, 0, 0, 1, 0], "ab bc cd ac").build()) == [
     "a -> c 1",
     "b -> c 1",
     "c -> d 1",
@@ -79,7 +78,7 @@ test "a place with no share leads out by a shortest way, if it has one" {
 }
 
 test "each side of a ring leads out its own way" {
-  expect shown(lettered([1, 0, 0, 0, 0, 0], "ab bc cd de ef fa").build())
+  expect shown_table(lettered([1, 0, 0, 0, 0, 0], "ab bc cd de ef fa").build())
     == ["a -> a 1", "b -> a 1", "c -> b 1", "d -> c 1", "e -> f 1", "f -> a 1"]
 }
 

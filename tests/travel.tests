@@ -1,10 +1,7 @@
 import big { Integer }
 import wander { Chance, Row, TravelTimes, Tuning, Walk }
+import ../test/helpers { is_close }
 import ./maps { Sample, Sketch, lettered, named, scattered }
-
-fn is_close(found: F64?, expected: F64) -> Bool {
-  found is some(steps) and (steps - expected).abs() <= expected * 1e-12
-}
 
 // The equation for one state, with whole coefficients: its time is one step, plus the mean of the
 // times from where that step leads. The last number is the right-hand side.

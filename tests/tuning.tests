@@ -1,8 +1,7 @@
 import wander { TravelTimes, Tuning, Walk }
+import ../test/helpers { shown_table }
 import ./fractions { exact }
 import ./maps { Sample, Sketch, lettered }
-
-fn shown(walk: Walk) -> List<Text> { walk.table().map(row => "{row}") }
 
 // Returns the listed moves between two different places that both have a share.
 fn open_moves(sample: Sample) -> List<(Text, Text)> {
@@ -44,26 +43,28 @@ test "lingering is the chance of standing still, weighted by the shares" (sketch
 test "a hub that has half of the time never needs to stand still" {
   sample = lettered([6, 1, 2, 3], "ab ac ad")
   expect "{sample.build(:untuned).lingering()}" == "2/3"
-  expect shown(sample.build()) == ["a -> b 1/6, c 1/3, d 1/2", "b -> a 1", "c -> a 1", "d -> a 1"]
+  expect shown_table(sample.build())
+    == ["a -> b 1/6, c 1/3, d 1/2", "b -> a 1", "c -> a 1", "d -> a 1"]
 }
 
 test "a place spreads its spare time evenly over neighbors that can take it" {
-  expect shown(lettered([3, 6, 6, 6], "ab ac ad").build())[0] == "a -> b 1/3, c 1/3, d 1/3"
-  expect shown(lettered([4, 3, 3], "ab ac").build())[0] == "a -> b 1/2, c 1/2"
+  expect shown_table(lettered([3, 6, 6, 6], "ab ac ad").build())[0] == "a -> b 1/3, c 1/3, d 1/3"
+  expect shown_table(lettered([4, 3, 3], "ab ac").build())[0] == "a -> b 1/2, c 1/2"
 }
 
 test "what one neighbor can't take is spread evenly over the others" {
-  expect shown(lettered([12, 1, 60, 60], "ab ac ad").build())[0] == "a -> b 1/12, c 11/24, d 11/24"
+  expect shown_table(lettered([12, 1, 60, 60], "ab ac ad").build())[0]
+    == "a -> b 1/12, c 11/24, d 11/24"
 }
 
 test "a corridor isn't split into pairs, though they would never linger" {
-  expect shown(lettered([1, 1, 1, 1], "ab bc cd").build())[1] == "b -> a 1/2, c 1/2"
+  expect shown_table(lettered([1, 1, 1, 1], "ab bc cd").build())[1] == "b -> a 1/2, c 1/2"
 }
 
 test "traffic between two neighbors of a lingering place takes a detour through it" {
   sample = lettered([3, 2, 2], "ab bc ca")
   expect "{sample.build(:moves).lingering()}" == "1/7"
-  expect shown(sample.build(:detours))
+  expect shown_table(sample.build(:detours))
     == ["a -> b 1/2, c 1/2", "b -> a 3/4, c 1/4", "c -> a 3/4, b 1/4"]
 }
 
@@ -85,12 +86,12 @@ test "lingering isn't shifted around a loop of five" {
 }
 
 test "two equal places simply alternate" {
-  expect shown(lettered([1, 1], "ab").build(each(Tuning.all))) == ["a -> b 1", "b -> a 1"]
+  expect shown_table(lettered([1, 1], "ab").build(each(Tuning.all))) == ["a -> b 1", "b -> a 1"]
 }
 
 test "a ring gets a direction, but the walker may still turn back" {
   walk = lettered([1, 1, 1, 1], "ab bc cd da").build()
-  expect shown(walk)
+  expect shown_table(walk)
     == ["a -> b 7/8, d 1/8", "b -> a 1/8, c 7/8", "c -> b 1/8, d 7/8", "d -> a 7/8, c 1/8"]
 }
 
@@ -137,7 +138,7 @@ fn round_trip(times: TravelTimes, a: Str, b: Str) -> F64 {
 test "the middle of a corridor gives its stays to the ends, which have no other neighbor" {
   // Equal offers alone would give the middle move 1/8 more, and leave the ends lingering.
   walk = lettered([2, 4, 4, 2], "ab bc cd").build(:moves)
-  expect shown(walk) == ["a -> b 1", "b -> a 1/2, c 1/2", "c -> b 1/2, d 1/2", "d -> c 1"]
+  expect shown_table(walk) == ["a -> b 1", "b -> a 1/2, c 1/2", "c -> b 1/2, d 1/2", "d -> c 1"]
 }
 
 test "shifting stays onto moves makes no move less likely" (sketch: Sketch) {

@@ -1,11 +1,5 @@
-import wander { Walker }
+import ../test/helpers { path }
 import ./maps { Sketch, lettered }
-
-fn path(take walker: Walker, steps: Size) -> Text {
-  var visited = ""
-  for _ in 0..steps { visited.add(walker.step()) }
-  visited
-}
 
 test "a walker only takes steps that are listed and in the table" (sketch: Sketch, seed: Int) {
   sample = sketch.sample()
