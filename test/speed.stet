@@ -2,17 +2,8 @@
 // run, so that the machine's speed doesn't matter.
 
 import random
-import wander { Place, Tuning, Walk }
-
-type Moves = List<(Int, Int)>
-
-// Names the places by their numbers.
-fn numbered(shares: [Int], moves: Moves, tuning: Tuning = :loops) -> Walk {
-  places = List.filled_by(shares.size, at => Place { name: "{at}", share: shares[at] })
-  wander.build(places, moves.map(((a, b)) => (places[a].name[..], places[b].name[..])), tuning)
-}
-
-fn corridor(size: Int) -> Moves { List.filled_by(size - 1, at => (Int(at), at + 1)) }
+import wander { Tuning, Walk }
+import ./numbered { Moves, build, corridor, moves_where, named_moves, named_places, star }
 
 // Returns the best of three times, since other work on the machine can only add to one.
 fn time_of<E>(work: fn() fails E) -> Duration fails E {
@@ -42,9 +33,9 @@ fn time_to_walk(walk: Walk) -> Duration {
 // a tight loop over its neighbors is several times over the limit.
 fn check_steps_from_a_hub() {
   size = 300_000
-  star = numbered([size] + List.filled(size, 1), List.filled_by(size, at => (0, at + 1)))
-  easy = time_to_walk(numbered(List.filled(size, 1), corridor(size)))
-  check_time("100,000 steps around a hub", time_to_walk(star), easy * 300)
+  hub = build([size] + List.filled(size, 1), star(size))
+  easy = time_to_walk(build(List.filled(size, 1), corridor(size)))
+  check_time("100,000 steps around a hub", time_to_walk(hub), easy * 300)
 }
 
 fn time_to_ask(walk: Walk, size: Int, to: Str) -> Duration {
@@ -58,8 +49,8 @@ fn time_to_ask(walk: Walk, size: Int, to: Str) -> Duration {
 fn check_times_along_a_way_out() {
   size = 30_000
   shares = [1] + List.filled(size - 1, 0)
-  easy = time_to_ask(numbered(shares, List.filled_by(size - 1, at => (0, at + 1))), size, "0")
-  long = numbered(shares, corridor(size))
+  easy = time_to_ask(build(shares, star(size - 1)), size, "0")
+  long = build(shares, corridor(size))
   for to in ["0", "1", "{size - 1}"] {
     check_time("30,000 travel times to place {to}", time_to_ask(long, size, to), easy * 20)
   }
@@ -67,22 +58,11 @@ fn check_times_along_a_way_out() {
   if long.travel_times().between("29999", "0") != 29_999.0 { panic("the way out was miscounted") }
 }
 
-fn moves_where(size: Int, is_joined: fn(Int, Int) -> Bool) -> Moves {
-  var moves = Moves()
-  for a in 0..size {
-    for b in a + 1..size {
-      if is_joined(a, b) { moves.push((a, b)) }
-    }
-  }
-
-  moves
-}
-
 data Build { shares: List<Int>, tuning: Tuning = :loops }
 
 fn Build.time(self, moves: Moves) -> Duration {
   start = Clock.monotonic()
-  _ = numbered(@shares, moves, @tuning)
+  _ = build(@shares, moves, @tuning)
   Clock.monotonic() - start
 }
 
@@ -101,7 +81,7 @@ fn check_displays(size: Int) {
     what = "{size} slides, with a share of {share} for one kind"
     shares = List.filled_by(size, at => if at % 4 == 0 { share } else { 1 })
     check_build(what, moves, Build { shares }, Build { shares: List.filled(size, 1) }, 10)
-    lingering = numbered(shares, moves).lingering()
+    lingering = build(shares, moves).lingering()
     if lingering.to_float() > most_lingering { panic("{what} stand still on {lingering} of steps") }
   }
 }
@@ -140,8 +120,8 @@ fn check_dense_outskirts() {
 // Momentum is timed against the same walk without it. Names are made beforehand, to keep that out
 // of the time to build.
 fn check_momentum(what: Str, shares: [Int], moves: Moves) {
-  places = List.filled_by(shares.size, at => Place { name: "{at}", share: shares[at] })
-  named = moves.map(((a, b)) => (places[a].name[..], places[b].name[..]))
+  places = named_places(shares)
+  named = named_moves(moves, places)
   start = Clock.monotonic()
   walk = wander.build(places, named)
   building = Clock.monotonic() - start
@@ -157,7 +137,7 @@ fn check_momentum(what: Str, shares: [Int], moves: Moves) {
 
 fn check_momentum_on_large_maps() {
   size = 300_000
-  spokes = List.filled_by(size, at => (0, at + 1))
+  spokes = star(size)
   check_momentum("a hub", [size] + List.filled(size, 1), spokes)
   check_momentum("an uneven hub", [1_000_000] + List.filled_by(size, at => 1 + at % 5), spokes)
 
@@ -168,7 +148,7 @@ fn check_momentum_on_large_maps() {
 // Sends a walker from the last place to the first, and compares that with building the walk.
 fn check_send(what: Str, shares: [Int], moves: Moves, length: Int) {
   start = Clock.monotonic()
-  walk = numbered(shares, moves, :untuned)
+  walk = build(shares, moves, :untuned)
   building = Clock.monotonic() - start
   sending = time_of(() => {
     var walker = walk.walker("{shares.size - 1}", seed: 1)
