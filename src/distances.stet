@@ -75,6 +75,7 @@ pub fn find(leading_to: [List<Size>], is_goal: [Bool]) -> Ways {
   // Each pass finds the places that are one move further than those of the pass before.
   var next_stops: List<Size> = List.filled_by(is_goal.size, place => place), further = List<Size>()
   for distance in 0..is_goal.size {
+    // `nearest` has all that the last pass found.
     invariant has_got_to(distance, nearest, distances)
 
     // Only the moves to the last pass's places are still to be followed.
@@ -82,6 +83,7 @@ pub fn find(leading_to: [List<Size>], is_goal: [Bool]) -> Ways {
       distances[at] == distance or is_explored(at, distances, leading_to)
     }
 
+    // Each pass has found a place, so the passes can't run out early.
     invariant nearest.is_empty() or distances.count(found => found is not none) > distance
 
     if nearest.is_empty() { break }

@@ -60,6 +60,7 @@ pub fn Times.with_momentum(momentum: Momentum) -> Times {
   positions = positions_in(momentum.chain.layout())
   var states = List<State>(), targets = List<Size>(), starts = List<Size>()
   for done, at in positions.keys() {
+    // Each place so far is a target, made of a run of states that begins at its start.
     invariant targets.size == done and starts.size == done and targets.sum() == states.size
     invariant (every start in starts { start < states.size }) and every size in targets { size > 0 }
     invariant every state in states { state.is_in(momentum) }

@@ -66,6 +66,5 @@ pub fn find(layout: Layout) -> Ways {
   has_share = layout.places.map(place => place.share > 0)
   ways = distances.find(neighbors, has_share)
   proof distances_are_least(layout, neighbors, has_share, ways)
-  proof stops_are_shortest(layout, neighbors, has_share, ways)
   ways
 }

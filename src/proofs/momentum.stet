@@ -193,15 +193,15 @@ proof fn ways_fit(momentum: Momentum, from: Int, at: Size, to: Int) {
 
   arc_is_the_way_back(momentum, from, at)
   redrawn_fits(momentum, from, at, to)
-  momentum.chain.tickets.count_fits(at, to)
+  momentum.chain.tickets.count_fits(at, to)  // No step has more than all the tickets.
   if to != from { momentum.chain.tickets.two_counts_fit(at, from, to) }
 
   // Each bound holds of whole tickets, and so of their parts. Without these steps, an importer's
   // search is long.
-  spec kept = if to == from { 0 } else { momentum.chain.ways(at, to) }
   mul_monotonic(momentum.chain.ways(at, to), momentum.chain.all_ways(at), parts)
 
   // The way back and any one other step share the place's tickets.
+  spec kept = if to == from { 0 } else { momentum.chain.ways(at, to) }
   mul_monotonic(momentum.chain.ways(at, from) + kept, momentum.chain.all_ways(at), parts)
 
   // Neither factor is over the limit on tickets.

@@ -40,7 +40,6 @@ proof fn distances_tell(layout: Layout, distances_out: [Size?]) {
   } by {
     // Just the places with a share are at 0.
     ways_out.leaves_within_its_distance(layout, distances_out, from, 0)
-    ways_out.leaves_within_its_distance(layout, distances_out, to, 0)
     if not layout.has_share(from) {
       ways_out.shortest_ways_lead_nearer(layout, distances_out, from, to)
     }

@@ -75,10 +75,8 @@ pub proof fn shortest_ways_lead_nearer(layout: Layout, distances: [Size?], from:
   claim is_shortest_way(layout, from, to)
     == (distances[from] is some(distance) and distances[to] == distance - 1)
 
-  leaves_within_its_distance(layout, distances, from, 0)
   leaves_within_its_distance(layout, distances, from, layout.places.size - 1)
   if distances[from] is some(distance) {
-    leaves_within_its_distance(layout, distances, from, distance)
     leaves_within_its_distance(layout, distances, to, distance - 1)
   }
 
@@ -87,25 +85,5 @@ pub proof fn shortest_ways_lead_nearer(layout: Layout, distances: [Size?], from:
       and leaves_within(layout, to, steps - 1) == is_at_most(distances, to, steps - 1)
   } by {
     leaves_within_its_distance(layout, distances, from, steps)
-    if steps > 0 { leaves_within_its_distance(layout, distances, to, steps - 1) }
-  }
-}
-
-proof fn stops_are_shortest(
-  layout: Layout,
-  neighbors: [List<Size>],
-  has_share: [Bool],
-  ways: Ways,
-) {
-  require are_ways_out(ways, layout, neighbors, has_share),
-    are_distances_out(ways.distances, layout)
-  claim are_allowed_stops(ways.next_stops, layout) and are_shortest_ways(ways.next_stops, layout)
-
-  prove every from, to in ways.next_stops {
-    layout.places[from].share > 0 or is_shortest_way(layout, from, to)
-  } by {
-    if not layout.has_share(from) and to != from {
-      shortest_ways_lead_nearer(layout, ways.distances, from, to)
-    }
   }
 }

@@ -38,6 +38,7 @@ pub fn Tickets.metropolis(take layout: Layout) -> Tickets {
   per_share = max(most_neighbors, 1) * tickets_per_proposal
   var tallies = standing_still(layout, per_share)
   for done, (a, b) in moves {
+    // Each trade keeps the shares.
     invariant is_balanced(tallies, layout, per_share) and uses_only_moves(tallies, layout)
 
     // Just the moves so far have tickets.
