@@ -1,13 +1,24 @@
 # wander
 
-A random walk that keeps its promises. Give it places, two-way moves and whole-number shares, and
-it builds a walk that spends exactly those shares of its time in each place, in the long run. It
-starts from the Metropolis rule, and then tunes the walk to linger less. With momentum, it also
-turns back less. It suits a roaming character, a rotating display or a maintenance robot.
+This Stet package makes something wander at random, while it spends a promised share of its time in
+each place. It suits a roaming character, a rotating display or a maintenance robot.
 
-Add it to a Stet project with `stet add PATH_TO_THIS_FOLDER local/wander`. That's all that
-`stet release` needs. The first release takes up to about a minute, since it proves the package's
-claims again for the calls that you use.
+You give it the places, a whole-number share for each, and the two-way moves between them. It builds
+a walk that makes only those moves, and that spends exactly those shares of its time in each place,
+in the long run. It starts from the Metropolis rule, and then tunes the walk to linger less. You get
+walkers that follow it, its table of chances, and the expected travel times between places.
+
+## Getting started
+Make a project, and add this package to it:
+
+```sh
+stet new robot tool empty
+cd robot
+stet add PATH_TO_THIS_FOLDER local/wander
+```
+
+Put this program in src/main.stet, and run it with `stet run`. It has a robot spend 3/7 of its time
+in the hall, and 2/7 in each of the other rooms.
 
 ```stet
 import local/wander { Place }
@@ -29,6 +40,10 @@ fn main() {
   if times.between("lab", "hall") is some(steps) { Console.print("{steps.to_fixed(2)} steps") }
 }
 ```
+
+It prints each place's chances for the next step, then the robot's first six steps, and then the
+expected steps from the lab to the hall:
+
 ```text
 hall -> lab 5/8, store 3/8
 lab -> hall 9/16, store 7/16
@@ -37,9 +52,9 @@ store hall lab hall store hall
 1.48 steps
 ```
 
-demo/main.stet is a longer example. Build it with `stet build demo/main.stet -o tmp/demo`, and run
-`tmp/demo`.
+For a longer example, run `stet run demo/main.stet` in this package's folder.
 
+## The calls
 | Call | What it gives |
 |-|-|
 | `wander.build(places, moves, tuning)` | A `Walk`. The tuning is optional. |
@@ -61,7 +76,9 @@ A walker that starts there leaves by a shortest way. If there's none, `walker` f
 `:stranded`.
 
 ## Tuning
-Each level includes the ones above it. The last column is for the demo's six rooms.
+To *linger* is to stand still for a step, which the Metropolis rule alone does often. Tuning cuts
+that down, and keeps the shares. Each level includes the ones above it. The last column is for the
+demo's six rooms.
 
 | Tuning | What it does | Stands still |
 |-|-|-:|
@@ -75,6 +92,10 @@ is unavoidable, as when a place has a larger share than all its neighbors togeth
 
 - **Lingering isn't shifted around loops of more than three places.** A ring of five with the shares
   3, 2, 2, 2, 2 stands still on 1/11 of steps at every tuning, though some walk on it never would.
+- **Places that look alike can be left lingering very differently,** on small maps too. Take eight
+  slides in a display, numbered 0 to 7, where each may follow any other but the one four away. Give
+  slides 0 and 4 a share of 5, and the rest 1. Slide 0 then stands still with chance 1/10, and slide
+  4 with 4/5, though both get their share.
 - **Tuning may lengthen a trip.** Any level may do so one way, and only detours may lengthen a round
   trip.
 - **A walk may be periodic.** Two neighbors with equal shares simply alternate, so if you look at
@@ -170,22 +191,25 @@ hall hall dock hall lab store
 It fails with `:unknown_place(name)`, or with `:place_without_share(name)` if the place's share is
 0, even if the walker is there. A send that fails changes nothing.
 
-## Large maps
-Without momentum, a share may be any Int from 0 up. A grid of a million places took 9 s and 1.1 GB
-to build, and 0.3 s more to add momentum. That takes time and memory roughly in proportion to the
-moves, even at a hub or on a dense map.
+## Limits
+Without momentum, a share may be any Int from 0 up. "Momentum" above gives the limit with it.
 
-A send searches the whole map, however short the trip, in time and memory roughly in proportion to
-the places and moves. On a grid of a million places, one took 0.15 s.
+### Travel times
+Travel times are only worked out on request. They take cubic time and square memory in the places
+that have a share, so `travel_times` has a limit on the number of those. **It's 10,000 by default,**
+which takes about 3 GB, and can take minutes. The limit has no bearing on building, the table or
+walkers.
+- Over it, the call fails at once with `:too_many_places(count, limit)`.
+- You may set it higher or lower, as in `walk.travel_times(limit: 2000)`. One under 1 refuses every
+  walk. If you raise it, allow 32 bytes times the count squared.
+
+With momentum, the limit counts **the places with a share plus twice the moves between them,** and
+the failure is `:too_many_states(count, limit)`. The default and the memory are the same.
 
 ### Dense maps
-Building takes time roughly in proportion to the moves. A display of 1,000 slides and 375,000 moves
-took about 1 s, and one of 2,000 and 1.5 million about 5 s. Shares of many different sizes can take
-up to five times as long.
-
-What's given up for that is **evenness**. A lingering place with up to 30 neighbors that have a
-share takes its detours evenly from all the moves between them. One with more takes all that some of
-those moves can spare, and stops when it has enough. So on such a map:
+To build quickly, a dense map gives up some **evenness**. A lingering place with up to 30 neighbors
+that have a share takes its detours evenly from all the moves between them. One with more takes all
+that some of those moves can spare, and stops when it has enough. So on such a map:
 - Moves that look alike can get different chances. One may be down to an eighth of its untuned
   chance while another is untouched. The same input still always gives the same walk.
 - The walk may linger a little more or less than it would with even detours. In a trial of over
@@ -193,25 +217,31 @@ those moves can spare, and stops when it has enough. So on such a map:
 
 Every promise under "What's proved" holds on dense maps too.
 
-One part of the search for detours can still outgrow the moves, where lingering places have many
-neighbors with few moves between them. On such a map of 7 million moves, it was a quarter of the
-time.
+## Time and memory
+Building takes time roughly in proportion to the moves, even on a dense map. Shares of many
+different sizes can take up to five times as long. One part of the search for detours can still
+outgrow the moves, where lingering places have many neighbors with few moves between them. On such a
+map of 7 million moves, it was a quarter of the time.
 
-### Travel times
-Travel times are only worked out on request. They take cubic time and square memory in the places
-that have a share. For 4,900 that's about 750 MB, and the time depends on the map and its order: 3 s
-for a grid listed by rows, 12 s for it shuffled, and 80 s for a star whose hub is listed last.
+Adding momentum takes time and memory roughly in proportion to the moves, even at a hub or on a
+dense map. A send searches the whole map, however short the trip, in time and memory roughly in
+proportion to the places and moves. How long travel times take depends on the map and its order.
 
-So `travel_times` has a limit on the number of places with a share. **It's 10,000 by default,**
-which takes about 3 GB. The limit has no bearing on building, the table or walkers.
-- Over it, the call fails at once with `:too_many_places(count, limit)`.
-- You may set it higher or lower, as in `walk.travel_times(limit: 2000)`. One under 1 refuses every
-  walk. If you raise it, allow 32 bytes times the count squared.
+These were measured on one machine.
 
-With momentum, the limit counts **the places with a share plus twice the moves between them,** and
-the failure is `:too_many_states(count, limit)`. The default and the memory are the same. At that
-limit, a grid of 45 by 45 took 12 s and 2.5 GB. A hub with 3,333 neighbors took 200 s, and so did
-100 places that are all joined.
+| Job | Map | Time | Memory |
+|-|-|-:|-:|
+| Building | A grid of a million places | 9 s | 1.1 GB |
+| | A display of 1,000 slides and 375,000 moves | 1 s | |
+| | A display of 2,000 slides and 1.5 million moves | 5 s | |
+| Adding momentum | A grid of a million places | 0.3 s | |
+| A send | A grid of a million places | 0.15 s | |
+| Travel times | A grid of 4,900 places, listed by rows | 3 s | 750 MB |
+| | The same grid, shuffled | 12 s | 750 MB |
+| | A star of 4,900 places, whose hub is listed last | 80 s | 750 MB |
+| Travel times with momentum, at the limit | A grid of 45 by 45 | 12 s | 2.5 GB |
+| | A hub with 3,333 neighbors | 200 s | |
+| | 100 places that are all joined | 200 s | |
 
 ## What's proved
 These hold for every input and at every tuning. The claims are in wander.stet and proved.stet.
@@ -283,16 +313,12 @@ The proofs assume that memory and the stack don't run out, that std and `random`
 claims, and that `random`'s draws are uniform and independent. Nothing is proved about how long a
 call takes.
 
-`stet add` reports four unproved guards, which are checks made as the code runs. Two are on
-arithmetic, and the proofs that `build` and `with_momentum` never panic cover them. The other two
-are on the stack, in reducing a fraction and in working out travel times. Each should go under 200
-calls deep, but that isn't proved. So a program that says `must not panic` may be refused a release.
-
 ## What's checked as it runs
 `lingering()` panics if its total doesn't fit in 127 bits, which takes over 2^28 places. The other
 checks, such as that tuning takes no more chance than a move has, are proved never to fail.
 
 ## What's only tested
+These are checked by tests, and aren't proved:
 - The travel times themselves. On generated maps they match an exact solution from the table to 12
   digits, from and to places with no share too, and even with shares of 1 beside 2^63 - 1. With
   momentum, they match an exact solution from its rows just as well.
@@ -316,6 +342,34 @@ checks, such as that tuning takes no more chance than a move has, are proved nev
 - That a `Chance` is in lowest terms, how it's printed, and `to_float()`.
 - That the seed decides the steps, that a copy takes the same ones, and that a long walk spends the
   shares.
-- That a program that imports the package can be released. test/release.sh releases one that makes
-  every call. slow/releases.sh does that with no cache, and for each call by itself and the examples
-  too. It takes about 20 minutes, so run it by hand after changing a claim or a proof.
+- How the table chooses among equally short ways out of a place with no share.
+- That a program that imports the package can be released.
+
+## Releasing a program that uses it
+Once you've added the package, `stet release` needs nothing more. The first release takes a minute
+or two, since it proves the package's claims again for the calls that you use.
+
+`stet add` reports four unproved guards, which are checks made as the code runs. Two are on
+arithmetic, and the proofs that `build` and `with_momentum` never panic cover them. The other two
+are on the stack, in reducing a fraction and in working out travel times. Each should go under 200
+calls deep, but that isn't proved. So a program that says `must not panic` may be refused a release.
+
+## Working on the package
+Run these in the package's folder. NOTES.md has the rules that a change has to keep.
+
+| Command | What it does |
+|-|-|
+| `stet test` | It runs the tests, in a few seconds. |
+| `sh .ci/run` | It runs all that a change has to pass, in a few minutes: `stet prove --thorough`, `stet test --thorough --scripts` and `grade notes`. |
+| `slow/releases.sh` | It releases programs that import the package, with no cache, which takes about 20 minutes. Run it after changing a claim or a proof. |
+
+| Where | What it holds |
+|-|-|
+| wander.stet | It has the public types and calls, with their claims. |
+| proved.stet | It has the promises about whole walks. |
+| src/ | It has the code behind those calls, with each module's own tests beside it. The lemmas are in src/proofs/. |
+| tests/ | It has the tests of the public calls, with the maps and exact fractions that they share. |
+| test/ | It has the scripts that `--scripts` runs, and their helpers. large.stet checks large maps, speed.stet times the calls, and release.sh releases a program that makes every call. |
+| slow/ | It has releases.sh, which is too slow to run with those. That releases each call by itself, and checks that the examples on this page print what's shown. |
+| proofs/found/ | It has the proofs that took a long search. `stet prove` writes them, and they're committed. |
+| demo/ | It has the longer example. |
