@@ -346,8 +346,8 @@ These are checked by tests, and aren't proved:
 - That a program that imports the package can be released.
 
 ## Releasing a program that uses it
-Once you've added the package, `stet release` needs nothing more. The first release takes a minute
-or two, since it proves the package's claims again for the calls that you use.
+Once you've added the package, `stet release` needs nothing more. The first release takes about a
+minute, since it proves the package's claims again for the calls that you use.
 
 `stet add` reports four unproved guards, which are checks made as the code runs. Two are on
 arithmetic, and the proofs that `build` and `with_momentum` never panic cover them. The other two
