@@ -2,7 +2,7 @@
 //
 // Like any step, a trip leaves the places with no share by a shortest way, and never goes back to
 // them. Within that, it takes the fewest moves. Where ways are equally short, each move goes to the
-// place that was given first. The table breaks ties differently, so a trip never follows its stops.
+// place that was given first. The table breaks ties differently, so its next stops aren't used.
 
 part proofs/trips
 
@@ -124,7 +124,7 @@ pub fn find(chain: Chain, start: Size, name: Str) -> Trip fails Problem {
   end = layout.number_of(name)
   if not layout.has_share(end) { fail :place_without_share(name) }
   if start == end {
-    prove is_trip(layout, start, end, [])
+    prove is_trip(layout, start, end, [])  // This is the trip that `is_named_trip` asks for.
     return Trip { entered: [], last_left: none, end }
   }
 

@@ -59,10 +59,13 @@ pub fn Tickets.turn(edit self, places: [Size], amount: Count) {
     proof next_move_can_lean(old self, @tallies, places, at, amount)
     spec before = @tallies
     lean(edit @tallies, @layout, from, to, amount)
+
+    // Leaning this move turns the loop one move further.
     proof one_more_is_turned(old @tallies, before, @tallies, @layout, places, at, amount)
     from = to
   }
 
+  // The two ends of the shift have met, so every place's sums are as they were.
   proof whole_loop_is_balanced(old @tallies, @tallies, @layout, @per_share, last, amount)
 }
 
